@@ -1,0 +1,92 @@
+// Recommends valve settings. The optimizer proposes them, and a Plan only accepts what fits.
+import ./fluids { Mix, Opening, Stream }
+import ./optimum { Limits }
+
+// The advice aims this far below each limit, in percent, since the wells drift between readings.
+const headroom_percent = 1
+
+// Whether these wells, at these openings, make no more gas or water than the platform can handle.
+pub spec fn is_within(flowing: [Stream], limits: Limits) -> Bool {
+  flowing.sum(it => it.potential.gas * it.opening) <= limits.gas * 100
+    and flowing.sum(it => it.potential.water * it.opening) <= limits.water * 100
+}
+
+// Recommended settings stay within the gas and water limits, at the rates that they were made for.
+pub type Plan { pub readonly streams: List<Stream>, pub readonly limits: Limits }
+  claim is_within(@streams, @limits)
+
+pub fn Plan.valves(self) -> List<Opening> { @streams.map(it => it.opening) }
+
+pub fn Plan.flow(self) -> Mix {
+  claim result.gas <= @limits.gas and result.water <= @limits.water
+
+  fluids.combined_flow(@streams)
+}
+
+// The settings that give the most oil if the wells are as estimated. A valve that's `held` at an
+// opening stays there, unless the held valves by themselves would break a limit.
+pub fn recommend(estimated: [Mix], limits: Limits, held: [Opening?]) -> Plan {
+  require held.size == estimated.size
+  claim result.limits == limits and result.streams.size == estimated.size
+  claim every i in 0..estimated.size { result.streams[i].potential == estimated[i] }
+  claim if is_within(fluids.streams(estimated, held.map(it => it else 0)), limits) {
+    every i in 0..held.size { held[i] is none or held[i] == result.streams[i].opening }
+  }
+
+  var plan = Plan.cut_to_fit(fluids.streams(estimated, held.map(it => it else 0)), limits)
+  free = List.filled_by(held.size, i => if held[i] is none { estimated[i] } else { Mix {} })
+  proposal = optimum.solve(free, plan.spare_capacity())
+  for well, hold in held {
+    if hold is none {
+      plan.open_toward(well, whole_percent(proposal.fractions[well]))
+    }
+  }
+
+  plan
+}
+
+fn Plan.cut_to_fit(wanted: [Stream], limits: Limits) -> Plan {
+  claim result.limits == limits and result.streams.size == wanted.size
+  claim every i in 0..wanted.size { result.streams[i].potential == wanted[i].potential }
+  claim if is_within(wanted, limits) { result.streams == wanted }
+
+  flow = fluids.combined_flow(wanted)
+  if flow.gas <= limits.gas and flow.water <= limits.water {
+    return Plan { streams: wanted, limits }
+  }
+
+  var plan = Plan { streams: wanted.map(it => Stream { ..it, opening: 0 }), limits }
+  for well, stream in wanted { plan.open_toward(well, stream.opening) }
+  plan
+}
+
+// Opens a valve as far toward `wanted` as the limits allow.
+fn Plan.open_toward(edit self, well: Int, wanted: Opening) {
+  require 0 <= well < @streams.size
+
+  stream = @streams[well]
+  gas_room = @limits.gas * 100 - @streams.sum(it => it.potential.gas * it.opening)
+  water_room = @limits.water * 100 - @streams.sum(it => it.potential.water * it.opening)
+  step = affordable(max(wanted - stream.opening, 0), stream.potential.gas, gas_room)
+  @streams[well].opening += affordable(step, stream.potential.water, water_room)
+}
+
+// How many of the wanted steps fit in the room that's left, at this cost for each.
+fn affordable(steps: Size, cost: Size, room: Size) -> Size {
+  claim result <= steps and result * cost <= room
+  claim if steps * cost <= room { result == steps }
+
+  if steps * cost <= room { steps } else { room / cost }
+}
+
+fn Plan.spare_capacity(self) -> Limits {
+  used = @flow()
+  Limits { gas: spare(@limits.gas, used.gas), water: spare(@limits.water, used.water) }
+}
+
+fn spare(limit: Size, used: Size) -> Size { max(limit * (100 - headroom_percent) / 100 - used, 0) }
+
+// This rounds down, but forgives the optimizer's 0.9999999.
+fn whole_percent(fraction: F64) -> Opening {
+  (fraction * 100.0 + 1e-6).floor().to_int_clamped(0, 100)
+}
