@@ -1,0 +1,82 @@
+// What the console believes each well would yield if it were fully open. A belief starts from the
+// well's last test, and is then bent to agree with the meters. The older the test, the more it
+// bends.
+import ./fluids { Fluid, Mix, Opening }
+import ./manifold { Settled }
+
+// `tested` is what the last test found, and `potential` is that, reconciled with the meters since.
+pub type Estimate {
+  pub readonly tested: Mix,
+  pub readonly tested_at: Int,
+  pub readonly potential: Mix,
+}
+
+// A test from before the run began.
+pub fn Estimate.handed_over(tested: Mix, hours_old: Size) -> Estimate {
+  Estimate { tested, tested_at: -hours_old, potential: tested }
+}
+
+// The tank measures the flow through the valve, so this scales it up to a fully open one.
+pub fn Estimate.from_test(settled: Settled, in_tank: Mix) -> Estimate {
+  tested = Mix.by(fluid => in_tank.amount(fluid) * 100 / settled.test.opening)
+  Estimate { tested, tested_at: settled.test.due(), potential: tested }
+}
+
+pub fn Estimate.age(self, hour: Int) -> Int { hour - @tested_at }
+
+// How far a test may be out when it's new, and how far a well drifts in a day, as fractions.
+const test_error = 0.02
+
+table daily_drift(fluid: Fluid) -> F64 {
+  :oil   => 0.05
+  :gas   => 0.11
+  :water => 0.12
+}
+
+// How far the well may have strayed from its last test, as a standard deviation. A dry well can
+// still turn wet, so the doubt about gas and water grows with the well's oil too.
+pub fn Estimate.doubt(self, fluid: Fluid, hour: Int) -> F64 {
+  scale = F64(@tested.amount(fluid) + @tested.oil) / 2.0
+  days = F64(@age(hour)) / 24.0
+  (test_error.powi(2) + daily_drift(fluid).powi(2) * days).sqrt() * max(scale, 1.0)
+}
+
+// Moves the estimates so that, through these valves, they explain what the meters measured.
+pub fn reconcile(edit estimates: List<Estimate>, valves: [Opening], measured: Mix, hour: Int) {
+  require estimates.size == valves.size
+
+  oil = reconciled(estimates, valves, :oil, measured.oil, hour)
+  gas = reconciled(estimates, valves, :gas, measured.gas, hour)
+  water = reconciled(estimates, valves, :water, measured.water, hour)
+  for i in 0..valves.size {
+    estimates[i].potential = Mix { oil: oil[i], gas: gas[i], water: water[i] }
+  }
+}
+
+// This is weighted least squares: each well takes a part of the gap in proportion to the variance
+// of its own flow. A shut well has no flow, so the meters say nothing about it.
+fn reconciled(
+  estimates: [Estimate],
+  valves: [Opening],
+  fluid: Fluid,
+  measured: Size,
+  hour: Int,
+) -> List<Size> {
+  open = valves.map(it => F64(it) / 100.0)
+  rates = estimates.map(it => it.potential.amount(fluid))
+  variances = estimates.map(it => it.doubt(fluid, hour).powi(2))
+
+  var gap = F64(measured), total_variance = 0.0
+  for i, rate in rates {
+    gap -= F64(rate) * open[i]
+    total_variance += variances[i] * open[i].powi(2)
+  }
+
+  // The meters read whole units. Behind a valve that's barely open, one unit would look like many.
+  if gap.abs() < 1.0 or total_variance == 0.0 { return rates }
+
+  List.filled_by(rates.size, i => {
+    corrected = F64(rates[i]) + gap * variances[i] * open[i] / total_variance
+    corrected.round().to_int_clamped(0, 1_000_000)
+  })
+}
