@@ -1,0 +1,127 @@
+// The console itself: all that the engineer can know and do. This file is given readings, and never
+// the field, so its advice can't peek at the truth.
+import ./allocation { Allocation }
+import ./estimates { Estimate }
+import ./fluids { Mix, Opening }
+import ./manifold { Manifold, Test, least_test_opening }
+import ./next_test { Prospect }
+import ./optimum { Limits }
+import ./plan { Plan }
+import ./wells { Well, well_count }
+
+// `expected` is what the console believed just before the result came.
+pub type Outcome = counted(found: Mix, expected: Mix) | spoiled | stopped
+
+pub data TestRecord { test: Test, ended: Size, outcome: Outcome }
+
+// `meters` is the latest hour's reading, and `ledger` is the sum of all the run's readings.
+pub type Desk {
+  pub readonly manifold: Manifold,
+  pub readonly estimates: List<Estimate>,
+  pub readonly limits: Limits,
+  pub readonly locked: List<Well>,
+  pub readonly meters: Allocation,
+  pub readonly ledger: Allocation,
+  pub readonly tests: List<TestRecord>,
+}
+  claim @estimates.size == well_count
+  claim @meters.shares.size == well_count and @ledger.shares.size == well_count
+
+// Takes over from the last shift, with their tests, their valves and their last meter reading.
+pub fn Desk.new(handed_over: [Estimate], valves: [Opening], limits: Limits, measured: Mix) -> Desk {
+  require handed_over.size == well_count and valves.size == well_count
+
+  var desk = Desk {
+    manifold: Manifold(valves),
+    estimates: handed_over,
+    limits,
+    locked: [],
+    meters: Allocation.empty(well_count),
+    ledger: Allocation.empty(well_count),
+    tests: [],
+  }
+
+  desk.read_meters(measured)
+  desk
+}
+
+pub fn Desk.hour(self) -> Size { @manifold.hour() }
+
+pub fn Desk.potentials(self) -> List<Mix> { @estimates.map(it => it.potential) }
+
+// The advice works around a valve that's locked, or whose well is in the tank.
+pub fn Desk.is_held(self, well: Well) -> Bool { @locked.has(well) or @manifold.is_testing(well) }
+
+pub fn Desk.advice(self) -> Plan {
+  // The recommended settings stay within today's limits, under the current estimates.
+  claim plan.is_within(fluids.streams(@potentials(), result.valves()), @limits)
+
+  held = Well.all.map(well => if @is_held(well) { some(@manifold.opening(well)) } else { none })
+  plan.recommend(@potentials(), @limits, held)
+}
+
+// What the valves would give as they're set now, if the estimates are right.
+pub fn Desk.forecast(self) -> Mix {
+  fluids.combined_flow(fluids.streams(@potentials(), @manifold.valves))
+}
+
+// The tests that could come next, best first. It leaves out any that would open a locked valve.
+pub fn Desk.prospects(self) -> List<Prospect> {
+  next_test.rank(@estimates, @limits, @hour()).filter(it => {
+    is_locked_low = @locked.has(it.well) and @manifold.opening(it.well) < least_test_opening
+    not is_locked_low and not @manifold.is_testing(it.well)
+  })
+}
+
+pub fn Desk.set_valve(edit self, well: Well, opening: Opening) {
+  if @manifold.set_valve(well, opening) is some(test) { @log(test, :spoiled) }
+}
+
+pub fn Desk.set_locked(edit self, well: Well, is_locked: Bool) {
+  @locked.retain(it => it != well)
+  if is_locked { @locked.push(well) }
+}
+
+// A held valve only moves if the advice has had to cut it back, and `moves_held` allows that.
+pub fn Desk.apply_advice(edit self, moves_held: Bool) {
+  advised = @advice().valves()
+  for well in Well.all {
+    if moves_held or not @is_held(well) { @set_valve(well, advised[Int(well)]) }
+  }
+}
+
+// This takes the tank from any other well that's in it.
+pub fn Desk.start_test(edit self, well: Well) {
+  if @manifold.is_testing(well) { return }
+  @stop_test()
+  _ = @manifold.start_test(well)
+}
+
+pub fn Desk.stop_test(edit self) {
+  if @manifold.stop_test() is some(test) { @log(test, :stopped) }
+}
+
+// Takes in an hour's readings. The tank is only read if its test has settled.
+pub fn Desk.pass_hour(edit self, measured: Mix, next_limits: Limits, read_tank: fn(Test) -> Mix) {
+  claim @meters.measured == measured and @ledger.measured == (old @ledger.measured).plus(measured)
+
+  if @manifold.pass_hour() is some(settled) {
+    well = Int(settled.test.well)
+    fresh = Estimate.from_test(settled, read_tank(settled.test))
+    @log(settled.test, :counted(fresh.tested, @estimates[well].potential))
+    @estimates[well] = fresh
+  }
+
+  @read_meters(measured)
+  @ledger = @ledger.plus(@meters)
+  @limits = next_limits
+}
+
+fn Desk.read_meters(edit self, measured: Mix) {
+  estimates.reconcile(edit @estimates, @manifold.valves, measured, @hour())
+  @meters = allocation.allocate(measured, fluids.streams(@potentials(), @manifold.valves))
+}
+
+fn Desk.log(edit self, test: Test, outcome: Outcome) {
+  @tests.push(TestRecord { test, ended: @hour(), outcome })
+}
