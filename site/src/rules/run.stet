@@ -1,0 +1,124 @@
+// A run of four weeks. It feeds the desk from the field an hour at a time, and records both sides.
+import json { Json }
+import ./calendar { run_hours }
+import ./desk { Desk }
+import ./estimates { Estimate }
+import ./field { Field, FieldNumber }
+import ./fluids { Mix, Opening }
+import ./manifold { Test }
+import ./optimum { Limits }
+import ./wells { Well, well_count }
+import ./plan
+import ./plant
+
+// Everything that the engineer can tell the console to do.
+pub type Order =
+  | set_valve(Well, Opening)
+  | set_locked(Well, Bool)
+  | apply_advice
+  | start_test(Well)
+  | stop_test
+  | auto_valves(Bool)
+  | auto_tests(Bool)
+
+pub Order is Json
+
+// `believed` and `in_tank` are as they stood when the hour began.
+pub data Hour {
+  truth: List<Mix>,
+  believed: List<Mix>,
+  valves: List<Opening>,
+  in_tank: Test?,
+  limits: Limits,
+  measured: Mix,
+  sold: Size,
+}
+
+pub type Run {
+  pub readonly field: Field,
+  pub readonly desk: Desk,
+  pub readonly history: List<Hour> = [],
+  pub readonly has_auto_valves: Bool = false,
+  pub readonly has_auto_tests: Bool = false,
+}
+
+// The last shift set the valves by their old tests alone, without looking at the meters.
+pub fn Run.new(number: FieldNumber) -> Run {
+  site = Field(number)
+  handed_over = List.filled_by(well_count, i => {
+    age = site.handover_ages[i]
+    Estimate.handed_over(site.potentials(-age)[i], age)
+  })
+
+  unheld = List<Opening?>.filled(well_count, none)
+  valves = plan.recommend(handed_over.map(it => it.tested), site.limits(0), unheld).valves()
+  measured = fluids.combined_flow(fluids.streams(site.potentials(-1), valves))
+  Run { desk: Desk(handed_over, valves, site.limits(0), measured), field: site }
+}
+
+pub fn Run.hour(self) -> Size { @history.size }
+
+pub fn Run.is_over(self) -> Bool { @hour() >= run_hours }
+
+pub fn Run.sold(self) -> Int { @history.sum(it => it.sold) }
+
+pub fn Run.obey(edit self, order: Order) {
+  if @is_over() { return }
+  match order {
+    :set_valve(well, opening) => {
+      @desk.set_valve(well, opening)
+
+      // Otherwise the automatic valves would put it straight back.
+      if @has_auto_valves { @desk.set_locked(well, true) }
+    }
+    :set_locked(well, is_locked) => @desk.set_locked(well, is_locked)
+    :apply_advice => @desk.apply_advice(moves_held: true)
+    :start_test(well) => @desk.start_test(well)
+    :stop_test => @desk.stop_test()
+    :auto_valves(is_on) => @has_auto_valves = is_on
+    :auto_tests(is_on) => {
+      @has_auto_tests = is_on
+      @keep_tank_busy()
+    }
+  }
+
+  @follow_advice()
+}
+
+pub fn Run.pass_hour(edit self) {
+  if @is_over() { return }
+  hour = @hour()
+  truth = @field.potentials(hour)
+  measured = fluids.combined_flow(fluids.streams(truth, @desk.manifold.valves))
+  @history.push(Hour {
+    truth,
+    believed: @desk.potentials(),
+    valves: @desk.manifold.valves,
+    in_tank: @desk.manifold.test,
+    limits: @desk.limits,
+    measured,
+    sold: plant.saleable_oil(measured, @desk.limits),
+  })
+
+  @desk.pass_hour(
+    measured,
+    @field.limits(hour + 1),
+    it => @field.tank_reading(it.well, it.opening, hour),
+  )
+  if @is_over() { return }
+
+  // A test holds its valve for hours, so the valve is put right before the test begins.
+  @follow_advice()
+  @keep_tank_busy()
+}
+
+fn Run.follow_advice(edit self) {
+  if @has_auto_valves { @desk.apply_advice(moves_held: false) }
+}
+
+fn Run.keep_tank_busy(edit self) {
+  if not @has_auto_tests or @desk.manifold.test is not none { return }
+  best = @desk.prospects().first() else return
+  @desk.start_test(best.well)
+  @follow_advice()
+}
