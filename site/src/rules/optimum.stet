@@ -1,10 +1,19 @@
 // Finds the valve settings that give the most oil within a gas limit and a water limit. That's a
 // small linear program, which the simplex method solves. Nothing here is proved, so its answer is
 // only a proposal until plan.stet has checked it.
-import ./fluids { Mix }
+import ./fluids { Fluid, Mix }
 
 // What the platform can handle in an hour.
 pub data Limits { gas: Size, water: Size }
+
+// The platform can export all the oil that it makes.
+pub fn Limits.for_fluid(self, fluid: Fluid) -> Size? {
+  match fluid {
+    :oil => none
+    :gas => @gas
+    :water => @water
+  }
+}
 
 // How many barrels of oil one more unit of each limit would be worth.
 pub data Prices { gas: F64, water: F64 }
