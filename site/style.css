@@ -5,9 +5,13 @@
 
 :root {
   color-scheme: dark;
-  --background: #08111d;
-  --card: #101c2c;
-  --popover: #16243a;
+  --background: light-dark(#fff, #08111d);
+  --card: light-dark(#fff, #101c2c);
+  --popover: light-dark(#fff, #132134);
+  --secondary: light-dark(#eef1f5, #1b2b42);
+  --muted: light-dark(#eef1f5, #1a293f);
+  --accent: light-dark(#eef1f5, #1d2e46);
+  --muted-foreground: light-dark(#4d5b6e, #9db0c7);
   --border: #22334a;
   --radius: 0.55rem;
   --font-size: 0.9rem;
@@ -54,3 +58,17 @@ body { font-variant-numeric: tabular-nums; }
   letter-spacing: 0.07em;
   text-transform: uppercase;
 }
+
+.panel > header { display: flex; align-items: center; justify-content: space-between; gap: 0.5rem; }
+.switch { display: flex; align-items: center; gap: 0.4rem; color: var(--muted-foreground); font-size: 0.8rem; font-weight: 400; }
+
+main {
+  display: grid;
+  grid-template-areas: "meters aside" "wells aside";
+  grid-template-columns: minmax(0, 1fr) 20.5rem;
+  gap: var(--gutter);
+}
+
+main > .meters { grid-area: meters; }
+main > .wells { grid-area: wells; }
+main > aside { grid-area: aside; display: flex; flex-direction: column; gap: var(--gutter); }

@@ -1,8 +1,12 @@
 // Which Well to Open: a production console for an offshore platform. This file lays out the page.
+import widgets/dialog
+import widgets/toasts
 import widgets/tooltips
 import ./session
+import ./views/advice { TestAdvice, ValveAdvice }
 import ./views/clock
 import ./views/meters { Meters }
+import ./views/well_cards { WellCards }
 
 view Page() {
   <div class="console dark">
@@ -16,7 +20,16 @@ view Page() {
     </header>
     <main>
       <Meters/>
+      <WellCards/>
+      <aside aria-label="Advice">
+        if not session.run.is_over() {
+          <ValveAdvice/>
+          <TestAdvice/>
+        }
+      </aside>
     </main>
+    <dialog.ConfirmDialog/>
+    <toasts.ToastList/>
     <tooltips.Tooltips/>
   </div>
 }

@@ -1,4 +1,7 @@
 // The run in progress, and the clock that drives it.
+import widgets/dialog
+import widgets/toasts
+import ./rules/wells { Well }
 import ./rules/field { FieldNumber }
 import ./rules/run { Order, Run }
 
@@ -16,8 +19,38 @@ pub var speed = Speed.slow
 
 pub live desk = @run.desk
 pub live hour = @run.hour()
+pub live advice = @desk.advice()
 
-pub fn give(order: Order) { @run.obey(order) }
+pub fn give(order: Order) {
+  tests_before = @run.desk.tests.size
+  @run.obey(order)
+  for record in @run.desk.tests[tests_before..] {
+    if record.outcome == :spoiled {
+      toasts.show(
+        "{record.test.well.label}'s valve moved, so its test won't count.",
+        kind: :warning,
+      )
+    }
+  }
+}
+
+// This asks first if it would throw away hours that another well has spent in the tank.
+pub action start_test(well: Well) {
+  skip if running
+
+  if @desk.manifold.test is some(current) and current.started < @hour {
+    pause()
+    is_sure = await dialog.confirm(
+      "Stop {current.well.label}'s test?",
+      detail: "The tank holds one well at a time, and this test has {current.due() - @hour} h to go.",
+      accept: "Test {well.label} instead",
+      decline: "Let it finish",
+    )
+    if not is_sure { return }
+  }
+
+  give(:start_test(well))
+}
 
 pub fn set_speed(chosen: Speed) { @speed = chosen }
 

@@ -8,11 +8,16 @@ const trace_hours = 72
 
 live measured = session.desk.meters.measured
 
-live recent =
-  session.run.history[max(session.hour - trace_hours, 0)..].map(it => (it.measured, it.limits))
+live recent = session.run.history[max(session.hour - trace_hours, 0)..].map(hour => hour)
 
 // A reading is judged by the limits of the hour in which it was taken.
-live limits = @recent.last()?.1 else session.desk.limits
+live limits = @recent.last()?.limits else session.desk.limits
+
+live recent_limits = if @recent.is_empty() {
+  List.filled(1, @limits)
+} else {
+  @recent.map(it => it.limits)
+}
 
 pub view Meters() {
   <section class="meters" aria-label="Meters">
@@ -35,8 +40,8 @@ view Meter(fluid: Fluid) {
       }
     </div>
     <Trace
-      amounts={@recent.map(it => it.0.amount(fluid))}
-      ceilings={@recent.filter_map(it => it.1.for_fluid(fluid))}
+      amounts={@recent.map(it => it.measured.amount(fluid))}
+      ceilings={@recent_limits.filter_map(it => it.for_fluid(fluid))}
       latest={@amount}
     />
   </div>

@@ -1,0 +1,78 @@
+import test_tabs { BrowserTab, css, open_tab }
+
+with test_tabs
+
+fn valves(tab: BrowserTab) -> Text { tab.texts(css(".valve b")).join(" ") }
+
+fn headline(tab: BrowserTab) -> Text { tab.texts(css("#valve-advice .headline")).join("") }
+
+test "the advice says what it would gain, and applying it sets the valves" {
+  tab = open_tab("/")
+
+  // From the cards, the advised oil is 345 + 346 + 392 + 284 + 319, 5% of 289 and 10% of 264.
+  expect tab.texts(css(".forecast span")) == [
+    "As set", "1,553 bbl/h", "gas 90%", "water 104%",
+    "Advised", "1,726 bbl/h", "gas 99%", "water 99%",
+  ]
+  expect headline(tab) == "Move 3 valves to sell 173 bbl/h more."
+
+  tab.click("Apply the advice")
+  expect valves(tab) == "Shut 100% 100% 100% 100% 5% 100% 10%"
+  expect headline(tab) == "The valves are as advised." and tab.is_disabled("Apply the advice")
+}
+
+test "the suggested test can be started and stopped" {
+  tab = open_tab("/")
+  expect tab.texts(css("#test-advice .name")) == ["Heron", "Fulmar", "Auk"]
+  expect tab.texts(css("#test-advice .worth")) == ["+17 bbl/h", "+11 bbl/h", "+7 bbl/h"]
+  tab.click("Send Heron to the tank")
+  expect tab.texts(css("#well-heron .settling")) == ["12 h to settle"]
+  expect tab.texts(css("#test-advice .name")) == ["Fulmar", "Auk", "Eider"]
+  tab.click("Stop Heron's test")
+  expect tab.count(css(".settling")) == 0
+}
+
+test "applying the advice doesn't spoil a test" {
+  tab = open_tab("/")
+  tab.click("Test Fulmar")
+  tab.click("Apply the advice")
+  expect tab.value("Fulmar's valve") == "36" and tab.count(css("#well-fulmar .settling")) == 1
+}
+
+test "with automatic valves, one that's moved by hand stays put and the others make way" {
+  tab = open_tab("/")
+  tab.click("Automatic valves")
+  tab.type("Fulmar's valve", "100")
+  expect tab.attribute("Lock Fulmar's valve", "aria-pressed") == "true"
+  expect tab.value("Fulmar's valve") == "100" and tab.value("Eider's valve") != "100"
+  expect tab.count(css(".forecast .alarm")) == 0
+}
+
+test "automatic tests fill the tank at once, and again when it empties" {
+  tab = open_tab("/")
+  tab.click("Automatic tests")
+  for _ in 0..12 { tab.click("Run one hour") }
+  expect tab.texts(css("#well-heron .age")) == ["Just tested"] and tab.count(css(".settling")) == 1
+}
+
+test "when held valves break a limit, the advice says what it has to do about it" {
+  tab = open_tab("/")
+  for name in ["Brant", "Curlew", "Dunlin", "Eider", "Fulmar"] { tab.click("Lock {name}'s valve") }
+  tab.click("Test Gannet")
+  expect headline(tab)
+    == "The held valves alone break a limit, so Gannet has to close further. That spoils the test."
+  tab.click("Apply the advice")
+  expect tab.count(css(".forecast .alarm")) == 0 and tab.count(css(".settling")) == 0
+}
+
+test "with every valve shut and locked, there's no test to suggest" {
+  tab = open_tab("/")
+  for well in Well.all {
+    tab.type("{well.label}'s valve", "0")
+    tab.click("Lock {well.label}'s valve")
+  }
+
+  tab.click("Run one hour")
+  expect tab.is_visible("Every valve is locked too low for a test.")
+  expect tab.texts(css(".reading b")) == ["0", "0", "0"]
+}

@@ -1,0 +1,139 @@
+// A card for each well, with its estimate, its valve and its way into the test tank.
+import icons { Icon }
+import ../rules/calendar
+import ../rules/estimates { Estimate }
+import ../rules/fluids { Fluid, Opening }
+import ../rules/manifold { least_test_opening }
+import ../rules/wells { Well }
+import ../session
+import ./chart
+
+// A test is shown as stale after this long, and a drift from it is pointed out at this many
+// percent.
+const stale_hours = 120
+const notable_drift = 8
+
+// Every well's bars share one scale for each fluid, so that they can be compared.
+table full_bar(fluid: Fluid) -> Int {
+  :oil => 500
+  else => 1300
+}
+
+pub view WellCards() {
+  <section class="wells" aria-label="Wells">
+    for well in Well.all { <WellCard well={well}/> }
+  </section>
+}
+
+view WellCard(well: Well) {
+  live estimate = session.desk.estimates[Int(well)]
+  live age = @estimate.age(session.hour)
+
+  <article
+    class="well panel"
+    id="well-{well.name}"
+    class.testing={session.desk.manifold.is_testing(well)}
+  >
+    <header>
+      <h3>{well.label}</h3>
+      <p class="age" class.stale={@age >= stale_hours}>
+        if @age == 0 { "Just tested" } else { "Tested {calendar.span(@age)} ago" }
+      </p>
+    </header>
+    <dl>
+      for fluid in Fluid.all { <Rate estimate={@estimate} fluid={fluid}/> }
+    </dl>
+    <Valve well={well}/>
+    <TestButton well={well}/>
+  </article>
+}
+
+view Rate(estimate: Estimate, fluid: Fluid) {
+  live rate = estimate.potential.amount(fluid)
+  live tested = estimate.tested.amount(fluid)
+  live drift = (@rate - @tested) * 100 / max(@tested, 1)
+
+  <div
+    class="rate {fluid.name}"
+    data-tip="Fully open, it would make about {@rate} {fluid.unit}/h. Its last test found {@tested}."
+  >
+    <dt>
+      {fluid.label}
+      if @drift.abs() >= notable_drift {
+        <small>
+          if @drift > 0 { "+{@drift}%" } else { "−{-@drift}%" }
+        </small>
+      }
+    </dt>
+    <dd>{@rate.with_commas()}</dd>
+    <dd class="bar" aria-hidden="true">
+      <span style.width="{chart.percent(@rate, full_bar(fluid))}%"></span>
+      <i style.left="{chart.percent(@tested, full_bar(fluid))}%"></i>
+    </dd>
+  </div>
+}
+
+view Valve(well: Well) {
+  live opening = session.desk.manifold.opening(well)
+  live advised: Opening = session.advice.streams[Int(well)].opening
+  live is_locked = session.desk.locked.has(well)
+
+  <div class="valve">
+    <b>
+      if @opening == 0 { "Shut" } else { "{@opening}%" }
+    </b>
+    <button
+      class="ghost icon small"
+      aria-label="Lock {well.label}'s valve"
+      aria-pressed={@is_locked}
+      data-tip="The advice works around a locked valve."
+      disabled={session.run.is_over()}
+      on.click={session.give(:set_locked(well, not @is_locked))}
+    >
+      <Icon name={if @is_locked { icons.lock } else { icons.lock_open }}/>
+    </button>
+    <input
+      type="range"
+      min="0"
+      max="100"
+      aria-label="{well.label}'s valve"
+      disabled={session.run.is_over()}
+      value={@opening}
+      on.input={session.give(:set_valve(well, value))}
+    />
+    <p class="advised" class.differs={@advised != @opening}>
+      if @advised != @opening {
+        if @advised == 0 { "Advice: shut" } else { "Advice: {@advised}%" }
+      } else if session.desk.manifold.is_testing(well) {
+        "Keep it still"
+      } else if @is_locked {
+        "Locked"
+      } else {
+        "As advised"
+      }
+    </p>
+  </div>
+}
+
+view TestButton(well: Well) {
+  live opens = session.desk.manifold.opening(well) < least_test_opening
+
+  if session.desk.manifold.test is some(test) and test.well == well {
+    <p
+      class="settling"
+      style.--done="{chart.percent(session.hour - test.started, well.settling_hours)}%"
+    >
+      "{test.due() - session.hour} h to settle"
+    </p>
+  } else {
+    <button
+      class="small test"
+      aria-label="Test {well.label}"
+      data-tip={if @opens { some("This opens the valve to {least_test_opening}%.") } else { none }}
+      disabled={session.run.is_over()}
+      on.click={session.start_test(well)}
+    >
+      <Icon name={icons.flask_conical}/>"Test "<span class="muted">"{well.settling_hours} h"</span>
+    </button>
+  }
+}

@@ -1,0 +1,67 @@
+import test_tabs { css, open_tab, wait }
+
+with test_tabs
+
+test "a card shows its own well's estimate, test age, valve and advice" {
+  tab = open_tab("/")
+  expect tab.texts(css("#well-brant .rate > dd:not(.bar)")) == ["345", "734", "282"]
+  expect tab.texts(css("#well-brant .age")) == ["Tested 5 days ago"]
+  expect tab.texts(css(".valve b"))
+    == ["Shut", "67%", "100%", "100%", "100%", "36%", "100%", "Shut"]
+  expect tab.texts(css(".advised.differs")) == ["Advice: 100%", "Advice: 5%", "Advice: 10%"]
+
+  // Brant's test found 822 of gas. Its oil and water have moved too little to point out.
+  expect tab.texts(css("#well-brant dt small")) == ["−10%"]
+}
+
+test "a test counts once its well has settled" {
+  tab = open_tab("/")
+  tab.click("Test Curlew")
+  for _ in 0..7 { tab.click("Run one hour") }
+  expect tab.is_visible("1 h to settle")
+    and tab.texts(css("#well-curlew .age")) == ["Tested 4 days ago"]
+  tab.click("Run one hour")
+  expect tab.texts(css("#well-curlew .age")) == ["Just tested"] and tab.is_visible("Test Curlew")
+}
+
+test "moving the valve spoils the test, even if it's moved back" {
+  tab = open_tab("/")
+  tab.click("Test Curlew")
+  tab.click("Run one hour")
+  tab.type("Curlew's valve", "80")
+  tab.type("Curlew's valve", "100")
+  expect tab.count(css(".toast")) == 1
+  expect tab.is_visible("Curlew's valve moved, so its test won't count.")
+  for _ in 0..10 { tab.click("Run one hour") }
+  expect tab.texts(css("#well-curlew .age")) == ["Tested 5 days ago"]
+}
+
+test "a shut well is opened to 30% for its test" {
+  tab = open_tab("/")
+  tab.click("Test Auk")
+  expect tab.value("Auk's valve") == "30"
+    and tab.texts(css("#well-auk .advised")) == ["Keep it still"]
+}
+
+test "taking the tank from another well stops the clock and asks first" {
+  tab = open_tab("/")
+  tab.click("Test Eider")
+  tab.click("Run")
+  wait(600ms)
+  tab.click("Test Curlew")
+  wait(10s)
+  tab.click("Let it finish")
+  expect tab.texts(css(".settling")) == ["16 h to settle"]
+
+  tab.click("Test Curlew")
+  tab.click("Test Curlew instead")
+  expect tab.texts(css(".settling")) == ["8 h to settle"] and tab.is_visible("Test Eider")
+}
+
+test "the advice works around a locked valve" {
+  tab = open_tab("/")
+  tab.click("Lock Fulmar's valve")
+  expect tab.texts(css("#well-fulmar .advised")) == ["Locked"]
+  tab.click("Lock Fulmar's valve")
+  expect tab.texts(css("#well-fulmar .advised")) == ["Advice: 5%"]
+}
