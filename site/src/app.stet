@@ -5,6 +5,7 @@ import widgets/tooltips
 import ./session
 import ./views/advice { TestAdvice, ValveAdvice }
 import ./views/clock
+import ./views/log { ShiftLog }
 import ./views/meters { Meters }
 import ./views/well_cards { WellCards }
 
@@ -26,6 +27,7 @@ view Page() {
           <ValveAdvice/>
           <TestAdvice/>
         }
+        <ShiftLog/>
       </aside>
     </main>
     <dialog.ConfirmDialog/>

@@ -4,6 +4,7 @@ with test_tabs
 
 test "the clock moves four hours a second, and only while it's running" {
   tab = open_tab("/")
+  tab.click("Pause for news")
   wait(1s)
   expect tab.is_visible("Day 1, 00:00")
   tab.click("Run")

@@ -2,6 +2,7 @@
 import widgets/dialog
 import widgets/toasts
 import ./rules/wells { Well }
+import ./rules/news
 import ./rules/field { FieldNumber }
 import ./rules/run { Order, Run }
 
@@ -16,10 +17,12 @@ pub table Speed | label: Str | tick: Duration | hours_a_tick: Size {
 pub var run = Run(first_field)
 pub var is_running = false
 pub var speed = Speed.slow
+pub var pauses_for_news = true
 
 pub live desk = @run.desk
 pub live hour = @run.hour()
 pub live advice = @desk.advice()
+pub live news_items = news.so_far(@run)
 
 pub fn give(order: Order) {
   tests_before = @run.desk.tests.size
@@ -54,6 +57,8 @@ pub action start_test(well: Well) {
 
 pub fn set_speed(chosen: Speed) { @speed = chosen }
 
+pub fn set_pauses_for_news(pauses: Bool) { @pauses_for_news = pauses }
+
 pub fn toggle_clock() { @is_running = not @is_running and not @run.is_over() }
 
 pub fn pause() { @is_running = false }
@@ -65,7 +70,8 @@ pub fn step() {
 
 fn pass_hour() {
   @run.pass_hour()
-  if @run.is_over() { pause() }
+  has_news = @news_items.any(it => it.hour == @hour and it.needs_engineer(@run))
+  if @run.is_over() or (has_news and @pauses_for_news) { pause() }
 }
 
 task keep_time {

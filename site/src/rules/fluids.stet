@@ -25,6 +25,9 @@ pub fn Mix.plus(self, other: Mix) -> Mix {
   Mix { oil: @oil + other.oil, gas: @gas + other.gas, water: @water + other.water }
 }
 
+// The change from one amount to another, in whole percent, rounded toward zero.
+pub fn percent_change(from: Size, to: Size) -> Int { (to - from) * 100 / max(from, 1) }
+
 // How far a valve is open, in percent.
 pub type Opening = Int where 0 <= it <= 100
 

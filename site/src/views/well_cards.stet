@@ -51,7 +51,7 @@ view WellCard(well: Well) {
 view Rate(estimate: Estimate, fluid: Fluid) {
   live rate = estimate.potential.amount(fluid)
   live tested = estimate.tested.amount(fluid)
-  live drift = (@rate - @tested) * 100 / max(@tested, 1)
+  live drift = fluids.percent_change(@tested, @rate)
 
   <div
     class="rate {fluid.name}"

@@ -46,6 +46,7 @@ test "a shut well is opened to 30% for its test" {
 test "taking the tank from another well stops the clock and asks first" {
   tab = open_tab("/")
   tab.click("Test Eider")
+  tab.click("Pause for news")
   tab.click("Run")
   wait(600ms)
   tab.click("Test Curlew")

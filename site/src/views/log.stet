@@ -1,0 +1,57 @@
+// The news of the run, with what has just happened at the top.
+import icons { Icon }
+import ../rules/calendar
+import ../rules/news { Topic }
+import ../session
+
+const items_shown = 30
+
+pub view ShiftLog() {
+  live items = session.news_items[..min(session.news_items.size, items_shown)].map(item => item)
+
+  <section class="panel" id="log">
+    <header>
+      <h2>"Log"</h2>
+      <label class="switch">
+        "Pause for news"
+        <input
+          type="checkbox"
+          role="switch"
+          checked={session.pauses_for_news}
+          on.change={session.set_pauses_for_news(checked)}
+        />
+      </label>
+    </header>
+    <div class="scroller" role="log" tabindex="0" aria-label="Log">
+      if @items.is_empty() { <Welcome/> }
+      for i, item in @items key session.news_items.size - i {
+        <div class="item {item.topic.name}" class.fresh={item.hour == session.hour}>
+          <TopicIcon topic={item.topic}/>
+          <p>{item.text}</p>
+          <small>{calendar.stamp(item.hour)}</small>
+        </div>
+      }
+    </div>
+  </section>
+}
+
+view Welcome() {
+  <div class="welcome">
+    <p>"Sell all the oil you can in four weeks, without overloading the gas or water handling."</p>
+    <p>
+      "The meters only see the wells' combined flow, and the tests you've been handed are days old. Apply the advice, send a well to the tank, and press Run."
+    </p>
+  </div>
+}
+
+view TopicIcon(topic: Topic) {
+  <Icon
+    name={match topic {
+      :result => icons.flask_conical
+      :lost_test => icons.flask_conical_off
+      :overload => icons.triangle_alert
+      :maintenance => icons.wrench
+      :deck_report => icons.hard_hat
+    }}
+  />
+}
