@@ -64,11 +64,11 @@ body { font-variant-numeric: tabular-nums; }
 
 main {
   display: grid;
-  grid-template-areas: "meters aside" "wells aside";
+  grid-template-areas: "meters aside" "field aside";
   grid-template-columns: minmax(0, 1fr) 20.5rem;
   gap: var(--gutter);
 }
 
 main > .meters { grid-area: meters; }
-main > .wells { grid-area: wells; }
+main > .field { grid-area: field; }
 main > aside { grid-area: aside; display: flex; flex-direction: column; gap: var(--gutter); }

@@ -7,6 +7,7 @@ import ./views/advice { TestAdvice, ValveAdvice }
 import ./views/clock
 import ./views/log { ShiftLog }
 import ./views/meters { Meters }
+import ./views/platform { Platform }
 import ./views/well_cards { WellCards }
 
 view Page() {
@@ -21,7 +22,10 @@ view Page() {
     </header>
     <main>
       <Meters/>
-      <WellCards/>
+      <div class="field">
+        <Platform/>
+        <WellCards/>
+      </div>
       <aside aria-label="Advice">
         if not session.run.is_over() {
           <ValveAdvice/>

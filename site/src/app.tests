@@ -24,3 +24,10 @@ test "the meters show the combined flow, and what an overload spoils" {
   expect tab.texts(css(".meter .note"))
     == ["123 spoiled by overload", "241 under the limit of 2,350", "93 over the limit of 2,550"]
 }
+
+test "only the oil that isn't spoiled is counted as sold" {
+  tab = open_tab("/")
+  tab.click("Run one hour")
+  expect tab.texts(css(".meter.oil p")) == ["1,676 bbl/h", "125 spoiled by overload"]
+  expect tab.texts(css(".sold")) == ["1,551 bbl sold"]
+}

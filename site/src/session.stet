@@ -24,6 +24,9 @@ pub live hour = @run.hour()
 pub live advice = @desk.advice()
 pub live news_items = news.so_far(@run)
 
+// A reading is judged by the limits of the hour in which it was taken.
+pub live metered_limits = @run.history.last()?.limits else @desk.limits
+
 pub fn give(order: Order) {
   tests_before = @run.desk.tests.size
   @run.obey(order)

@@ -1,5 +1,7 @@
 .controls { display: flex; flex-wrap: wrap; align-items: center; gap: 0.5rem; }
 .time { margin: 0 0.5rem 0 0; font-size: 1.15rem; font-weight: 600; white-space: nowrap; }
+.sold { margin: 0 1rem 0 0; color: var(--muted-foreground); white-space: nowrap; }
+.sold b { color: var(--oil); font-size: 1.15rem; font-weight: 600; }
 .play { min-width: 6.2rem; }
 
 .timeline {

@@ -8,6 +8,7 @@ pub view Controls() {
   live is_over = session.run.is_over()
 
   <div class="controls">
+    <p class="sold"><b>{session.run.sold().with_commas()}</b>" bbl sold"</p>
     <p class="time" role="timer">
       if @is_over { "Run complete" } else { {calendar.stamp(session.hour)} }
     </p>

@@ -6,7 +6,7 @@ p { margin: 0; color: var(--muted-foreground); white-space: nowrap; }
 .note { font-size: 0.8rem; }
 .note.alarm { color: var(--alarm); }
 
-svg { flex: 0 1 9.5rem; min-width: 0; overflow: visible; }
+svg { flex: 0 1 9.5rem; border-radius: 0.3rem; background: #00000026; min-width: 0; overflow: visible; }
 polyline { fill: none; stroke-linejoin: round; }
 .trace { stroke: var(--fluid); stroke-width: 2; }
 .limit { stroke: var(--alarm); stroke-dasharray: 3 3; opacity: 0.8; }

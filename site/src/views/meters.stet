@@ -9,9 +9,7 @@ const trace_hours = 72
 live measured = session.desk.meters.measured
 
 live recent = session.run.history[max(session.hour - trace_hours, 0)..].map(hour => hour)
-
-// A reading is judged by the limits of the hour in which it was taken.
-live limits = @recent.last()?.limits else session.desk.limits
+live limits = session.metered_limits
 
 live recent_limits = if @recent.is_empty() {
   List.filled(1, @limits)

@@ -1,5 +1,5 @@
 .wells { display: grid; grid-template-columns: repeat(8, minmax(0, 1fr)); gap: 0.4rem; }
-.well { display: grid; gap: 0.6rem; padding: 0.6rem; }
+.well { display: grid; grid-template-columns: minmax(0, 1fr); gap: 0.6rem; padding: 0.6rem; }
 .well.testing { border-color: var(--advice); box-shadow: 0 0 1rem #4fe0b022; }
 h3, p, dl, dd { margin: 0; }
 h3 { font-size: 1rem; line-height: 1.3; }
@@ -19,8 +19,13 @@ dt small { margin-left: 0.25rem; color: var(--fluid); font-size: 0.68rem; }
 .valve button { color: var(--muted-foreground); }
 .valve button[aria-pressed="true"] { color: var(--oil); }
 .valve input, .advised { grid-column: 1 / -1; }
-.valve input { width: 100%; min-width: 0; margin: 0; --primary: #c3d2e6; --primary-text: #c3d2e6; }
 .advised.differs { color: var(--advice); font-weight: 600; }
+
+input { width: 100%; min-width: 0; margin: 0; --track: linear-gradient(90deg, #c3d2e6 var(--open), #ffffff22 var(--open)); }
+input::-webkit-slider-runnable-track { background: var(--track); }
+input::-moz-range-track { background: var(--track); }
+input::-webkit-slider-thumb { border-image: none; background: #e6eefb; }
+input::-moz-range-thumb { background: #e6eefb; }
 
 .test, .settling { height: 2rem; min-height: 0; padding-inline: 0.3rem; white-space: nowrap; }
 

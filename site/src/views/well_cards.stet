@@ -34,12 +34,12 @@ view WellCard(well: Well) {
     id="well-{well.name}"
     class.testing={session.desk.manifold.is_testing(well)}
   >
-    <header>
+    <div>
       <h3>{well.label}</h3>
       <p class="age" class.stale={@age >= stale_hours}>
         if @age == 0 { "Just tested" } else { "Tested {calendar.span(@age)} ago" }
       </p>
-    </header>
+    </div>
     <dl>
       for fluid in Fluid.all { <Rate estimate={@estimate} fluid={fluid}/> }
     </dl>
@@ -98,6 +98,7 @@ view Valve(well: Well) {
       max="100"
       aria-label="{well.label}'s valve"
       disabled={session.run.is_over()}
+      style.--open="{@opening}%"
       value={@opening}
       on.input={session.give(:set_valve(well, value))}
     />
