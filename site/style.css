@@ -64,11 +64,21 @@ body { font-variant-numeric: tabular-nums; }
 
 main {
   display: grid;
-  grid-template-areas: "meters aside" "field aside";
+  grid-template-areas: "meters aside" "field aside" "records records";
   grid-template-columns: minmax(0, 1fr) 20.5rem;
   gap: var(--gutter);
 }
 
 main > .meters { grid-area: meters; }
+main > .records { grid-area: records; padding-top: 0.3rem; }
 main > .field { grid-area: field; }
 main > aside { grid-area: aside; display: flex; flex-direction: column; gap: var(--gutter); }
+
+/* A record has its explanation on the left, and its table or chart on the right. */
+.with-notes { display: grid; grid-template-columns: 17rem minmax(0, 1fr); align-items: start; gap: 1rem 2rem; }
+.notes { display: grid; justify-items: start; gap: 0.8rem; }
+.notes p { margin: 0; color: var(--muted-foreground); }
+.totals { display: grid; gap: 0.3rem; width: 100%; margin: 0; }
+.totals div { display: flex; align-items: baseline; justify-content: space-between; }
+.totals dt { color: var(--fluid); }
+.totals dd { margin: 0; font-size: 1.1rem; font-weight: 600; }

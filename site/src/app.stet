@@ -8,6 +8,7 @@ import ./views/clock
 import ./views/log { ShiftLog }
 import ./views/meters { Meters }
 import ./views/platform { Platform }
+import ./views/records { Records }
 import ./views/well_cards { WellCards }
 
 view Page() {
@@ -33,6 +34,7 @@ view Page() {
         }
         <ShiftLog/>
       </aside>
+      <Records/>
     </main>
     <dialog.ConfirmDialog/>
     <toasts.ToastList/>

@@ -1,0 +1,31 @@
+// The tabs under the console, which look back over the run.
+import widgets/tabs
+import ./allocation_table { AllocationTable }
+import ./test_table { TestTable }
+
+pub table Tab | label: Str {
+  allocation  | "Who made what"
+  tests       | "Tests"
+}
+
+var selected = Tab.allocation
+
+pub view Records() {
+  <section class="records panel" id="records" aria-label="Records">
+    <tabs.Tabs
+      id="record-tabs"
+      aria-label="Records"
+      items={Tab.all}
+      selected={@selected}
+      on.select={@selected = value}
+    >
+      view label(tab) { {tab.label} }
+    </tabs.Tabs>
+    <tabs.Panel id="record-tabs">
+      match @selected {
+        :allocation => <AllocationTable/>
+        :tests => <TestTable/>
+      }
+    </tabs.Panel>
+  </section>
+}
