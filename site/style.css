@@ -75,7 +75,9 @@ main > .field { grid-area: field; }
 main > aside { grid-area: aside; display: flex; flex-direction: column; gap: var(--gutter); }
 
 /* A record has its explanation on the left, and its table or chart on the right. */
-.with-notes { display: grid; grid-template-columns: 17rem minmax(0, 1fr); align-items: start; gap: 1rem 2rem; }
+.with-notes { display: grid; grid-template-columns: 18.5rem minmax(0, 1fr); align-items: start; gap: 1rem 2rem; padding-top: 1rem; }
+.with-notes table, .with-notes :is(th, td) { background: var(--card); }
+.with-notes :is(th, td) { height: 2.1rem; padding-block: 0.2rem; }
 .notes { display: grid; justify-items: start; gap: 0.8rem; }
 .notes p { margin: 0; color: var(--muted-foreground); }
 .totals { display: grid; gap: 0.3rem; width: 100%; margin: 0; }

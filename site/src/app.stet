@@ -5,6 +5,7 @@ import widgets/tooltips
 import ./session
 import ./views/advice { TestAdvice, ValveAdvice }
 import ./views/clock
+import ./views/debrief { FinalReport, WeekReport }
 import ./views/log { ShiftLog }
 import ./views/meters { Meters }
 import ./views/platform { Platform }
@@ -36,6 +37,9 @@ view Page() {
       </aside>
       <Records/>
     </main>
+    if session.reported_week is some(week) {
+      if session.run.is_over() { <FinalReport/> } else { <WeekReport week={week}/> }
+    }
     <dialog.ConfirmDialog/>
     <toasts.ToastList/>
     <tooltips.Tooltips/>

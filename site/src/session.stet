@@ -3,6 +3,9 @@ import widgets/dialog
 import widgets/toasts
 import ./rules/wells { Well }
 import ./rules/news
+import ./rules/calendar { week_hours }
+import ./rules/hindsight
+import ./rules/rivals { Rival }
 import ./rules/field { FieldNumber }
 import ./rules/run { Order, Run }
 
@@ -18,6 +21,13 @@ pub var run = Run(first_field)
 pub var is_running = false
 pub var speed = Speed.slow
 pub var pauses_for_news = true
+
+// These are slow to work out, so they're only brought up to date at the end of a week.
+pub var review = hindsight.review(first_field, [])
+pub var rival_sales: List<(Rival, Int)> = []
+
+// The week whose report is open.
+pub var reported_week: Int? = none
 
 pub live desk = @run.desk
 pub live hour = @run.hour()
@@ -72,10 +82,28 @@ pub fn step() {
 }
 
 fn pass_hour() {
+  if @run.is_over() { return }
   @run.pass_hour()
   has_news = @news_items.any(it => it.hour == @hour and it.needs_engineer(@run))
-  if @run.is_over() or (has_news and @pauses_for_news) { pause() }
+  if has_news and @pauses_for_news { pause() }
+
+  if @hour % week_hours == 0 {
+    pause()
+    look_back()
+    @reported_week = @hour / week_hours
+  }
 }
+
+fn look_back() {
+  @review = hindsight.review(@run.field.number, @run.history[..@hour - @hour % week_hours])
+  @rival_sales = if @run.is_over() {
+    Rival.all.map(it => (it, it.oil_sold(@run.field.number)))
+  } else {
+    []
+  }
+}
+
+pub fn close_report() { @reported_week = none }
 
 task keep_time {
   run while @is_running

@@ -1,15 +1,16 @@
 // Looks back at a stretch of a run with the truth in hand, and says where the missing oil went.
-import ./fluids { Mix, Opening }
-import ./run { Hour }
-import ./wells { Well, well_count }
+import ./fluids { Opening }
+import ./field { FieldNumber }
+import ./run { Hour, Run }
+import ./wells { well_count }
 import ./optimum
 import ./plant
 import ./plan
 
-// Four figures for the oil, each a step further from perfect knowledge than the one before. They're
-// what the best settings would have sold, what the advice would have if no valve were held, what it
-// would have with the tested well's valve held, and what was really sold.
-pub data Tally { best: Int = 0, advised: Int = 0, around_tests: Int = 0, sold: Int = 0 }
+// `best` is the oil from the best settings with every well known, `followed` is what following the
+// advice would have sold, and `sold` is what really was. `given_up` is the part of the first gap
+// that the console knew it was giving up, to hold a valve still for a test.
+pub data Tally { best: Int, given_up: Int, followed: Int, sold: Int }
 
 pub table Cause | label: Str {
   estimates     | "Outdated estimates"
@@ -20,9 +21,9 @@ pub table Cause | label: Str {
 // A negative cost is a gain, as when the engineer guesses better than the console.
 pub fn Tally.cost(self, cause: Cause) -> Int {
   match cause {
-    :estimates => @best - @advised
-    :testing => @advised - @around_tests
-    :engineer => @around_tests - @sold
+    :estimates => @best - @followed - @given_up
+    :testing => @given_up
+    :engineer => @followed - @sold
   }
 }
 
@@ -34,30 +35,49 @@ pub proof fn every_missing_barrel_has_one_cause(tally: Tally) {
 pub fn total(tallies: [Tally]) -> Tally {
   Tally {
     best: tallies.sum(it => it.best),
-    advised: tallies.sum(it => it.advised),
-    around_tests: tallies.sum(it => it.around_tests),
+    given_up: tallies.sum(it => it.given_up),
+    followed: tallies.sum(it => it.followed),
     sold: tallies.sum(it => it.sold),
   }
 }
 
-// `days` has a Tally for each day. `misjudged` has, for each well, the part of the estimates' cost
-// that came from advising the wrong opening for it.
+// `days` has a Tally for each day. `misjudged` has, for each well, the oil that following the
+// advice would have lost by having that well at the wrong opening.
 pub data Review { days: List<Tally>, misjudged: List<Int> }
 
-pub fn review(hours: [Hour]) -> Review {
+pub fn review(number: FieldNumber, played: [Hour]) -> Review {
+  compare(played, with_advice_followed(number, played))
+}
+
+// Runs the field again on automatic valves, with the same tests at the same times. Advice that was
+// ignored can't be judged as it stood, since the meters would have corrected it within the hour.
+fn with_advice_followed(number: FieldNumber, played: [Hour]) -> List<Hour> {
+  var twin = Run(number)
+  twin.obey(:auto_valves(true))
+  for hour in played {
+    if hour.in_tank?.started != twin.desk.manifold.test?.started {
+      twin.obey(:stop_test)
+      if hour.in_tank is some(test) { twin.obey(:start_test(test.well)) }
+    }
+
+    twin.pass_hour()
+  }
+
+  twin.history
+}
+
+fn compare(played: [Hour], guided: [Hour]) -> Review {
   var tallies = List<Tally>(), misjudged = List.filled(well_count, 0.0)
-  for hour in hours {
-    best = optimum.solve(hour.truth, hour.limits)
-    advice = advice_in(hour, holds_tested: false)
-    tallies.push(Tally {
-      best: best.oil.round().to_int_clamped(),
-      advised: plant.sales(hour.truth, advice, hour.limits),
-      around_tests: plant.sales(hour.truth, advice_in(hour, holds_tested: true), hour.limits),
-      sold: hour.sold,
-    })
+  for i, hour in guided {
+    perfect = optimum.solve(hour.truth, hour.limits)
+    best = perfect.oil.round().to_int_clamped()
+
+    // Where a held valve turned out to be lucky, it can't have cost more than went missing.
+    given_up = min(expected_cost_of_test(hour), best - hour.sold)
+    tallies.push(Tally { best, given_up, followed: hour.sold, sold: played[i].sold })
 
     for well, truth in hour.truth {
-      misjudged[well] += regret(best.prices.margin(truth), advice[well])
+      misjudged[well] += regret(perfect.prices.margin(truth), hour.valves[well])
     }
   }
 
@@ -67,12 +87,11 @@ pub fn review(hours: [Hour]) -> Review {
   }
 }
 
-fn advice_in(hour: Hour, holds_tested: Bool) -> List<Opening> {
-  held = Well.all.map(well => {
-    if holds_tested and hour.in_tank?.well == well { some(hour.valves[Int(well)]) } else { none }
-  })
-
-  plan.recommend(hour.believed, hour.limits, held).valves()
+// How much more the console would have expected to sell with no valve held.
+fn expected_cost_of_test(hour: Hour) -> Int {
+  if hour.in_tank is none { return 0 }
+  unheld = plan.recommend(hour.believed, hour.limits, List<Opening?>.filled(well_count, none))
+  max(unheld.flow().oil - plant.sales(hour.believed, hour.valves, hour.limits), 0)
 }
 
 // The oil that's lost by opening a well that doesn't earn its handling, or shutting one that does.

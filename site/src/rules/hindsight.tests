@@ -1,52 +1,70 @@
+import ./fluids { Mix }
 import ./manifold { Test }
 import ./optimum { Limits }
-import ./run { Run }
-import ./field
+import ./run { Order }
 
 fn wells_making(auk: Mix, brant: Mix) -> List<Mix> { [auk, brant] + List.filled(6, Mix {}) }
 
-// Auk is thought to be the better well, but its oil has halved. There's room for one of the two.
-fn mistaken_hour(auk: Opening, brant: Opening, sold: Size, in_tank: Test? = none) -> Hour {
-  brant_rate = Mix { oil: 300, water: 1000 }
+// Auk is thought to be the better well, but its oil has halved. There's room for one of the two, so
+// the advice is Auk at 99%. That sells 198 barrels, where Brant would have sold 300.
+fn mistaken_hour(sold: Size) -> Hour {
+  brant = Mix { oil: 300, water: 1000 }
   Hour {
-    truth: wells_making(Mix { oil: 200, water: 1000 }, brant_rate),
-    believed: wells_making(Mix { oil: 400, water: 1000 }, brant_rate),
-    valves: [auk, brant, 0, 0, 0, 0, 0, 0],
-    in_tank,
+    truth: wells_making(Mix { oil: 200, water: 1000 }, brant),
+    believed: wells_making(Mix { oil: 400, water: 1000 }, brant),
+    valves: [99, 0, 0, 0, 0, 0, 0, 0],
+    in_tank: none,
     limits: Limits { gas: 100, water: 1000 },
     measured: Mix {},
     sold,
   }
 }
 
-fn costs(hours: [Hour]) -> List<Int> { Cause.all.map(it => total(review(hours).days).cost(it)) }
+fn costs(looked_back: Review) -> List<Int> { Cause.all.map(it => total(looked_back.days).cost(it)) }
 
 test "following mistaken advice is all the estimates' cost" {
-  // The advice is Auk at 99%, which sells 198 barrels where Brant would have sold 300.
-  expect costs([mistaken_hour(99, 0, 198)]) == [102, 0, 0]
+  expect costs(compare([mistaken_hour(198)], [mistaken_hour(198)])) == [102, 0, 0]
 }
 
 test "an engineer who guesses right wins back what the estimates cost" {
-  expect costs([mistaken_hour(0, 100, 300)]) == [102, 0, -102]
+  expect costs(compare([mistaken_hour(300)], [mistaken_hour(198)])) == [102, 0, -102]
 }
 
-test "what a test's valve changes is put down to testing" {
-  // With Brant held at 30%, the advice is Auk at 69%. That sells 90 + 138.
-  brant_test = Test { well: :brant, started: 0, opening: 30 }
-  expect costs([mistaken_hour(0, 30, 90, in_tank: brant_test)]) == [102, -30, 138]
+test "what the console expected to give up for a test is put down to testing" {
+  // With Brant held at 30%, Auk gets 69%. That's expected to sell 366 and not 396, and sells 228.
+  testing = Hour {
+    ..mistaken_hour(228),
+    valves: [69, 30, 0, 0, 0, 0, 0, 0],
+    in_tank: Test { well: :brant, started: 0, opening: 30 },
+  }
+
+  expect costs(compare([mistaken_hour(90)], [testing])) == [42, 30, 138]
 }
 
 test "hours are added up by day, and the cost is pinned on the misjudged well" {
-  wider = Hour { ..mistaken_hour(0, 0, 0), limits: Limits { gas: 100, water: 1200 } }
-  looked_back = review(List.filled(30, wider))
+  wider = List.filled(30, Hour {
+    ..mistaken_hour(0),
+    valves: [100, 18, 0, 0, 0, 0, 0, 0],
+    limits: Limits { gas: 100, water: 1200 },
+  })
+
+  looked_back = compare(wider, wider)
   expect looked_back.days.map(it => it.best) == [340 * 24, 340 * 6]
 
   // Brant was advised at 18%, and each hour it could have made 100 barrels more than Auk did.
   expect looked_back.misjudged == [0, 82 * 30, 0, 0, 0, 0, 0, 0]
 }
 
+test "an engineer who does nothing isn't credited for advice that was never corrected" {
+  var idle = Run(8)
+  for _ in 0..168 { idle.pass_hour() }
+  [estimates, testing, engineer] =
+    costs(review(8, idle.history)) else panic("there are three causes")
+  expect testing == 0 and engineer > estimates > 0
+}
+
 test "on automatic, nothing is put down to the engineer, and nothing beats the best" (
-  number: field.FieldNumber,
+  number: FieldNumber,
 ) {
   var trial = Run(number)
   trial.obey(:auto_valves(true))
@@ -54,10 +72,26 @@ test "on automatic, nothing is put down to the engineer, and nothing beats the b
   for _ in 0..48 { trial.pass_hour() }
 
   for hour in trial.history {
-    tally = total(review([hour]).days)
-    expect tally.cost(:engineer) == 0 and tally.best >= max(tally.sold, tally.advised)
+    tally = total(compare([hour], [hour]).days)
+    expect tally.best >= tally.sold and Cause.all.all(it => tally.cost(it) >= 0)
   }
 
-  whole = review(trial.history)
-  expect whole.misjudged.sum() <= total(whole.days).cost(:estimates)
+  whole = review(number, trial.history)
+  expect whole.days.all(it => it.cost(:engineer) == 0)
+  expect whole.misjudged.sum() <= whole.days.sum(it => it.best - it.followed)
+}
+
+test "the run that follows the advice has the same tests" (
+  number: FieldNumber,
+  moves: List<(Order, u8)>,
+) {
+  var trial = Run(number)
+  for (order, hours) in moves[..min(moves.size, 12)] {
+    trial.obey(order)
+    for _ in 0..hours % 12 { trial.pass_hour() }
+  }
+
+  expect with_advice_followed(number, trial.history)
+      .map(it => (it.in_tank?.well, it.in_tank?.started))
+    == trial.history.map(it => (it.in_tank?.well, it.in_tank?.started))
 }

@@ -1,11 +1,13 @@
 // The tabs under the console, which look back over the run.
 import widgets/tabs
 import ./allocation_table { AllocationTable }
+import ./debrief { Hindsight }
 import ./test_table { TestTable }
 
 pub table Tab | label: Str {
   allocation  | "Who made what"
   tests       | "Tests"
+  hindsight   | "Hindsight"
 }
 
 var selected = Tab.allocation
@@ -25,6 +27,7 @@ pub view Records() {
       match @selected {
         :allocation => <AllocationTable/>
         :tests => <TestTable/>
+        :hindsight => <Hindsight/>
       }
     </tabs.Panel>
   </section>

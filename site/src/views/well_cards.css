@@ -19,13 +19,8 @@ dt small { margin-left: 0.25rem; color: var(--fluid); font-size: 0.68rem; }
 .valve button { color: var(--muted-foreground); }
 .valve button[aria-pressed="true"] { color: var(--oil); }
 .valve input, .advised { grid-column: 1 / -1; }
+.valve input { width: 100%; min-width: 0; margin: 0; }
 .advised.differs { color: var(--advice); font-weight: 600; }
-
-input { width: 100%; min-width: 0; margin: 0; --track: linear-gradient(90deg, #c3d2e6 var(--open), #ffffff22 var(--open)); }
-input::-webkit-slider-runnable-track { background: var(--track); }
-input::-moz-range-track { background: var(--track); }
-input::-webkit-slider-thumb { border-image: none; background: #e6eefb; }
-input::-moz-range-thumb { background: #e6eefb; }
 
 .test, .settling { height: 2rem; min-height: 0; padding-inline: 0.3rem; white-space: nowrap; }
 

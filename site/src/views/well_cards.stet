@@ -16,7 +16,7 @@ const notable_drift = 8
 // Every well's bars share one scale for each fluid, so that they can be compared.
 table full_bar(fluid: Fluid) -> Int {
   :oil => 500
-  else => 1300
+  else => 1600
 }
 
 pub view WellCards() {
@@ -98,7 +98,6 @@ view Valve(well: Well) {
       max="100"
       aria-label="{well.label}'s valve"
       disabled={session.run.is_over()}
-      style.--open="{@opening}%"
       value={@opening}
       on.input={session.give(:set_valve(well, value))}
     />

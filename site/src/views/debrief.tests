@@ -1,0 +1,92 @@
+import test_tabs { BrowserTab, becomes_true, css, open_tab, wait }
+import ../rules/field { Field }
+import ../rules/optimum
+
+with test_tabs
+
+fn finish_week(tab: BrowserTab) {
+  tab.click("Run")
+  wait(6s)
+}
+
+fn without_stops(is_automatic: Bool) -> BrowserTab {
+  tab = open_tab("/")
+  tab.click("Pause for news")
+  tab.click("9×")
+  if is_automatic {
+    tab.click("Automatic valves")
+    tab.click("Automatic tests")
+  }
+
+  tab
+}
+
+fn numbers(tab: BrowserTab, selector: Str) -> List<Int> {
+  tab.texts(css(selector)).map(text => {
+    text.cut(' ').0.replace(",", "").replace("−", "-").to_int() else panic("{text} isn't a number")
+  })
+}
+
+fn best_possible(from: Int, until: Int) -> Int {
+  site = Field(8)
+  List
+    .filled_by(until - from, i => {
+      optimum.solve(site.potentials(from + i), site.limits(from + i)).oil.round().to_int_clamped()
+    })
+    .sum()
+}
+
+test "there's no hindsight before the week is out" {
+  tab = open_tab("/")
+  tab.click("Run one hour")
+  tab.click("Hindsight")
+  expect tab.count(css(".empty")) == 1 and tab.count(css(".breakdown")) == 0
+}
+
+test "a week's report stops the clock, and accounts for every barrel of that week" {
+  set_time_limit(120s)
+  tab = without_stops(is_automatic: false)
+  finish_week(tab)
+  expect tab.is_visible("Day 8, 00:00")
+  first = numbers(tab, "dialog .breakdown dd")
+  expect first[0] == best_possible(0, 168) and first[..4].sum() == first[4]
+  expect numbers(tab, ".sold") == [first[4]] and numbers(tab, "dialog .cost") == [-first[1]]
+
+  // Nothing was tested, and the advice was ignored.
+  expect first[2] == 0 and first[3] < 0
+
+  tab.click("On to week 2")
+  finish_week(tab)
+  second = numbers(tab, "dialog .breakdown dd")
+  expect second[0] == best_possible(168, 336) and numbers(tab, ".sold") == [first[4] + second[4]]
+  expect numbers(tab, "dialog .day small") == [8, 9, 10, 11, 12, 13, 14]
+
+  tab.press("escape")
+  tab.click("Hindsight")
+  expect numbers(tab, "#hindsight .breakdown dd") == List.filled_by(5, i => first[i] + second[i])
+  expect tab.count(css("#misjudged")) == 0
+}
+
+test "a whole run on automatic ties with the console, and then the controls are off" {
+  set_time_limit(120s)
+  tab = without_stops(is_automatic: true)
+  for week in 2..=4 {
+    finish_week(tab)
+    tab.click("On to week {week}")
+  }
+
+  finish_week(tab)
+  [best, estimates, testing, engineer, sold] =
+    numbers(tab, "dialog .breakdown dd") else panic("five figures")
+  expect best == best_possible(0, 672) and engineer == 0
+  expect tab.texts(css("#standings dt"))
+    == ["You", "Testing what the console picks", "Testing each well in turn", "Never testing"]
+  expect numbers(tab, "#standings .barrels")[..2] == [best - sold, best - sold]
+
+  tab.press("escape")
+  expect tab.is_visible("Run complete")
+  expect ["Run", "Run one hour", "Auk's valve", "Test Auk"].all(it => tab.is_disabled(it))
+  tab.click("Hindsight")
+  expect numbers(tab, "#misjudged .barrels").sum() == -estimates - testing
+  expect numbers(tab, "#misjudged .barrels").all(it => it >= 0)
+}
