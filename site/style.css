@@ -70,7 +70,7 @@ main {
 }
 
 main > .meters { grid-area: meters; }
-main > .records { grid-area: records; padding-top: 0.3rem; }
+main > .records { grid-area: records; scroll-margin-top: 6.5rem; padding-top: 0.3rem; }
 main > .field { grid-area: field; }
 main > aside { grid-area: aside; display: flex; flex-direction: column; gap: var(--gutter); }
 

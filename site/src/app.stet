@@ -12,6 +12,16 @@ import ./views/platform { Platform }
 import ./views/records { Records }
 import ./views/well_cards { WellCards }
 
+action show_wells() {
+  skip if running
+
+  session.close_report()
+
+  // Closing the dialog gives the focus back, which would undo an earlier scroll.
+  await next_draw()
+  records.show(:history)
+}
+
 view Page() {
   <div class="console dark">
     <header class="top">
@@ -38,7 +48,11 @@ view Page() {
       <Records/>
     </main>
     if session.reported_week is some(week) {
-      if session.run.is_over() { <FinalReport/> } else { <WeekReport week={week}/> }
+      if session.run.is_over() {
+        <FinalReport on.show_wells={show_wells()}/>
+      } else {
+        <WeekReport week={week}/>
+      }
     }
     <dialog.ConfirmDialog/>
     <toasts.ToastList/>

@@ -32,7 +32,7 @@ pub view WeekReport(week: Int) {
   </dialog.Dialog>
 }
 
-pub view FinalReport() {
+pub view FinalReport(on.show_wells) {
   <dialog.Dialog class="report" aria-label="The run in hindsight" on.close={session.close_report()}>
     <h2>"Four weeks on field {session.run.field.number}, in hindsight"</h2>
     <div class="pair">
@@ -42,7 +42,10 @@ pub view FinalReport() {
     <DailyLosses days={session.review.days} first_day={1}/>
     <Standings/>
     <footer>
-      <button class="primary" autofocus on.click={session.close_report()}>"Close"</button>
+      <button on.click={session.close_report()}>"Close"</button>
+      <button class="primary" autofocus on.click={on.show_wells()}>
+        "See what the wells really did"
+      </button>
     </footer>
   </dialog.Dialog>
 }

@@ -83,7 +83,14 @@ test "a whole run on automatic ties with the console, and then the controls are 
     == ["You", "Testing what the console picks", "Testing each well in turn", "Never testing"]
   expect numbers(tab, "#standings .barrels")[..2] == [best - sold, best - sold]
 
-  tab.press("escape")
+  // Heron's gas doubled before the run, so it starts near 1,100 where the estimate has 581.
+  tab.click("See what the wells really did")
+  tab.click("Heron")
+  expect tab.texts(css(".upsets li"))[0] == "Gas broke in before you came."
+  expect tab.texts(css(".plot.gas p")) == ["Gas 0 to 1,400 Mscf/h"]
+  expect (tab.attribute(css(".plot.gas .truth"), "points") else "").contains(" 8,21.7 ")
+  expect (tab.attribute(css(".plot.gas .estimate"), "points") else "").starts_with("0,58.5 ")
+
   expect tab.is_visible("Run complete")
   expect ["Run", "Run one hour", "Auk's valve", "Test Auk"].all(it => tab.is_disabled(it))
   tab.click("Hindsight")
