@@ -1,4 +1,5 @@
 // Which Well to Open: a production console for an offshore platform. This file lays out the page.
+import icons { Icon }
 import widgets/dialog
 import widgets/toasts
 import widgets/tooltips
@@ -8,9 +9,19 @@ import ./views/clock
 import ./views/debrief { FinalReport, WeekReport }
 import ./views/log { ShiftLog }
 import ./views/meters { Meters }
+import ./views/new_run { NewRun }
 import ./views/platform { Platform }
 import ./views/records { Records }
 import ./views/well_cards { WellCards }
+
+type Popup = new_run
+
+var popup: Popup? = none
+
+fn open(chosen: Popup) {
+  session.pause()
+  @popup = chosen
+}
 
 action show_wells() {
   skip if running
@@ -30,6 +41,11 @@ view Page() {
         <p>"Field {session.run.field.number} · eight wells, one test tank"</p>
       </hgroup>
       <clock.Controls/>
+      <div class="tools">
+        <button class="ghost" on.click={open(:new_run)}>
+          <Icon name={icons.rotate_ccw}/>"New run"
+        </button>
+      </div>
       <clock.Timeline/>
     </header>
     <main>
@@ -54,6 +70,7 @@ view Page() {
         <WeekReport week={week}/>
       }
     }
+    if @popup == Popup.new_run { <NewRun on.close={@popup = none}/> }
     <dialog.ConfirmDialog/>
     <toasts.ToastList/>
     <tooltips.Tooltips/>

@@ -1,13 +1,15 @@
-// The run in progress, and the clock that drives it.
+// The run in progress, the clock that drives it, and the copy that's kept in the browser.
+import storage
 import widgets/dialog
 import widgets/toasts
-import ./rules/wells { Well }
-import ./rules/news
 import ./rules/calendar { week_hours }
-import ./rules/hindsight
-import ./rules/rivals { Rival }
 import ./rules/field { FieldNumber }
+import ./rules/hindsight
+import ./rules/journal { Entry, Journal }
+import ./rules/news
+import ./rules/rivals { Rival }
 import ./rules/run { Order, Run }
+import ./rules/wells { Well }
 
 const first_field: FieldNumber = 8
 
@@ -18,6 +20,11 @@ pub table Speed | label: Str | tick: Duration | hours_a_tick: Size {
 }
 
 pub var run = Run(first_field)
+var entries: List<Entry> = []
+
+live saved =
+  storage.slot("run", Journal { field: first_field }, on.outside_change: follow_other_tab())
+
 pub var is_running = false
 pub var speed = Speed.slow
 pub var pauses_for_news = true
@@ -40,6 +47,9 @@ pub live metered_limits = @run.history.last()?.limits else @desk.limits
 pub fn give(order: Order) {
   tests_before = @run.desk.tests.size
   @run.obey(order)
+  @entries.push(Entry { hour: @hour, order })
+  save()
+
   for record in @run.desk.tests[tests_before..] {
     if record.outcome == :spoiled {
       toasts.show(
@@ -84,6 +94,8 @@ pub fn step() {
 fn pass_hour() {
   if @run.is_over() { return }
   @run.pass_hour()
+  save()
+
   has_news = @news_items.any(it => it.hour == @hour and it.needs_engineer(@run))
   if has_news and @pauses_for_news { pause() }
 
@@ -114,4 +126,32 @@ task keep_time {
       if @is_running { pass_hour() }
     }
   }
+}
+
+pub fn start_over(number: FieldNumber) {
+  resume(Journal { field: number })
+  save()
+}
+
+fn save() {
+  @saved.set(Journal { field: @run.field.number, entries: @entries, hour: @hour })
+}
+
+fn resume(kept: Journal) {
+  pause()
+  close_report()
+  @run = kept.replay()
+  @entries = kept.entries
+  look_back()
+}
+
+task resume_saved_run { resume(@saved.value) }
+
+// A tab that's running saves many times a second, which is too often to replay.
+action follow_other_tab() {
+  skip if running
+
+  pause()
+  await sleep(300ms)
+  resume(@saved.value)
 }

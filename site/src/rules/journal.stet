@@ -1,0 +1,40 @@
+// A run in the form that's saved. The field's number decides everything but the engineer's orders,
+// so those are all that has to be kept.
+import json { Json }
+import ./calendar { run_hours }
+import ./field { FieldNumber }
+import ./run { Order, Run }
+
+pub type RunHour = Int where 0 <= it <= run_hours
+
+pub data Entry { hour: RunHour, order: Order }
+pub Entry is Json
+
+pub data Journal { field: FieldNumber, entries: List<Entry> = [], hour: RunHour = 0 }
+pub Journal is Json
+
+pub fn Journal.replay(self) -> Run {
+  var replayed = Run(@field)
+  for entry in @entries {
+    while replayed.hour() < entry.hour { replayed.pass_hour() }
+    replayed.obey(entry.order)
+  }
+
+  while replayed.hour() < @hour { replayed.pass_hour() }
+  replayed
+}
+
+test "a journal that's saved and read back gives the same run" (
+  number: FieldNumber,
+  moves: List<(Order, u8)>,
+) {
+  var played = Run(number), kept = Journal { field: number }
+  for (order, hours) in moves[..min(moves.size, 12)] {
+    played.obey(order)
+    kept.entries.push(Entry { hour: played.hour(), order })
+    for _ in 0..hours % 12 { played.pass_hour() }
+  }
+
+  kept.hour = played.hour()
+  expect json.decode<Journal>(json.encode(kept)).replay() == played
+}
