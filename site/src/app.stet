@@ -3,10 +3,12 @@ import icons { Icon }
 import widgets/dialog
 import widgets/toasts
 import widgets/tooltips
+import ./commands
 import ./session
 import ./views/advice { TestAdvice, ValveAdvice }
 import ./views/clock
 import ./views/debrief { FinalReport, WeekReport }
+import ./views/help { Help }
 import ./views/log { ShiftLog }
 import ./views/meters { Meters }
 import ./views/new_run { NewRun }
@@ -14,7 +16,7 @@ import ./views/platform { Platform }
 import ./views/records { Records }
 import ./views/well_cards { WellCards }
 
-type Popup = new_run
+type Popup = new_run | help
 
 var popup: Popup? = none
 
@@ -34,7 +36,7 @@ action show_wells() {
 }
 
 view Page() {
-  <div class="console dark">
+  <div class="console dark" on.keydown={commands.hear(event)}>
     <header class="top">
       <hgroup>
         <h1>"Which Well to Open"</h1>
@@ -42,6 +44,9 @@ view Page() {
       </hgroup>
       <clock.Controls/>
       <div class="tools">
+        <button class="ghost" on.click={open(:help)}>
+          <Icon name={icons.circle_question_mark}/>"Help"
+        </button>
         <button class="ghost" on.click={open(:new_run)}>
           <Icon name={icons.rotate_ccw}/>"New run"
         </button>
@@ -71,6 +76,7 @@ view Page() {
       }
     }
     if @popup == Popup.new_run { <NewRun on.close={@popup = none}/> }
+    if @popup == Popup.help { <Help on.close={@popup = none}/> }
     <dialog.ConfirmDialog/>
     <toasts.ToastList/>
     <tooltips.Tooltips/>

@@ -31,3 +31,30 @@ test "only the oil that isn't spoiled is counted as sold" {
   expect tab.texts(css(".meter.oil p")) == ["1,676 bbl/h", "125 spoiled by overload"]
   expect tab.texts(css(".sold")) == ["1,551 bbl sold"]
 }
+
+test "the keys do what the help says" {
+  tab = open_tab("/")
+  tab.press("t")
+  tab.press("a")
+  tab.press("h")
+  expect tab.is_visible("Day 1, 01:00")
+    and tab.texts(css("#well-heron .settling")) == ["11 h to settle"]
+  expect tab.value("Fulmar's valve") != "36"
+  tab.press("r")
+  expect tab.is_visible("Pause")
+}
+
+test "the help stops the clock, and no key starts it behind the help" {
+  tab = open_tab("/")
+  tab.click("Run")
+  tab.click("Help")
+  tab.press("r")
+  wait(2s)
+  tab.click("Got it")
+  expect tab.is_visible("Day 1, 00:00") and tab.is_visible("Run")
+}
+
+test "nothing that's clicked or typed at random breaks the page" {
+  set_time_limit(120s)
+  open_tab("/").run_random_steps(150)
+}
