@@ -46,6 +46,7 @@ body { font-variant-numeric: tabular-nums; }
 .top hgroup { flex: 1; white-space: nowrap; }
 .top h1 { margin: 0; font-size: 1.25rem; line-height: 1.2; }
 .top hgroup p { margin: 0; color: var(--muted-foreground); font-size: 0.8rem; }
+.top .tools { display: flex; }
 .top .timeline { flex-basis: 100%; }
 
 .panel { padding: 0.8rem 0.9rem; border: 1px solid var(--border); border-radius: var(--radius); background: var(--card); }
@@ -65,7 +66,7 @@ body { font-variant-numeric: tabular-nums; }
 main {
   display: grid;
   grid-template-areas: "meters aside" "field aside" "records records";
-  grid-template-columns: minmax(0, 1fr) 20.5rem;
+  grid-template-columns: minmax(0, 1fr) clamp(19rem, 23vw, 22rem);
   gap: var(--gutter);
 }
 
@@ -77,10 +78,35 @@ main > aside { grid-area: aside; display: flex; flex-direction: column; gap: var
 /* A record has its explanation on the left, and its table or chart on the right. */
 .with-notes { display: grid; grid-template-columns: 18.5rem minmax(0, 1fr); align-items: start; gap: 1rem 2rem; padding-top: 1rem; }
 .with-notes table, .with-notes :is(th, td) { background: var(--card); }
-.with-notes :is(th, td) { height: 2.1rem; padding-block: 0.2rem; }
+.with-notes.single { grid-template-columns: minmax(0, 1fr); gap: 0.5rem; }
 .notes { display: grid; justify-items: start; gap: 0.8rem; }
 .notes p { margin: 0; color: var(--muted-foreground); }
 .totals { display: grid; gap: 0.3rem; width: 100%; margin: 0; }
 .totals div { display: flex; align-items: baseline; justify-content: space-between; }
 .totals dt { color: var(--fluid); }
 .totals dd { margin: 0; font-size: 1.1rem; font-weight: 600; }
+
+/* Without room for a sidebar, the advice goes under the wells. */
+@media (max-width: 76rem) {
+  main { grid-template-areas: "meters" "field" "aside" "records"; grid-template-columns: minmax(0, 1fr); }
+  main > aside { display: grid; grid-template-columns: repeat(auto-fit, minmax(min(18.5rem, 100%), 1fr)); }
+}
+
+/* Here the cards no longer line up with their risers, and the advice comes between the two. */
+@media (max-width: 60rem) {
+  main { grid-template-areas: "meters" "platform" "aside" "wells" "records"; }
+  main > .field { display: contents; }
+  main .platform { grid-area: platform; }
+  main .wells { grid-area: wells; }
+  .top .controls { order: 1; flex-basis: 100%; }
+  .with-notes { grid-template-columns: minmax(0, 1fr); }
+}
+
+@media (max-width: 46rem) {
+  .console { padding: 0 0.6rem 7rem; }
+  .top { position: static; column-gap: 0; }
+  .top h1 { font-size: 1.1rem; }
+  .top hgroup { white-space: normal; }
+  .tools button { padding-inline: 0.4rem; }
+  main > .records { scroll-margin-top: 0; }
+}

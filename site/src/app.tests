@@ -58,3 +58,23 @@ test "nothing that's clicked or typed at random breaks the page" {
   set_time_limit(120s)
   open_tab("/").run_random_steps(150)
 }
+
+test "a finished run fits a phone, a tablet and a laptop" {
+  set_time_limit(120s)
+  tab = open_tab("/")
+  tab.store(
+    :local,
+    "run",
+    `{"field":8,"hour":672,"entries":[{"hour":0,"order":{"auto_valves":true}}]}`,
+  )
+  tab.reload()
+  for width in [360, 800, 1240] {
+    tab.resize(width, 800)
+    for name in ["Who made what", "Well history", "Tests", "Hindsight"] {
+      tab.click(name)
+      expect tab.is_visible("Run complete") and not tab.overflows_horizontally(css("html"))
+    }
+
+    for name in ["auk", "heron"] { expect not tab.overflows_horizontally(css("#well-{name}")) }
+  }
+}

@@ -53,8 +53,10 @@ pub fn reconcile(edit estimates: List<Estimate>, valves: [Opening], measured: Mi
   }
 }
 
-// This is weighted least squares: each well takes a part of the gap in proportion to the variance
-// of its own flow. A shut well has no flow, so the meters say nothing about it.
+// No well is believed to have fallen below this part of its last test, in percent.
+const least_believable = 35
+
+// A well that would fall further than is believable stops there, and the others share the rest.
 fn reconciled(
   estimates: [Estimate],
   valves: [Opening],
@@ -62,10 +64,26 @@ fn reconciled(
   measured: Size,
   hour: Int,
 ) -> List<Size> {
-  open = valves.map(it => F64(it) / 100.0)
-  rates = estimates.map(it => it.potential.amount(fluid))
-  variances = estimates.map(it => it.doubt(fluid, hour).powi(2))
+  var rates = estimates.map(it => it.potential.amount(fluid))
+  var variances = estimates.map(it => it.doubt(fluid, hour).powi(2))
+  loop {
+    corrections = share_gap(rates, variances, valves, measured)
+    var has_stopped_one = false
+    for i, correction in corrections {
+      least = estimates[i].tested.amount(fluid) * least_believable / 100
+      corrected = rates[i] + correction
+      if corrected < least { (variances[i], has_stopped_one) = (0.0, true) }
+      rates[i] = max(corrected, least)
+    }
 
+    if not has_stopped_one { return rates }
+  }
+}
+
+// This is weighted least squares: each well takes a part of the gap in proportion to the variance
+// of its own flow. A shut well has no flow, so the meters say nothing about it.
+fn share_gap(rates: [Size], variances: [F64], valves: [Opening], measured: Size) -> List<Int> {
+  open = valves.map(it => F64(it) / 100.0)
   var gap = F64(measured), total_variance = 0.0
   for i, rate in rates {
     gap -= F64(rate) * open[i]
@@ -73,10 +91,10 @@ fn reconciled(
   }
 
   // The meters read whole units. Behind a valve that's barely open, one unit would look like many.
-  if gap.abs() < 1.0 or total_variance == 0.0 { return rates }
+  if gap.abs() < 1.0 or total_variance == 0.0 { return List.filled(rates.size, 0) }
 
-  List.filled_by(rates.size, i => {
-    corrected = F64(rates[i]) + gap * variances[i] * open[i] / total_variance
-    corrected.round().to_int_clamped(0, 1_000_000)
-  })
+  List.filled_by(
+    rates.size,
+    i => (gap * variances[i] * open[i] / total_variance).round().to_int_clamped(),
+  )
 }

@@ -28,10 +28,12 @@ test "the meters' rounding isn't blamed on a valve that's barely open" {
   expect water(estimates) == [510]
 }
 
-test "no estimate goes below zero" {
+test "an estimate stops at 35% of its test, and the other wells take the rest" {
   var estimates = aged([1, 9])
-  reconcile(edit estimates, [100, 100], Mix { oil: 600, gas: 1000, water: 100 }, 0)
-  expect water(estimates) == [408, 0]
+  reconcile(edit estimates, [100, 100], Mix { oil: 600, gas: 1000, water: 500 }, 0)
+  expect water(estimates) == [325, 175]
+  reconcile(edit estimates, [100, 100], Mix { oil: 600, gas: 1000, water: 0 }, 0)
+  expect water(estimates) == [175, 175]
 }
 
 test "a test through a part open valve is scaled up, and dated when it settled" {

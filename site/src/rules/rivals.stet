@@ -30,3 +30,23 @@ test "over many fields, the console's picks beat a rota, and a rota beats not te
   sold = Rival.all.map(rival => List.filled_by(12, i => rival.oil_sold(i + 1)).sum())
   expect sold[0] > sold[1] > sold[2]
 }
+
+// The help says so.
+test "over many fields, testing the well that the deck reports on beats the console" {
+  set_time_limit(120s)
+  var gained = 0
+  for number in 1..=24 {
+    var trial = Run(number)
+    trial.obey(:auto_valves(true))
+    trial.obey(:auto_tests(true))
+    while not trial.is_over() {
+      heard = trial.field.reports.filter(it => it.hour == trial.hour())
+      for report in heard { trial.obey(:start_test(report.well)) }
+      trial.pass_hour()
+    }
+
+    gained += trial.sold() - Rival.console.oil_sold(number)
+  }
+
+  expect gained > 0
+}

@@ -60,3 +60,15 @@ test "whatever the engineer does, the rules hold" (number: FieldNumber, moves: L
     expect settling.all(it => it.valves[Int(well)] == settling[0].valves[Int(well)])
   }
 }
+
+test "after each hour, the estimates explain the meters" (number: FieldNumber) {
+  var trial = on_automatic(number)
+  for _ in 0..100 {
+    trial.pass_hour()
+    hour = trial.history[trial.hour() - 1]
+    explained = fluids.combined_flow(fluids.streams(trial.desk.potentials(), hour.valves))
+
+    // Each of the eight estimates is rounded by up to half a unit, and then their sum is.
+    expect fluids.Fluid.all.all(it => (explained.amount(it) - hour.measured.amount(it)).abs() <= 5)
+  }
+}

@@ -1,4 +1,4 @@
-section { display: grid; gap: 0.55rem; }
+section { display: grid; align-content: space-between; gap: 0.55rem; }
 p { margin: 0; }
 .headline { font-size: 0.98rem; }
 .headline b { color: var(--advice); }

@@ -29,6 +29,22 @@
   white-space: nowrap;
 }
 
+/* On a phone, the controls stay under the thumb. */
+@media (max-width: 46rem) {
+  .controls {
+    position: fixed;
+    inset: auto 0 0;
+    z-index: 5;
+    padding: 0.5rem 1rem;
+    border-top: 1px solid var(--border);
+    background: var(--background);
+  }
+
+  .sold { flex: 1 1 45%; margin: 0; }
+  .time { flex: 1 1 45%; margin: 0; text-align: right; }
+  .play { flex: 1; }
+}
+
 @media (max-width: 60rem) {
   .outage span { display: none; }
 }

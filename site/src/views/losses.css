@@ -30,5 +30,6 @@ figcaption { margin: 0 0 0.6rem; color: var(--muted-foreground); font-size: 0.82
 .yours > * { --bar: var(--oil); color: var(--oil); font-weight: 650; }
 
 @media (max-width: 46rem) {
-  .crowded .day:not(:nth-child(7n + 1)) small { visibility: hidden; }
+  .crowded .day:not(:nth-child(7n + 1)) small { display: none; }
+  .bars { grid-template-columns: minmax(0, 9rem) 1fr auto; }
 }

@@ -42,7 +42,7 @@ fn row_for(number: Int, record: TestRecord) -> Row {
 pub view TestTable() {
   live rows = List.filled_by(session.desk.tests.size, i => row_for(i + 1, session.desk.tests[i]))
   live columns = [
-    data_table.column("number", "Ended", numeric: false),
+    data_table.column("number", "Ended"),
     data_table.column("well", "Well"),
     data_table.column("valve", "Valve, %"),
     data_table.column("oil", "Oil, bbl/h"),
@@ -50,29 +50,27 @@ pub view TestTable() {
     data_table.column("water", "Water, bbl/h"),
     data_table.column("outcome", "Outcome"),
   ]
-  live table = data_table.table(
-    @rows,
-    row => "{row.number}",
-    @columns,
-    default_sort: "-number",
-    is_paged: false,
-  )
+  live table = data_table.table(@rows, row => "{row.number}", @columns, default_sort: "-number")
 
-  <div class="with-notes" id="tests">
+  <div class="with-notes single" id="tests">
     <div class="notes">
-      <p>"A test counts only if its well's valve stays still for the whole settling time."</p>
-      <p>"The rates are scaled up to a fully open valve."</p>
+      <p>
+        "A test counts only if its well's valve stays still for the whole settling time. The rates are scaled up to a fully open valve."
+      </p>
     </div>
-    <data_table.Table
-      table={@table}
-      label="Tests"
-      empty="No test has ended yet."
-      cards={false}
-      style.max-height="24rem"
-    >
+    <data_table.Table table={@table} label="Tests" empty="No test has ended yet.">
       view cell(row, field) {
-        if field == "number" { {calendar.stamp(row.ended)} } else { {@table.cell_text(row, field)} }
+        match field {
+          "number" => "{calendar.stamp(row.ended)}"
+          "oil" => "{figure(row.oil)}"
+          "gas" => "{figure(row.gas)}"
+          "water" => "{figure(row.water)}"
+          else => "{@table.cell_text(row, field)}"
+        }
       }
     </data_table.Table>
+    <data_table.Footer table={@table}/>
   </div>
 }
+
+fn figure(rate: Size?) -> Text { rate?.with_commas() else "" }

@@ -7,9 +7,9 @@ h3 { font-size: 1rem; line-height: 1.3; }
 .age.stale { color: #f3c98b; }
 
 dl { display: grid; gap: 0.3rem; }
-.rate { display: grid; grid-template-columns: 1fr auto; align-items: baseline; font-size: 0.8rem; }
-dt { color: var(--muted-foreground); font-weight: 400; white-space: nowrap; }
-dt small { margin-left: 0.25rem; color: var(--fluid); font-size: 0.68rem; }
+.rate { display: grid; grid-template-columns: minmax(0, 1fr) auto; align-items: baseline; font-size: 0.8rem; }
+dt { overflow: hidden; text-overflow: ellipsis; color: var(--muted-foreground); font-weight: 400; white-space: nowrap; }
+dt small { margin-left: 0.2rem; color: var(--fluid); font-size: 0.64rem; }
 .bar { position: relative; grid-column: 1 / -1; height: 5px; border-radius: 3px; background: #ffffff14; }
 .bar span { display: block; height: 100%; border-radius: inherit; background: var(--fluid); }
 .bar i { position: absolute; top: -1px; width: 2px; height: 7px; background: var(--foreground); }
@@ -31,6 +31,8 @@ dt small { margin-left: 0.25rem; color: var(--fluid); font-size: 0.68rem; }
   background: linear-gradient(90deg, #4fe0b055 var(--done), #4fe0b018 var(--done));
   font-size: 0.8rem;
 }
+
+.legend { grid-column: 1 / -1; color: var(--muted-foreground); font-size: 0.75rem; }
 
 @media (max-width: 60rem) {
   .wells { grid-template-columns: repeat(4, minmax(0, 1fr)); }

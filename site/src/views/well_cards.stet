@@ -22,6 +22,9 @@ table full_bar(fluid: Fluid) -> Int {
 pub view WellCards() {
   <section class="wells" aria-label="Wells">
     for well in Well.all { <WellCard well={well}/> }
+    <p class="legend">
+      "The rates are estimates for an hour with the valve fully open. A white tick marks the last test, and ▲ or ▼ a drift from it."
+    </p>
   </section>
 }
 
@@ -61,7 +64,7 @@ view Rate(estimate: Estimate, fluid: Fluid) {
       {fluid.label}
       if @drift.abs() >= notable_drift {
         <small>
-          if @drift > 0 { "+{@drift}%" } else { "−{-@drift}%" }
+          if @drift > 0 { "▲{@drift}%" } else { "▼{-@drift}%" }
         </small>
       }
     </dt>
@@ -77,6 +80,7 @@ view Valve(well: Well) {
   live opening = session.desk.manifold.opening(well)
   live advised: Opening = session.advice.streams[Int(well)].opening
   live is_locked = session.desk.locked.has(well)
+  live differs = @advised != @opening and not session.run.is_over()
 
   <div class="valve">
     <b>
@@ -101,8 +105,10 @@ view Valve(well: Well) {
       value={@opening}
       on.input={session.give(:set_valve(well, value))}
     />
-    <p class="advised" class.differs={@advised != @opening}>
-      if @advised != @opening {
+    <p class="advised" class.differs={@differs}>
+      if session.run.is_over() {
+        "Final setting"
+      } else if @differs {
         if @advised == 0 { "Advice: shut" } else { "Advice: {@advised}%" }
       } else if session.desk.manifold.is_testing(well) {
         "Keep it still"

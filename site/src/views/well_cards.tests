@@ -5,13 +5,13 @@ with test_tabs
 test "a card shows its own well's estimate, test age, valve and advice" {
   tab = open_tab("/")
   expect tab.texts(css("#well-brant .rate > dd:not(.bar)")) == ["345", "734", "282"]
-  expect tab.texts(css("#well-brant .age")) == ["Tested 5 days ago"]
+  expect tab.texts(css("#well-brant .age")) == ["Tested 5 d ago"]
   expect tab.texts(css(".valve b"))
     == ["Shut", "67%", "100%", "100%", "100%", "36%", "100%", "Shut"]
   expect tab.texts(css(".advised.differs")) == ["Advice: 100%", "Advice: 5%", "Advice: 10%"]
 
   // Brant's test found 822 of gas. Its oil and water have moved too little to point out.
-  expect tab.texts(css("#well-brant dt small")) == ["−10%"]
+  expect tab.texts(css("#well-brant dt small")) == ["▼10%"]
 }
 
 test "a test counts once its well has settled" {
@@ -19,7 +19,7 @@ test "a test counts once its well has settled" {
   tab.click("Test Curlew")
   for _ in 0..7 { tab.click("Run one hour") }
   expect tab.is_visible("1 h to settle")
-    and tab.texts(css("#well-curlew .age")) == ["Tested 4 days ago"]
+    and tab.texts(css("#well-curlew .age")) == ["Tested 4 d ago"]
   tab.click("Run one hour")
   expect tab.texts(css("#well-curlew .age")) == ["Just tested"] and tab.is_visible("Test Curlew")
 }
@@ -33,7 +33,7 @@ test "moving the valve spoils the test, even if it's moved back" {
   expect tab.count(css(".toast")) == 1
   expect tab.is_visible("Curlew's valve moved, so its test won't count.")
   for _ in 0..10 { tab.click("Run one hour") }
-  expect tab.texts(css("#well-curlew .age")) == ["Tested 5 days ago"]
+  expect tab.texts(css("#well-curlew .age")) == ["Tested 5 d ago"]
 }
 
 test "a shut well is opened to 30% for its test" {
