@@ -17,10 +17,15 @@ pub fn rank(believed: [Estimate], limits: Limits, hour: Int) -> List<Prospect> {
     .sorted_by(it => (-it.worth, believed[Int(it.well)].tested_at))
 }
 
+// Wells jump as well as drift, so one that's far from the line crosses it more often than a bell
+// curve allows. Over 200 fields, doubling the curve's width sold the most oil.
+const allowance_for_jumps = 2.0
+
 fn worth(estimate: Estimate, prices: Prices, hour: Int) -> F64 {
-  spread = uncertainty(estimate, :oil, hour)
-    .hypot(prices.gas * uncertainty(estimate, :gas, hour))
-    .hypot(prices.water * uncertainty(estimate, :water, hour))
+  spread = allowance_for_jumps
+    * uncertainty(estimate, :oil, hour)
+      .hypot(prices.gas * uncertainty(estimate, :gas, hour))
+      .hypot(prices.water * uncertainty(estimate, :water, hour))
   spread * normal_loss(prices.margin(estimate.potential).abs() / spread)
 }
 

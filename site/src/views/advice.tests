@@ -23,11 +23,11 @@ test "the advice says what it would gain, and applying it sets the valves" {
 
 test "the suggested test can be started and stopped" {
   tab = open_tab("/")
-  expect tab.texts(css("#test-advice .name")) == ["Heron", "Fulmar", "Auk"]
-  expect tab.texts(css("#test-advice .worth")) == ["+17 bbl/h", "+11 bbl/h", "+7 bbl/h"]
+  expect tab.texts(css("#test-advice .name")) == ["Heron", "Fulmar", "Brant"]
+  expect tab.texts(css("#test-advice .worth")) == ["+34 bbl/h", "+23 bbl/h", "+18 bbl/h"]
   tab.click("Send Heron to the tank")
   expect tab.texts(css("#well-heron .settling")) == ["12 h to settle"]
-  expect tab.texts(css("#test-advice .name")) == ["Fulmar", "Auk", "Eider"]
+  expect tab.texts(css("#test-advice .name")) == ["Fulmar", "Brant", "Eider"]
   tab.click("Stop Heron's test")
   expect tab.count(css(".settling")) == 0
 }
