@@ -78,3 +78,41 @@ test "a finished run fits a phone, a tablet and a laptop" {
     for name in ["auk", "heron"] { expect not tab.overflows_horizontally(css("#well-{name}")) }
   }
 }
+
+test "maintenance is marked in advance, and cuts the limit when it comes" {
+  tab = open_tab("/")
+  tab.store(
+    :local,
+    "run",
+    `{"field":8,"hour":215,"entries":[{"hour":0,"order":{"auto_valves":true}}]}`,
+  )
+  tab.reload()
+
+  // It runs from hour 216 to hour 264, of 672.
+  expect tab.attribute(css(".outage.water"), "style") == "left: 32.1%; width: 7.1%;"
+  expect tab.attribute(css(".outage.water"), "data-tip")
+    == "Maintenance takes a quarter of the water handling on days 10 and 11."
+
+  // The hour that has just been read still had the full limit.
+  tab.click("Run one hour")
+  expect tab.texts(css("#log .fresh p"))
+    == ["Maintenance has cut the water limit by a quarter, for two days."]
+  expect tab.has_text(css(".meter.water .note"), "under the limit of 2,550")
+  tab.click("Run one hour")
+  expect tab.has_text(css(".meter.water .note"), "the limit of 1,912")
+}
+
+test "a meter's trace ends at the latest reading, against its own limit" {
+  tab = open_tab("/")
+  tab.click("Run one hour")
+  for name in ["Brant", "Curlew", "Dunlin", "Eider", "Fulmar", "Gannet"] {
+    tab.type("{name}'s valve", "0")
+  }
+
+  tab.click("Run one hour")
+
+  // The gas reads 2,111 and then 0. The 60 units cover 0 to 2,492, which is 6% above the limit.
+  expect tab.attribute(css(".meter.gas .trace"), "points") == "147.9,9.2 150,60"
+  expect tab.attribute(css(".meter.gas .limit"), "points") == "0,3.4 147.9,3.4 150,3.4"
+  expect tab.count(css(".meter.oil .limit")) == 0
+}

@@ -97,3 +97,36 @@ test "a whole run on automatic ties with the console, and then the controls are 
   expect numbers(tab, "#misjudged .barrels").sum() == -estimates - testing
   expect numbers(tab, "#misjudged .barrels").all(it => it >= 0)
 }
+
+fn height(tab: BrowserTab, selector: Str) -> F64 {
+  style = tab.attribute(css(selector), "style") else panic("{selector} has no style")
+  style.replace("height: ", "").replace("%;", "").to_float() else panic("{style} isn't a height")
+}
+
+test "the daily columns and the headline agree with the sum" {
+  tab = open_tab("/")
+  tab.store(
+    :local,
+    "run",
+    `{"field":8,"hour":168,"entries":[{"hour":0,"order":{"auto_tests":true}}]}`,
+  )
+  tab.reload()
+  tab.click("Hindsight")
+  figures = numbers(tab, ".breakdown dd")
+  (best, cost) = (figures[0], -figures[1])
+  expect tab.texts(css("#hindsight .headline p"))[2]
+    == "That's {(F64(cost * 100) / F64(best)).to_fixed(1)}% of the best possible, or ${(cost * 75).with_commas()} at $75 a barrel."
+
+  // A column's height is a percentage of the worst day, which the caption gives.
+  caption = tab.texts(css(".daily figcaption"))[0]
+  worst = caption.cut('.').0.cut_last(' ').1?.replace(",", "").to_float() else panic("no figure")
+  for i, cause in ["estimates", "testing"] {
+    var drawn = 0.0
+    for day in 1..=7 {
+      drawn += height(tab, ".day:nth-child({day}) .pile:not(.gain) .{cause}") * worst / 100.0
+    }
+
+    // Each of the seven is rounded to a thousandth.
+    expect drawn.is_near(F64(-figures[i + 1]), worst * 0.0035)
+  }
+}
