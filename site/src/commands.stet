@@ -8,7 +8,7 @@ pub const all: List<Command<Action>> = [
   Command { id: Action.toggle_clock, label: "Run or pause", keys: "r" },
   Command { id: Action.step, label: "Run one hour", keys: "h" },
   Command { id: Action.apply_advice, label: "Apply the advice", keys: "a" },
-  Command { id: Action.test_best, label: "Start the most useful test", keys: "t" },
+  Command { id: Action.test_best, label: "Test the best well, if the tank is free", keys: "t" },
 ]
 
 var listener = shortcuts.Listener()
@@ -20,8 +20,12 @@ pub fn hear(key: KeyEvent) {
     :toggle_clock => session.toggle_clock()
     :step => session.step()
     :apply_advice => session.give(:apply_advice)
-    :test_best => if session.desk.prospects().first() is some(best) {
-      session.start_test(best.well)
-    }
+    :test_best => test_best()
   }
+}
+
+fn test_best() {
+  if session.desk.manifold.test is not none { return }
+  best = session.desk.prospects().first() else return
+  session.give(:start_test(best.well))
 }

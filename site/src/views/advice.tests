@@ -76,3 +76,10 @@ test "with every valve shut and locked, there's no test to suggest" {
   expect tab.is_visible("Every valve is locked too low for a test.")
   expect tab.texts(css(".reading b")) == ["0", "0", "0"]
 }
+
+test "asking twice for the suggested test starts it once" {
+  tab = open_tab("/")
+  tab.double_click("Send Heron to the tank")
+  tab.press("t")
+  expect tab.count(css("#well-heron .settling")) == 1 and tab.count(css("#log .item")) == 0
+}
