@@ -78,3 +78,14 @@ test "a new run needs a field that exists, and leaves nothing of the old one" {
   tab.reload()
   expect tab.is_visible("Day 1, 00:00") and tab.has_text(css("hgroup"), "Field 21 ")
 }
+
+test "a week's report closes when another tab starts over" {
+  first = open_tab("/")
+  first.store(:local, "run", `{"field":8,"hour":167}`)
+  first.reload()
+  first.click("Run one hour")
+  expect first.is_visible("On to week 2")
+  first.store(:local, "run", `{"field":9}`)
+  wait(1s)
+  expect not first.is_visible("On to week 2") and first.is_visible("Day 1, 00:00")
+}

@@ -72,3 +72,12 @@ test "after each hour, the estimates explain the meters" (number: FieldNumber) {
     expect fluids.Fluid.all.all(it => (explained.amount(it) - hour.measured.amount(it)).abs() <= 5)
   }
 }
+
+test "the automatic valves never move a locked one, even over a limit" {
+  var trial = Run(8)
+  trial.obey(:auto_valves(true))
+  for well in Well.all { trial.obey(:set_valve(well, 100)) }
+  trial.pass_hour()
+  expect trial.desk.manifold.valves.all(it => it == 100)
+  expect trial.desk.advice().valves().any(it => it < 100)
+}

@@ -1,6 +1,9 @@
+import json
 import test_tabs { BrowserTab, becomes_true, css, open_tab, wait }
 import ../rules/field { Field }
+import ../rules/journal { Entry, Journal }
 import ../rules/optimum
+import ../rules/run { Order }
 
 with test_tabs
 
@@ -128,5 +131,27 @@ test "the daily columns and the headline agree with the sum" {
 
     // Each of the seven is rounded to a thousandth.
     expect drawn.is_near(F64(-figures[i + 1]), worst * 0.0035)
+  }
+}
+
+test "each well is shown with its own part of the cost, and only gains hang below the line" {
+  tab = open_tab("/")
+  orders = [Order.auto_tests(true), Order.auto_valves(true), Order.set_valve(:auk, 60)]
+  kept = Journal { field: 8, hour: 672, entries: orders.map(order => Entry { hour: 0, order }) }
+  tab.store(:local, "run", json.encode(kept))
+  tab.reload()
+  tab.click("Hindsight")
+
+  expected = hindsight.review(8, kept.replay().history)
+  (names, barrels) = (tab.texts(css("#misjudged dt")), numbers(tab, "#misjudged .barrels"))
+  for well in Well.all {
+    row = names.find_where(it => it == well.label) else panic("{well.label} isn't listed")
+    expect barrels[row] == expected.misjudged[Int(well)]
+  }
+
+  expect expected.days.any(it => it.sold > it.followed)
+  for i, day in expected.days {
+    expect (height(tab, ".day:nth-child({i + 1}) .gain .engineer") > 0.0)
+      == (day.sold > day.followed)
   }
 }

@@ -35,3 +35,11 @@ test "the picture marks the plant that's overloaded, and flares spare gas" {
   expect tab.texts(css(".outlet.over")) == ["Gas compressor: overload"]
     and tab.count(css(".roaring")) == 1
 }
+
+test "the separator's layers are in the proportion that the meters read" {
+  tab = open_tab("/")
+
+  // Water is 2,643 of 4,319 barrels, or 61.2% of the liquid's 34 units.
+  depth = tab.attribute(css(".layers .water"), "height")?.to_float() else panic("there's no water")
+  expect depth.is_near(20.8, 0.05)
+}

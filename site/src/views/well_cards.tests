@@ -66,3 +66,11 @@ test "the advice works around a locked valve" {
   tab.click("Lock Fulmar's valve")
   expect tab.texts(css("#well-fulmar .advised")) == ["Advice: 5%"]
 }
+
+test "a rate's bar is the estimate, and its tick is the last test" {
+  tab = open_tab("/")
+
+  // Brant's gas is estimated at 734 and was tested at 822, on a scale of 1,600.
+  expect tab.attribute(css("#well-brant .gas .bar span"), "style") == "width: 45.9%;"
+  expect tab.attribute(css("#well-brant .gas .bar i"), "style") == "left: 51.4%;"
+}
