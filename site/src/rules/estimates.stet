@@ -1,6 +1,5 @@
 // What the console believes each well would yield if it were fully open. A belief starts from the
-// well's last test, and is then bent to agree with the meters. The older the test, the more it
-// bends.
+// well's last test, and is bent to agree with the meters. An older test bends further.
 import ./fluids { Fluid, Mix, Opening }
 import ./manifold { Settled }
 

@@ -1,11 +1,11 @@
 // Looks back at a stretch of a run with the truth in hand, and says where the missing oil went.
-import ./fluids { Opening }
 import ./field { FieldNumber }
+import ./fluids { Opening }
+import ./optimum
+import ./plan
+import ./plant
 import ./run { Hour, Run }
 import ./wells { well_count }
-import ./optimum
-import ./plant
-import ./plan
 
 // `best` is the oil from the best settings with every well known, `followed` is what following the
 // advice would have sold, and `sold` is what really was. `given_up` is the part of the first gap

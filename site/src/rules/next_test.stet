@@ -8,8 +8,7 @@ import ./wells { Well }
 // `worth` is the oil, in barrels an hour, that knowing this well's true rates is expected to gain.
 pub data Prospect { well: Well, worth: F64 }
 
-// Every well, with the most useful test first. Where nothing is to be gained, the oldest comes
-// first.
+// Every well, with the most useful test first. A tie goes to the older test.
 pub fn rank(believed: [Estimate], limits: Limits, hour: Int) -> List<Prospect> {
   prices = optimum.solve(believed.map(it => it.potential), limits).prices
   Well.all

@@ -7,9 +7,9 @@ import ./field { Field, FieldNumber }
 import ./fluids { Mix, Opening }
 import ./manifold { Test }
 import ./optimum { Limits }
-import ./wells { Well, well_count }
 import ./plan
 import ./plant
+import ./wells { Well, well_count }
 
 // Everything that the engineer can tell the console to do.
 pub type Order =

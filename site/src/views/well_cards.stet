@@ -8,10 +8,8 @@ import ../rules/wells { Well }
 import ../session
 import ./chart
 
-// A test is shown as stale after this long, and a drift from it is pointed out at this many
-// percent.
 const stale_hours = 120
-const notable_drift = 8
+const notable_drift_percent = 8
 
 // Every well's bars share one scale for each fluid, so that they can be compared.
 table full_bar(fluid: Fluid) -> Int {
@@ -62,7 +60,7 @@ view Rate(estimate: Estimate, fluid: Fluid) {
   >
     <dt>
       {fluid.label}
-      if @drift.abs() >= notable_drift {
+      if @drift.abs() >= notable_drift_percent {
         <small>
           if @drift > 0 { "▲{@drift}%" } else { "▼{-@drift}%" }
         </small>
