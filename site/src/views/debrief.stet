@@ -34,7 +34,7 @@ pub view WeekReport(week: Int) {
 
 pub view FinalReport(on.show_wells) {
   <dialog.Dialog class="report" aria-label="The run in hindsight" on.close={session.close_report()}>
-    <h2>"Four weeks on field {session.run.field.number}, in hindsight"</h2>
+    <h2 tabindex="-1" autofocus>"Four weeks on field {session.run.field.number}, in hindsight"</h2>
     <div class="pair">
       <Headline tally={@whole}/>
       <Breakdown tally={@whole}/>
@@ -43,9 +43,7 @@ pub view FinalReport(on.show_wells) {
     <Standings/>
     <footer>
       <button on.click={session.close_report()}>"Close"</button>
-      <button class="primary" autofocus on.click={on.show_wells()}>
-        "See what the wells really did"
-      </button>
+      <button class="primary" on.click={on.show_wells()}>"See what the wells really did"</button>
     </footer>
   </dialog.Dialog>
 }

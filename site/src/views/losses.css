@@ -16,10 +16,10 @@ figcaption { margin: 0 0 0.6rem; color: var(--muted-foreground); font-size: 0.82
 .sum dd { color: var(--oil); }
 
 .days { display: flex; }
-.day { flex: 1; min-width: 0; max-width: 5rem; }
+.day { flex: 1; min-width: 0; }
 .day:hover { background: #ffffff0a; }
 .day small { display: block; padding-top: 0.2rem; color: var(--muted-foreground); text-align: center; }
-.pile { display: flex; flex-direction: column-reverse; height: calc(10rem * var(--share)); padding-inline: 12%; }
+.pile { display: flex; flex-direction: column-reverse; height: calc(10rem * var(--share)); padding-inline: 15%; }
 .pile.gain { flex-direction: column; min-height: 1px; box-shadow: 0 -1px #7f93ae; }
 .pile span { flex: none; background: var(--cause); }
 
