@@ -30,9 +30,9 @@ will do, so two people can compare runs. Your run is kept in the browser.
 
 | Rule | What's proved | Where |
 |-|-|-|
-| The amounts attributed to wells add up to the measured totals. | They add up exactly, for oil, gas and water, in each hour and over the run. While any well is open, a shut one gets nothing. | `allocation.stet`, `desk.stet` |
+| The amounts attributed to wells add up to the measured totals. | They add up exactly, for oil, gas and water, in each hour and over the run. In an hour when any well is open, a shut one gets nothing. | `allocation.stet`, `desk.stet` |
 | Recommended settings stay within the gas and water limits, under the current estimates. | That holds for any estimates, limits and held valves. A valve that's given to the planner as held stays where it is, unless the held valves by themselves break a limit. | `plan.stet`, `desk.stet` |
-| A test counts only if the well's valve stayed unchanged through its settling time. | The tank gives a result only if the valve had one opening in every hour of that time. Any move ends the test, even if it's undone at once, and a test that's left alone gives its result on time. | `manifold.stet` |
+| A test counts only if the well's valve stayed unchanged through its settling time. | The tank gives a result only if the valve had one opening in every hour of that time. Any move ends the test, even if it's undone at once, and a test that's left alone gives its result on time. As an hour passes, no well's last test is replaced unless that well has just settled. | `manifold.stet`, `desk.stet` |
 
 Those files are in site/src/rules/. It's also proved that no oil is spoiled within the limits, and
 that the oil sold and hindsight's three costs add up to its figure for the best possible.
@@ -41,7 +41,6 @@ that the oil sold and hindsight's three costs add up to its figure for the best 
 
 - that the advice gives nearly the most oil, which is checked against an upper bound on generated wells;
 - reconciling the estimates, and so which open well is credited with what;
-- that a well's last test is only ever replaced by the tank's result for that well;
 - the ranking of tests. Summed over many fields it beats testing in turn, but not on every one;
 - the simulated field, the feeding of its readings to the console, and the size of each cost in hindsight;
 - saving and replaying a run, and all that the page draws.

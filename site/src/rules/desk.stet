@@ -104,6 +104,17 @@ pub fn Desk.stop_test(edit self) {
 // Takes in an hour's readings. The tank is only read if its test has settled.
 pub fn Desk.pass_hour(edit self, measured: Mix, next_limits: Limits, read_tank: fn(Test) -> Mix) {
   claim @meters.measured == measured and @ledger.measured == (old @ledger.measured).plus(measured)
+  claim if @manifold.valves.any(it => it > 0) {
+    every i in 0..well_count {
+      if @manifold.valves[i] == 0 { @meters.shares[i] == Mix {} }
+    }
+  }
+
+  // A well's last test is only replaced if that well has just settled in the tank.
+  claim every well: Well {
+    (old @manifold).is_testing(well) and (old @manifold).test?.due() == @hour()
+      or @estimates[Int(well)].tested == (old @estimates)[Int(well)].tested
+  }
 
   if @manifold.pass_hour() is some(settled) {
     well = Int(settled.test.well)
