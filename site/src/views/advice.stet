@@ -83,8 +83,7 @@ pub view TestAdvice() {
       }
     </ol>
     if session.desk.manifold.test is some(test) {
-      // This takes the place of the button that started the test, so it ignores a double click.
-      <button on.click={if event.click_count < 2 { session.give(:stop_test) }}>
+      <button on.click={session.give(:stop_test)}>
         <Icon name={icons.x}/>"Stop {test.well.label}'s test"
       </button>
     } else if @prospects.first() is some(best) {
