@@ -24,7 +24,8 @@ pub fn Plan.flow(self) -> Mix {
 }
 
 // The settings that give the most oil if the wells are as estimated. A valve that's `held` at an
-// opening stays there, unless the held valves by themselves would break a limit.
+// opening stays there, unless the held valves by themselves would break a limit. Then they share
+// the whole of the limits, and a free valve only gets what they can't use.
 pub fn recommend(estimated: [Mix], limits: Limits, held: [Opening?]) -> Plan {
   require held.size == estimated.size
   claim result.limits == limits and result.streams.size == estimated.size
@@ -38,13 +39,14 @@ pub fn recommend(estimated: [Mix], limits: Limits, held: [Opening?]) -> Plan {
   proposal = optimum.solve(free, plan.spare_capacity())
   for well, hold in held {
     if hold is none {
-      plan.open_toward(well, whole_percent(proposal.fractions[well]))
+      plan.open_toward(well, whole_steps(proposal.fractions[well], 100))
     }
   }
 
   plan
 }
 
+// Closes valves only if they break a limit, and then those that lose the least oil.
 fn Plan.cut_to_fit(wanted: [Stream], limits: Limits) -> Plan {
   claim result.limits == limits and result.streams.size == wanted.size
   claim every i in 0..wanted.size { result.streams[i].potential == wanted[i].potential }
@@ -56,8 +58,18 @@ fn Plan.cut_to_fit(wanted: [Stream], limits: Limits) -> Plan {
   }
 
   var plan = Plan { streams: wanted.map(it => Stream { ..it, opening: 0 }), limits }
+  for well, opening in best_within(wanted, limits) { plan.open_toward(well, opening) }
+
+  // Rounding down may have left room.
   for well, stream in wanted { plan.open_toward(well, stream.opening) }
   plan
+}
+
+// The optimizer's proposal, if no valve may open wider than it is.
+fn best_within(widest: [Stream], limits: Limits) -> List<Opening> {
+  flows = widest.map(stream => Mix.by(fluid => stream.hundredths(fluid)))
+  proposal = optimum.solve(flows, Limits { gas: limits.gas * 100, water: limits.water * 100 })
+  List.filled_by(widest.size, i => whole_steps(proposal.fractions[i], widest[i].opening))
 }
 
 // Opens a valve as far toward `wanted` as the limits allow.
@@ -86,7 +98,7 @@ fn Plan.spare_capacity(self) -> Limits {
 
 fn spare(limit: Size, used: Size) -> Size { max(limit * (100 - headroom_percent) / 100 - used, 0) }
 
-// This rounds down, but forgives the optimizer's 0.9999999.
-fn whole_percent(fraction: F64) -> Opening {
-  (fraction * 100.0 + 1e-6).floor().to_int_clamped(0, 100)
+// That part of an opening. It rounds down, but forgives the optimizer's 0.9999999.
+fn whole_steps(fraction: F64, widest: Opening) -> Opening {
+  (fraction * F64(widest) + 1e-6).floor().to_int_clamped(0, widest)
 }

@@ -1,3 +1,6 @@
+import ./field { Field, FieldNumber }
+import ./journal { RunHour }
+
 const clean = Mix { oil: 400, gas: 200, water: 100 }
 const wet = Mix { oil: 300, gas: 100, water: 1000 }
 const gassy = Mix { oil: 300, gas: 1000, water: 0 }
@@ -20,6 +23,15 @@ test "a held valve may use the spare 1%" {
 
 test "a held valve that would break a limit by itself is cut back" {
   expect recommend([clean, wet], limits, [none, 100]).valves() == [0, 60]
+}
+
+test "of the held valves, the one that earns least is cut back, and only as far as it has to be" {
+  expect recommend([wet, clean], limits, [100, 100]).valves() == [50, 100]
+  expect recommend([wet, clean], limits, [100, 40]).valves() == [56, 40]
+}
+
+test "a held valve isn't cut back to make room for a free one" {
+  expect recommend([clean, wet, gassy], limits, [none, 61, none]).valves() == [0, 60, 100]
 }
 
 test "held valves stay where they are whenever they fit" (
@@ -50,4 +62,95 @@ test "the advice gives up little more than its headroom" (
 
   // Two valves may each be rounded down by 1% of 255 barrels, and then the total is rounded too.
   expect F64(plan.flow().oil) >= optimum.solve(scaled, room).oil * 0.99 - 6.1
+}
+
+// No settings up to these openings give more oil than this within the room, which is in hundredths.
+// Any prices for gas and water give such a ceiling. This tries all those at which a well or two
+// just break even, so it shares nothing with the optimizer.
+fn ceiling(widest: [Stream], gas_room: Int, water_room: Int) -> F64 {
+  wells = widest.map(it => {
+    (
+      F64(it.potential.oil * it.opening),
+      F64(it.potential.gas * it.opening),
+      F64(it.potential.water * it.opening),
+    )
+  })
+
+  var least = F64.infinity()
+  lines = wells + [(0.0, 1.0, 0.0), (0.0, 0.0, 1.0)]
+  for a in lines {
+    for b in lines {
+      determinant = a.1 * b.2 - a.2 * b.1
+      if determinant == 0.0 { continue }
+      gas_price = (a.0 * b.2 - a.2 * b.0) / determinant
+      water_price = (a.1 * b.0 - a.0 * b.1) / determinant
+      if gas_price < 0.0 or water_price < 0.0 { continue }
+
+      var oil = gas_price * F64(gas_room) + water_price * F64(water_room)
+      for well in wells {
+        oil += max(well.0 - gas_price * well.1 - water_price * well.2, 0.0)
+      }
+
+      least = min(least, oil)
+    }
+  }
+
+  least / 100.0
+}
+
+// The most oil that's to be had when the held valves come first, and the rest keep 1% spare.
+fn most_oil(estimated: [Mix], room: Limits, held: [Opening?]) -> F64 {
+  held_alone = fluids.streams(estimated, held.map(it => it else 0))
+  gas = held_alone.sum(it => it.potential.gas * it.opening)
+  water = held_alone.sum(it => it.potential.water * it.opening)
+  if gas > room.gas * 100 or water > room.water * 100 {
+    return ceiling(held_alone, room.gas * 100, room.water * 100)
+  }
+
+  free = fluids.streams(estimated, held.map(it => if it is none { 100 } else { 0 }))
+  F64(held_alone.sum(it => it.potential.oil * it.opening)) / 100.0
+    + ceiling(free, max(room.gas * 99 - gas, 0), max(room.water * 99 - water, 0))
+}
+
+test "the ceiling is the oil from the best settings" {
+  // Clean takes 100 of the water and wet the other 500. With 1% spare, wet has 494.
+  expect most_oil([clean, wet], limits, [100, 100]).is_near(550.0, 1e-9)
+  expect most_oil([clean, wet], limits, [100, none]).is_near(548.2, 1e-9)
+}
+
+test "whichever valves are held, the advice gives nearly the most oil" (
+  wells: List<(u8, u8, u8, Opening?)>,
+  gas: u8,
+  water: u8,
+) {
+  few = wells[..min(wells.size, 8)]
+  estimated = few.map(it => Mix { oil: it.0, gas: Int(it.1) * 100, water: Int(it.2) * 100 })
+  room = Limits { gas: Int(gas) * 300, water: Int(water) * 300 }
+  held = few.map(it => it.3)
+
+  // Two valves may each be rounded down by 1% of 255 barrels, and then the total is rounded too.
+  expect F64(recommend(estimated, room, held).flow().oil) >= most_oil(estimated, room, held) - 6.1
+}
+
+test "on a real field, that's so for every choice of valves to hold" (
+  number: FieldNumber,
+  hour: RunHour,
+  closed_by: [u8; 8],
+) {
+  site = Field(number)
+  (estimated, room) = (site.potentials(hour), site.limits(hour))
+
+  // Rounding may lose 1% of two valves, two units of each limit, and a barrel of the total.
+  richest = estimated.map(it => it.oil).max() else 0
+  dearest = estimated.map(it => it.oil.ceil_div(min(it.gas, it.water))).max() else 0
+  rounding = F64(richest) * 0.02 + F64(dearest) * 2.0 + 1.0
+
+  for choice in 0..256 {
+    held = List<Opening?>.filled_by(8, i => {
+      if (choice >> i) % 2 == 1 { some(100 - Int(closed_by[i]) % 101) } else { none }
+    })
+
+    most = most_oil(estimated, room, held)
+    expect F64(recommend(estimated, room, held).flow().oil) >= most - rounding
+  }
 }

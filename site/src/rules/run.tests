@@ -81,3 +81,14 @@ test "the automatic valves never move a locked one, even over a limit" {
   expect trial.desk.manifold.valves.all(it => it == 100)
   expect trial.desk.advice().valves().any(it => it < 100)
 }
+
+test "with all of field 8's valves locked wide open, the advice keeps the best wells" {
+  var trial = Run(8)
+  for well in Well.all {
+    trial.obey(:set_valve(well, 100))
+    trial.obey(:set_locked(well, true))
+  }
+
+  // About 1,741 would fit. Cutting back the last wells in the list would give 1,633.
+  expect 1735 <= trial.desk.advice().flow().oil <= 1741
+}

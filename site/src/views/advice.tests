@@ -59,8 +59,20 @@ test "when held valves break a limit, the advice says what it has to do about it
   tab = open_tab("/")
   for name in ["Brant", "Curlew", "Dunlin", "Eider", "Fulmar"] { tab.click("Lock {name}'s valve") }
   tab.click("Test Gannet")
+
+  // Fulmar has the most water for its oil. The water is 93 over, which is 11% of Fulmar's 844.
+  expect headline(tab) == "The held valves alone break a limit, so Fulmar has to close further."
+  tab.click("Apply the advice")
+  expect valves(tab) == "Shut 67% 100% 100% 100% 25% 100% Shut"
+  expect tab.count(css(".forecast .alarm")) == 0 and tab.count(css(".settling")) == 1
+}
+
+test "the advice warns if the valve that it has to cut back is the tested one" {
+  tab = open_tab("/")
+  for name in ["Brant", "Curlew", "Dunlin", "Eider", "Gannet"] { tab.click("Lock {name}'s valve") }
+  tab.click("Test Fulmar")
   expect headline(tab)
-    == "The held valves alone break a limit, so Gannet has to close further. That spoils the test."
+    == "The held valves alone break a limit, so Fulmar has to close further. That spoils the test."
   tab.click("Apply the advice")
   expect tab.count(css(".forecast .alarm")) == 0 and tab.count(css(".settling")) == 0
 }
