@@ -39,6 +39,8 @@ pub fn Stream.hundredths(self, fluid: Fluid) -> Size { @potential.amount(fluid) 
 
 pub fn streams(potentials: [Mix], valves: [Opening]) -> List<Stream> {
   require potentials.size == valves.size
+  claim result.size == valves.size
+  claim every i, it in result { it.potential == potentials[i] and it.opening == valves[i] }
 
   List.filled_by(valves.size, i => Stream { potential: potentials[i], opening: valves[i] })
 }

@@ -15,7 +15,24 @@ pub spec fn is_within(flowing: [Stream], limits: Limits) -> Bool {
 pub type Plan { pub readonly streams: List<Stream>, pub readonly limits: Limits }
   claim is_within(@streams, @limits)
 
-pub fn Plan.valves(self) -> List<Opening> { @streams.map(it => it.opening) }
+// Whether opening this well by one more percent would break a limit.
+pub spec fn has_no_room(flowing: [Stream], limits: Limits, well: Mix) -> Bool {
+  flowing.sum(it => it.potential.gas * it.opening) + well.gas > limits.gas * 100
+    or flowing.sum(it => it.potential.water * it.opening) + well.water > limits.water * 100
+}
+
+pub spec fn only_held(flowing: [Stream], held: [Opening?]) -> [Stream] {
+  require flowing.size == held.size
+
+  range_list(0, held.size)
+    .map(i => if held[i] is none { Stream { ..flowing[i], opening: 0 } } else { flowing[i] })
+}
+
+pub fn Plan.valves(self) -> List<Opening> {
+  claim result.size == @streams.size and every i, it in @streams { result[i] == it.opening }
+
+  @streams.map(it => it.opening)
+}
 
 pub fn Plan.flow(self) -> Mix {
   claim result.gas <= @limits.gas and result.water <= @limits.water
@@ -34,15 +51,32 @@ pub fn recommend(estimated: [Mix], limits: Limits, held: [Opening?]) -> Plan {
     every i in 0..held.size { held[i] is none or held[i] == result.streams[i].opening }
   }
 
+  // A held valve is never opened. If it's cut back, it couldn't be any wider even with the free
+  // valves shut.
+  claim every i in 0..held.size {
+    if held[i] is some(hold) {
+      result.streams[i].opening == hold
+        or result.streams[i].opening < hold
+          and has_no_room(only_held(result.streams, held), limits, estimated[i])
+    }
+  }
+
   var plan = Plan.cut_to_fit(fluids.streams(estimated, held.map(it => it else 0)), limits)
+  spec cut = plan.streams
   free = List.filled_by(held.size, i => if held[i] is none { estimated[i] } else { Mix {} })
   proposal = optimum.solve(free, plan.spare_capacity())
   for well, hold in held {
+    invariant plan.limits == limits and plan.streams.size == held.size
+    invariant every i in 0..held.size {
+      plan.streams[i].potential == estimated[i] and (held[i] is none or plan.streams[i] == cut[i])
+    }
+
     if hold is none {
       plan.open_toward(well, whole_steps(proposal.fractions[well], 100))
     }
   }
 
+  prove only_held(plan.streams, held) == cut
   plan
 }
 
@@ -51,6 +85,11 @@ fn Plan.cut_to_fit(wanted: [Stream], limits: Limits) -> Plan {
   claim result.limits == limits and result.streams.size == wanted.size
   claim every i in 0..wanted.size { result.streams[i].potential == wanted[i].potential }
   claim if is_within(wanted, limits) { result.streams == wanted }
+  claim every i in 0..wanted.size {
+    result.streams[i].opening == wanted[i].opening
+      or result.streams[i].opening < wanted[i].opening
+        and has_no_room(result.streams, limits, wanted[i].potential)
+  }
 
   flow = fluids.combined_flow(wanted)
   if flow.gas <= limits.gas and flow.water <= limits.water {
@@ -58,15 +97,36 @@ fn Plan.cut_to_fit(wanted: [Stream], limits: Limits) -> Plan {
   }
 
   var plan = Plan { streams: wanted.map(it => Stream { ..it, opening: 0 }), limits }
-  for well, opening in best_within(wanted, limits) { plan.open_toward(well, opening) }
+  for well, opening in best_within(wanted, limits) {
+    invariant plan.limits == limits and is_no_wider(plan.streams, wanted)
+
+    plan.open_toward(well, opening)
+  }
 
   // Rounding down may have left room.
-  for well, stream in wanted { plan.open_toward(well, stream.opening) }
+  for well, stream in wanted {
+    invariant plan.limits == limits and is_no_wider(plan.streams, wanted)
+    invariant every i in 0..well {
+      plan.streams[i].opening == wanted[i].opening
+        or has_no_room(plan.streams, limits, wanted[i].potential)
+    }
+
+    plan.open_toward(well, stream.opening)
+  }
+
   plan
+}
+
+spec fn is_no_wider(flowing: [Stream], widest: [Stream]) -> Bool {
+  flowing.size == widest.size and every i in 0..widest.size {
+    flowing[i].potential == widest[i].potential and flowing[i].opening <= widest[i].opening
+  }
 }
 
 // The optimizer's proposal, if no valve may open wider than it is.
 fn best_within(widest: [Stream], limits: Limits) -> List<Opening> {
+  claim result.size == widest.size and every i, it in widest { result[i] <= it.opening }
+
   flows = widest.map(stream => Mix.by(fluid => stream.hundredths(fluid)))
   proposal = optimum.solve(flows, Limits { gas: limits.gas * 100, water: limits.water * 100 })
   List.filled_by(widest.size, i => whole_steps(proposal.fractions[i], widest[i].opening))
@@ -75,6 +135,16 @@ fn best_within(widest: [Stream], limits: Limits) -> List<Opening> {
 // Opens a valve as far toward `wanted` as the limits allow.
 fn Plan.open_toward(edit self, well: Int, wanted: Opening) {
   require 0 <= well < @streams.size
+  spec before = (old @streams)[well]
+  claim @limits == old @limits and @streams.size == (old @streams).size
+  claim every i in 0..@streams.size { i == well or @streams[i] == (old @streams)[i] }
+  claim @streams[well].potential == before.potential
+  claim before.opening <= @streams[well].opening <= max(wanted, before.opening)
+  claim @streams[well].opening >= wanted or has_no_room(@streams, @limits, before.potential)
+  claim @streams.sum(it => it.potential.gas * it.opening)
+    >= (old @streams).sum(it => it.potential.gas * it.opening)
+  claim @streams.sum(it => it.potential.water * it.opening)
+    >= (old @streams).sum(it => it.potential.water * it.opening)
 
   stream = @streams[well]
   gas_room = @limits.gas * 100 - @streams.sum(it => it.potential.gas * it.opening)
@@ -86,6 +156,7 @@ fn Plan.open_toward(edit self, well: Int, wanted: Opening) {
 // How many of the wanted steps fit in the room that's left, at this cost for each.
 fn affordable(steps: Size, cost: Size, room: Size) -> Size {
   claim result <= steps and result * cost <= room
+  claim result == steps or (result + 1) * cost > room
   claim if steps * cost <= room { result == steps }
 
   if steps * cost <= room { steps } else { room / cost }
