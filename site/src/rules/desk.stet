@@ -26,6 +26,44 @@ pub type Desk {
 }
   claim @estimates.size == well_count
   claim @meters.shares.size == well_count and @ledger.shares.size == well_count
+  // What the console knows changes only as an hour passes.
+  claim every pub method except [pass_hour] { @knows_the_same_as(old self) }
+
+pub spec fn Desk.knows_the_same_as(self, before: Desk) -> Bool {
+  @estimates == before.estimates
+    and @limits == before.limits
+    and @meters == before.meters
+    and @ledger == before.ledger
+    and @manifold.past == before.manifold.past
+}
+
+pub spec fn Desk.has_set_only(self, before: Desk, well: Well, opening: Opening) -> Bool {
+  every it: Well {
+    @manifold.opening(it) == if it == well { opening } else { before.manifold.opening(it) }
+  }
+}
+
+// The tank and the list of tests are as they were.
+pub spec fn Desk.has_kept_test(self, before: Desk) -> Bool {
+  @manifold.test == before.manifold.test and @tests == before.tests
+}
+
+// The test that was in the tank, if any, has just been listed with this outcome.
+pub spec fn Desk.has_listed_test(self, before: Desk, outcome: Outcome) -> Bool {
+  match before.manifold.test {
+    some(test) => @tests == before.tests + [TestRecord { test, ended: @hour(), outcome }]
+    none => @tests == before.tests
+  }
+}
+
+// If the tested valve has moved, its test is over and listed as spoiled. If not, the test goes on.
+pub spec fn Desk.spoils_test_if_moved(self, before: Desk) -> Bool {
+  if before.manifold.test is some(test) and @manifold.opening(test.well) != test.opening {
+    @manifold.test is none and @has_listed_test(before, :spoiled)
+  } else {
+    @has_kept_test(before)
+  }
+}
 
 // Takes over from the last shift, with their tests, their valves and their last meter reading.
 pub fn Desk.new(handed_over: [Estimate], valves: [Opening], limits: Limits, measured: Mix) -> Desk {
@@ -47,14 +85,45 @@ pub fn Desk.new(handed_over: [Estimate], valves: [Opening], limits: Limits, meas
 
 pub fn Desk.hour(self) -> Size { @manifold.hour() }
 
-pub fn Desk.potentials(self) -> List<Mix> { @estimates.map(it => it.potential) }
+pub fn Desk.potentials(self) -> List<Mix> {
+  claim result.size == well_count and every i, it in @estimates { result[i] == it.potential }
+
+  @estimates.map(it => it.potential)
+}
 
 // The advice works around a valve that's locked, or whose well is in the tank.
-pub fn Desk.is_held(self, well: Well) -> Bool { @locked.has(well) or @manifold.is_testing(well) }
+pub fn Desk.is_held(self, well: Well) -> Bool {
+  claim result == (@locked.has(well) or @manifold.test is some(test) and test.well == well)
+
+  @locked.has(well) or @manifold.is_testing(well)
+}
+
+// Whether the held valves would be within the limits, if the rest were shut.
+pub spec fn Desk.held_valves_fit(self) -> Bool {
+  held_alone = Well.all.map(well => if @is_held(well) { @manifold.opening(well) } else { 0 })
+  plan.is_within(fluids.streams(@potentials(), held_alone), @limits)
+}
+
+pub spec fn Desk.advised(self, well: Well) -> Opening { @advice().streams[Int(well)].opening }
 
 pub fn Desk.advice(self) -> Plan {
   // The recommended settings stay within today's limits, under the current estimates.
   claim plan.is_within(fluids.streams(@potentials(), result.valves()), @limits)
+
+  // The flow that's shown for them comes from those estimates too.
+  claim result.limits == @limits and result.streams.size == well_count
+  claim every i, it in @estimates { result.streams[i].potential == it.potential }
+
+  // A locked or tested valve is never opened, and only cut back if the held ones break a limit.
+  claim every well: Well {
+    if @is_held(well) { result.streams[Int(well)].opening <= @manifold.opening(well) }
+  }
+
+  claim if @held_valves_fit() {
+    every well: Well {
+      if @is_held(well) { result.streams[Int(well)].opening == @manifold.opening(well) }
+    }
+  }
 
   held = Well.all.map(well => if @is_held(well) { some(@manifold.opening(well)) } else { none })
   plan.recommend(@potentials(), @limits, held)
@@ -67,6 +136,10 @@ pub fn Desk.forecast(self) -> Mix {
 
 // The tests that could come next, best first. It leaves out any that would open a locked valve.
 pub fn Desk.prospects(self) -> List<Prospect> {
+  claim every it in result {
+    not @locked.has(it.well) or @manifold.opening(it.well) >= least_test_opening
+  }
+
   next_test.rank(@estimates, @limits, @hour()).filter(it => {
     is_locked_low = @locked.has(it.well) and @manifold.opening(it.well) < least_test_opening
     not is_locked_low and not @manifold.is_testing(it.well)
@@ -74,30 +147,76 @@ pub fn Desk.prospects(self) -> List<Prospect> {
 }
 
 pub fn Desk.set_valve(edit self, well: Well, opening: Opening) {
+  claim @has_set_only(old self, well, opening)
+  claim @spoils_test_if_moved(old self) and @locked == old @locked
+
   if @manifold.set_valve(well, opening) is some(test) { @log(test, :spoiled) }
 }
 
 pub fn Desk.set_locked(edit self, well: Well, is_locked: Bool) {
+  claim @locked.has(well) == is_locked
+  claim every other: Well {
+    other == well or @locked.has(other) == (old @locked).has(other)
+  }
+
+  claim @manifold == old @manifold and @tests == old @tests
+
   @locked.retain(it => it != well)
   if is_locked { @locked.push(well) }
 }
 
 // A held valve only moves if the advice has had to cut it back, and `moves_held` allows that.
 pub fn Desk.apply_advice(edit self, moves_held: Bool) {
+  claim every well: Well {
+    @manifold.opening(well)
+      == if moves_held or not (old self).is_held(well) {
+        (old self).advised(well)
+      } else {
+        (old @manifold).opening(well)
+      }
+  }
+
+  claim @spoils_test_if_moved(old self) and @locked == old @locked
+
   advised = @advice().valves()
-  for well in Well.all {
+  for done, well in Well.all {
+    invariant @spoils_test_if_moved(old self)
+      and @locked == old @locked
+      and @knows_the_same_as(old self)
+    invariant moves_held or @has_kept_test(old self)
+    invariant every it: Well {
+      @manifold.opening(it)
+        == if Int(it) < done and (moves_held or not (old self).is_held(it)) {
+          advised[Int(it)]
+        } else {
+          (old @manifold).opening(it)
+        }
+    }
+
     if moves_held or not @is_held(well) { @set_valve(well, advised[Int(well)]) }
   }
 }
 
 // This takes the tank from any other well that's in it.
 pub fn Desk.start_test(edit self, well: Well) {
+  spec opening = max((old @manifold).opening(well), least_test_opening)
+  claim @has_set_only(old self, well, opening) and @locked == old @locked
+  claim if (old @manifold).is_testing(well) {
+    @has_kept_test(old self)
+  } else {
+    @manifold.test == Test { well, started: @hour(), opening }
+      and @has_listed_test(old self, :stopped)
+  }
+
   if @manifold.is_testing(well) { return }
   @stop_test()
   _ = @manifold.start_test(well)
 }
 
 pub fn Desk.stop_test(edit self) {
+  claim @manifold.test is none and @has_listed_test(old self, :stopped)
+  claim @manifold.valves == old @manifold.valves and @locked == old @locked
+
   if @manifold.stop_test() is some(test) { @log(test, :stopped) }
 }
 
