@@ -14,6 +14,13 @@ pub type Outcome = counted(found: Mix, expected: Mix) | spoiled | stopped
 
 pub data TestRecord { test: Test, ended: Size, outcome: Outcome }
 
+pub spec fn TestRecord.is_source_of(self, well: Well, estimate: Estimate) -> Bool {
+  @test.well == well
+    and @ended == estimate.tested_at
+    and @outcome is :counted(found, _)
+    and found == estimate.tested
+}
+
 // `meters` is the latest hour's reading, and `ledger` is the sum of all the run's readings.
 pub type Desk {
   pub readonly manifold: Manifold,
@@ -26,6 +33,17 @@ pub type Desk {
 }
   claim @estimates.size == well_count
   claim @meters.shares.size == well_count and @ledger.shares.size == well_count
+  // Every test that's listed as counted had its valve still for the whole settling time.
+  claim every record in @tests {
+    if record.outcome is :counted(_, _) {
+      manifold.was_settled(@manifold.past, record.test.well, record.test.opening, record.ended)
+    }
+  }
+  // A well's last test is one of those, unless it's from before the run.
+  claim every well: Well {
+    @estimates[Int(well)].tested_at <= 0
+      or any record in @tests { record.is_source_of(well, @estimates[Int(well)]) }
+  }
   // What the console knows changes only as an hour passes.
   claim every pub method except [pass_hour] { @knows_the_same_as(old self) }
 
@@ -65,9 +83,22 @@ pub spec fn Desk.spoils_test_if_moved(self, before: Desk) -> Bool {
   }
 }
 
+// The tank's reading has just become its well's last test, and been listed as counted.
+pub spec fn Desk.has_counted(self, before: Desk, test: Test, in_tank: Mix) -> Bool {
+  estimate = @estimates[Int(test.well)]
+  estimate.tested_at == @hour()
+    and estimates.is_scaled_up(estimate.tested, in_tank, test.opening)
+    and @manifold.test is none
+    and @has_listed_test(
+      before,
+      :counted(estimate.tested, before.estimates[Int(test.well)].potential),
+    )
+}
+
 // Takes over from the last shift, with their tests, their valves and their last meter reading.
 pub fn Desk.new(handed_over: [Estimate], valves: [Opening], limits: Limits, measured: Mix) -> Desk {
   require handed_over.size == well_count and valves.size == well_count
+  proved require every it in handed_over { it.tested_at <= 0 }
 
   var desk = Desk {
     manifold: Manifold(valves),
@@ -229,10 +260,22 @@ pub fn Desk.pass_hour(edit self, measured: Mix, next_limits: Limits, read_tank: 
     }
   }
 
-  // A well's last test is only replaced if that well has just settled in the tank.
+  claim every i in 0..well_count {
+    @ledger.shares[i] == (old @ledger).shares[i].plus(@meters.shares[i])
+  }
+
+  claim @manifold.past == old @manifold.past + [@manifold.valves] and @limits == next_limits
+  claim @manifold.valves == old @manifold.valves and @locked == old @locked
+
+  // A test that has settled is always taken, and no other changes a last test's rates or its date.
+  claim match old @manifold.test {
+    some(test) if test.due() == @hour() => @has_counted(old self, test, read_tank(test))
+    else => @has_kept_test(old self)
+  }
+
   claim every well: Well {
     (old @manifold).is_testing(well) and (old @manifold).test?.due() == @hour()
-      or @estimates[Int(well)].tested == (old @estimates)[Int(well)].tested
+      or @estimates[Int(well)].has_same_test((old @estimates)[Int(well)])
   }
 
   if @manifold.pass_hour() is some(settled) {
@@ -253,5 +296,9 @@ fn Desk.read_meters(edit self, measured: Mix) {
 }
 
 fn Desk.log(edit self, test: Test, outcome: Outcome) {
+  proved require if outcome is :counted(_, _) {
+    manifold.was_settled(@manifold.past, test.well, test.opening, @hour())
+  }
+
   @tests.push(TestRecord { test, ended: @hour(), outcome })
 }

@@ -10,6 +10,17 @@ pub type Estimate {
   pub readonly potential: Mix,
 }
 
+pub spec fn Estimate.has_same_test(self, other: Estimate) -> Bool {
+  @tested == other.tested and @tested_at == other.tested_at
+}
+
+// Whether these are the rates with the valve fully open, to the unit below.
+pub spec fn is_scaled_up(rates: Mix, in_tank: Mix, opening: Opening) -> Bool {
+  every fluid: Fluid {
+    0 <= in_tank.amount(fluid) * 100 - rates.amount(fluid) * opening < opening
+  }
+}
+
 // A test from before the run began.
 pub fn Estimate.handed_over(tested: Mix, hours_old: Size) -> Estimate {
   Estimate { tested, tested_at: -hours_old, potential: tested }
@@ -17,6 +28,9 @@ pub fn Estimate.handed_over(tested: Mix, hours_old: Size) -> Estimate {
 
 // The tank measures the flow through the valve, so this scales it up to a fully open one.
 pub fn Estimate.from_test(settled: Settled, in_tank: Mix) -> Estimate {
+  claim is_scaled_up(result.tested, in_tank, settled.test.opening)
+  claim result.tested_at == settled.test.due() and result.potential == result.tested
+
   tested = Mix.by(fluid => in_tank.amount(fluid) * 100 / settled.test.opening)
   Estimate { tested, tested_at: settled.test.due(), potential: tested }
 }
@@ -43,6 +57,8 @@ pub fn Estimate.doubt(self, fluid: Fluid, hour: Int) -> F64 {
 // Moves the estimates so that, through these valves, they explain what the meters measured.
 pub fn reconcile(edit estimates: List<Estimate>, valves: [Opening], measured: Mix, hour: Int) {
   require estimates.size == valves.size
+  claim estimates.size == valves.size
+  claim every i, it in estimates { it.has_same_test((old estimates)[i]) }
 
   oil = reconciled(estimates, valves, :oil, measured.oil, hour)
   gas = reconciled(estimates, valves, :gas, measured.gas, hour)

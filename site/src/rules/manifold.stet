@@ -27,6 +27,12 @@ pub type Manifold {
       and every hour in test.started..@past.size { @past[hour][Int(test.well)] == test.opening }
   }
 
+// Whether the well's valve had this opening in every hour of a settling time that ended then.
+pub spec fn was_settled(past: [List<Opening>], well: Well, opening: Opening, ended: Int) -> Bool {
+  well.settling_hours <= ended <= past.size
+    and every hour in ended - well.settling_hours..ended { past[hour].get(Int(well)) == opening }
+}
+
 pub fn Manifold.new(valves: [Opening]) -> Manifold {
   require valves.size == well_count
 
