@@ -99,6 +99,7 @@ pub spec fn Desk.has_counted(self, before: Desk, test: Test, in_tank: Mix) -> Bo
 pub fn Desk.new(handed_over: [Estimate], valves: [Opening], limits: Limits, measured: Mix) -> Desk {
   require handed_over.size == well_count and valves.size == well_count
   proved require every it in handed_over { it.tested_at <= 0 }
+  claim result.hour() == 0 and result.ledger.measured == Mix {} and result.limits == limits
 
   var desk = Desk {
     manifold: Manifold(valves),

@@ -41,6 +41,31 @@ pub type Run {
   pub readonly has_auto_valves: Bool = false,
   pub readonly has_auto_tests: Bool = false,
 }
+  // The ledger's totals, which its shares add up to, are the sum of the recorded hours.
+  claim @desk.ledger.measured.oil == @history.sum(it => it.measured.oil)
+  claim @desk.ledger.measured.gas == @history.sum(it => it.measured.gas)
+  claim @desk.ledger.measured.water == @history.sum(it => it.measured.water)
+  claim if @history.last() is some(hour) { @desk.meters.measured == hour.measured }
+  // Tests are judged by the openings that the wells really flowed through.
+  claim @desk.manifold.past.size == @history.size <= run_hours
+  claim every i, hour in @history { @desk.manifold.past[i] == hour.valves }
+  // The advice goes by the limits of the hour that's about to pass.
+  claim @desk.limits == @field.limits(@history.size)
+  claim every pub method { identical(@field, old @field) }
+  claim every pub method except [pass_hour] {
+    @history == old @history and @desk.knows_the_same_as(old @desk)
+  }
+
+// Whether this is a true record of that hour, in the field and at the desk.
+spec fn Hour.is_true_to(self, before: Run) -> Bool {
+  @truth == before.field.potentials(before.hour())
+    and @limits == before.field.limits(before.hour())
+    and @believed == before.desk.potentials()
+    and @valves == before.desk.manifold.valves
+    and @in_tank == before.desk.manifold.test
+    and @measured == fluids.combined_flow(fluids.streams(@truth, @valves))
+    and @sold == plant.saleable_oil(@measured, @limits)
+}
 
 // The last shift set the valves by their old tests alone, without looking at the meters.
 pub fn Run.new(number: FieldNumber) -> Run {
@@ -86,6 +111,14 @@ pub fn Run.obey(edit self, order: Order) {
 }
 
 pub fn Run.pass_hour(edit self) {
+  claim if old @is_over() {
+    identical(self, old self)
+  } else {
+    @history.last() is some(last)
+      and @history == old @history + [last]
+      and last.is_true_to(old self)
+  }
+
   if @is_over() { return }
   hour = @hour()
   truth = @field.potentials(hour)
