@@ -88,7 +88,6 @@ pub spec fn Desk.has_counted(self, before: Desk, test: Test, in_tank: Mix) -> Bo
   estimate = @estimates[Int(test.well)]
   estimate.tested_at == @hour()
     and estimates.is_scaled_up(estimate.tested, in_tank, test.opening)
-    and @manifold.test is none
     and @has_listed_test(
       before,
       :counted(estimate.tested, before.estimates[Int(test.well)].potential),
@@ -270,7 +269,8 @@ pub fn Desk.pass_hour(edit self, measured: Mix, next_limits: Limits, read_tank: 
 
   // A test that has settled is always taken, and no other changes a last test's rates or its date.
   claim match old @manifold.test {
-    some(test) if test.due() == @hour() => @has_counted(old self, test, read_tank(test))
+    some(test) if test.due() == @hour() =>
+      @manifold.test is none and @has_counted(old self, test, read_tank(test))
     else => @has_kept_test(old self)
   }
 

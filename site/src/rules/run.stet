@@ -87,7 +87,38 @@ pub fn Run.is_over(self) -> Bool { @hour() >= run_hours }
 
 pub fn Run.sold(self) -> Int { @history.sum(it => it.sold) }
 
+spec fn Order.moves_tested_valve(self, desk: Desk) -> Bool {
+  test = desk.manifold.test else return false
+  match self {
+    :set_valve(well, opening) => well == test.well and opening != test.opening
+    :apply_advice => desk.advised(test.well) != test.opening
+    else => false
+  }
+}
+
+// What an order does to the tank and the list of tests. Nothing that Auto does can end a test.
+spec fn Order.has_done_to_tank(self, before: Desk, after: Desk) -> Bool {
+  if @moves_tested_valve(before) {
+    return after.manifold.test is none and after.has_listed_test(before, :spoiled)
+  }
+
+  match self {
+    :stop_test => after.manifold.test is none and after.has_listed_test(before, :stopped)
+    :start_test(well) if not before.manifold.is_testing(well) => after.manifold.is_testing(well)
+      and after.manifold.test?.started == after.hour()
+      and after.has_listed_test(before, :stopped)
+    :auto_tests(true) if before.manifold.test is none => after.tests == before.tests
+    else => after.has_kept_test(before)
+  }
+}
+
 pub fn Run.obey(edit self, order: Order) {
+  claim if old @is_over() {
+    identical(self, old self)
+  } else {
+    order.has_done_to_tank(old @desk, @desk)
+  }
+
   if @is_over() { return }
   match order {
     :set_valve(well, opening) => {
@@ -117,6 +148,24 @@ pub fn Run.pass_hour(edit self) {
     @history.last() is some(last)
       and @history == old @history + [last]
       and last.is_true_to(old self)
+  }
+
+  // A test goes on until it has settled, and then what the tank read of that well is taken.
+  claim if not old @is_over() {
+    match old @desk.manifold.test {
+      some(test) if test.due() == @hour() => @desk.has_counted(
+        old @desk,
+        test,
+        @field.tank_reading(test.well, test.opening, old @hour()),
+      )
+      some(_) => @desk.has_kept_test(old @desk)
+      none => @desk.tests == old @desk.tests
+    }
+  }
+
+  claim every well: Well {
+    (old @desk).manifold.is_testing(well) and (old @desk).manifold.test?.due() == @hour()
+      or @desk.estimates[Int(well)].has_same_test((old @desk).estimates[Int(well)])
   }
 
   if @is_over() { return }
