@@ -137,6 +137,10 @@ pub spec fn Desk.held_valves_fit(self) -> Bool {
 
 pub spec fn Desk.advised(self, well: Well) -> Opening { @advice().streams[Int(well)].opening }
 
+pub spec fn Desk.has_free_valves_as_advised(self) -> Bool {
+  every well: Well { @is_held(well) or @manifold.opening(well) == @advised(well) }
+}
+
 pub fn Desk.advice(self) -> Plan {
   // The recommended settings stay within today's limits, under the current estimates.
   claim plan.is_within(fluids.streams(@potentials(), result.valves()), @limits)
@@ -156,8 +160,11 @@ pub fn Desk.advice(self) -> Plan {
     }
   }
 
-  held = Well.all.map(well => if @is_held(well) { some(@manifold.opening(well)) } else { none })
-  plan.recommend(@potentials(), @limits, held)
+  plan.recommend(@potentials(), @limits, @holds())
+}
+
+fn Desk.holds(self) -> List<Opening?> {
+  Well.all.map(well => if @is_held(well) { some(@manifold.opening(well)) } else { none })
 }
 
 // What the valves would give as they're set now, if the estimates are right.
@@ -209,6 +216,9 @@ pub fn Desk.apply_advice(edit self, moves_held: Bool) {
 
   claim @spoils_test_if_moved(old self) and @locked == old @locked
 
+  // Moving the free valves doesn't change the advice, so one application is enough.
+  claim moves_held or @has_free_valves_as_advised()
+
   advised = @advice().valves()
   for done, well in Well.all {
     invariant @spoils_test_if_moved(old self)
@@ -226,6 +236,10 @@ pub fn Desk.apply_advice(edit self, moves_held: Bool) {
 
     if moves_held or not @is_held(well) { @set_valve(well, advised[Int(well)]) }
   }
+
+  prove if not moves_held { @holds() == (old self).holds() }
+  prove @potentials() == (old self).potentials()
+  prove if not moves_held { @advice() == (old self).advice() }
 }
 
 // This takes the tank from any other well that's in it.

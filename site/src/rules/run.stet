@@ -112,11 +112,60 @@ spec fn Order.has_done_to_tank(self, before: Desk, after: Desk) -> Bool {
   }
 }
 
+spec fn Order.may_move(self, well: Well) -> Bool {
+  match self {
+    :set_valve(named, _) | :start_test(named) => named == well
+    :apply_advice => true
+    else => false
+  }
+}
+
+// Auto never moves a locked valve. With just the tests on Auto, it only opens the one that it
+// tests.
+spec fn Run.lets_auto_move(self, well: Well) -> Bool {
+  not @desk.locked.has(well)
+    and (@has_auto_valves or @has_auto_tests and @desk.manifold.is_testing(well))
+}
+
 pub fn Run.obey(edit self, order: Order) {
   claim if old @is_over() {
     identical(self, old self)
   } else {
     order.has_done_to_tank(old @desk, @desk)
+  }
+
+  // A valve goes where it's told. On Auto, one that isn't held then follows the newest advice.
+  claim if not @is_over() and order is :set_valve(well, opening) {
+    @desk.manifold.opening(well) == opening
+  }
+
+  claim if not @is_over() and order is :apply_advice {
+    every well: Well {
+      if not @has_auto_valves or @desk.is_held(well) {
+        @desk.manifold.opening(well) == (old @desk).advised(well)
+      }
+    }
+  }
+
+  claim if not @is_over() and @has_auto_valves { @desk.has_free_valves_as_advised() }
+  claim every well: Well {
+    order.may_move(well)
+      or @lets_auto_move(well)
+      or @desk.manifold.opening(well) == (old @desk).manifold.opening(well)
+  }
+
+  claim @has_auto_valves == old @has_auto_valves or order == :auto_valves(@has_auto_valves)
+  claim @has_auto_tests == old @has_auto_tests or order == :auto_tests(@has_auto_tests)
+
+  // Only the engineer locks or unlocks a valve. On Auto, moving one locks it.
+  claim if not @is_over() {
+    every well: Well {
+      @desk.locked.has(well) == match order {
+        :set_locked(named, is_locked) if named == well => is_locked
+        :set_valve(named, _) if named == well and @has_auto_valves => true
+        else => (old @desk).locked.has(well)
+      }
+    }
   }
 
   if @is_over() { return }
@@ -167,6 +216,14 @@ pub fn Run.pass_hour(edit self) {
     (old @desk).manifold.is_testing(well) and (old @desk).manifold.test?.due() == @hour()
       or @desk.estimates[Int(well)].has_same_test((old @desk).estimates[Int(well)])
   }
+
+  claim if not @is_over() and @has_auto_valves { @desk.has_free_valves_as_advised() }
+  claim every well: Well {
+    @lets_auto_move(well) or @desk.manifold.opening(well) == (old @desk).manifold.opening(well)
+  }
+
+  claim @desk.locked == old @desk.locked
+  claim @has_auto_valves == old @has_auto_valves and @has_auto_tests == old @has_auto_tests
 
   if @is_over() { return }
   hour = @hour()
