@@ -20,6 +20,10 @@ pub fn allocate(measured: Mix, believed: [Stream]) -> Allocation {
   claim result.measured == measured and result.shares.size == believed.size
 
   // A shut well is never credited with what an open one made.
+  claim if measured == (Mix {}) {
+    every share in result.shares { share == Mix {} }
+  }
+
   claim if believed.any(it => it.opening > 0) {
     every i in 0..believed.size {
       if believed[i].opening == 0 { result.shares[i] == Mix {} }

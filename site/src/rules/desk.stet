@@ -141,6 +141,11 @@ pub spec fn Desk.has_free_valves_as_advised(self) -> Bool {
   every well: Well { @is_held(well) or @manifold.opening(well) == @advised(well) }
 }
 
+// Whether the valves, as they're set, are within the limits under the current estimates.
+pub spec fn Desk.valves_fit(self) -> Bool {
+  plan.is_within(fluids.streams(@potentials(), @manifold.valves), @limits)
+}
+
 pub fn Desk.advice(self) -> Plan {
   // The recommended settings stay within today's limits, under the current estimates.
   claim plan.is_within(fluids.streams(@potentials(), result.valves()), @limits)
@@ -216,6 +221,8 @@ pub fn Desk.apply_advice(edit self, moves_held: Bool) {
 
   claim @spoils_test_if_moved(old self) and @locked == old @locked
 
+  claim if moves_held or @held_valves_fit() { @valves_fit() }
+
   // Moving the free valves doesn't change the advice, so one application is enough.
   claim moves_held or @has_free_valves_as_advised()
 
@@ -240,6 +247,12 @@ pub fn Desk.apply_advice(edit self, moves_held: Bool) {
   prove if not moves_held { @holds() == (old self).holds() }
   prove @potentials() == (old self).potentials()
   prove if not moves_held { @advice() == (old self).advice() }
+  prove if not moves_held { @held_valves_fit() == (old self).held_valves_fit() }
+  prove if moves_held or @held_valves_fit() {
+    every i in 0..well_count { @manifold.opening(Well.all[i]) == advised[i] }
+  }
+
+  prove if moves_held or @held_valves_fit() { @manifold.valves == advised }
 }
 
 // This takes the tank from any other well that's in it.
@@ -268,7 +281,7 @@ pub fn Desk.stop_test(edit self) {
 // Takes in an hour's readings. The tank is only read if its test has settled.
 pub fn Desk.pass_hour(edit self, measured: Mix, next_limits: Limits, read_tank: fn(Test) -> Mix) {
   claim @meters.measured == measured and @ledger.measured == (old @ledger.measured).plus(measured)
-  claim if @manifold.valves.any(it => it > 0) {
+  claim if @manifold.valves.any(it => it > 0) or measured == (Mix {}) {
     every i in 0..well_count {
       if @manifold.valves[i] == 0 { @meters.shares[i] == Mix {} }
     }

@@ -9,6 +9,8 @@ pub type Estimate {
   pub readonly tested_at: Int,
   pub readonly potential: Mix,
 }
+  // No estimate falls below 35% of its last test.
+  claim every fluid: Fluid { @potential.amount(fluid) >= @tested.amount(fluid) * 35 / 100 }
 
 pub spec fn Estimate.has_same_test(self, other: Estimate) -> Bool {
   @tested == other.tested and @tested_at == other.tested_at
@@ -79,6 +81,11 @@ fn reconciled(
   measured: Size,
   hour: Int,
 ) -> List<Size> {
+  claim result.size == estimates.size
+  claim every i, it in estimates {
+    result[i] >= it.tested.amount(fluid) * least_believable / 100
+  }
+
   var rates = estimates.map(it => it.potential.amount(fluid))
   var variances = estimates.map(it => it.doubt(fluid, hour).powi(2))
   loop {

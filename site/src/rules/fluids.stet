@@ -47,6 +47,10 @@ pub fn streams(potentials: [Mix], valves: [Opening]) -> List<Stream> {
 
 // Oil is rounded down and the rest up, so that rounding never flatters a setting.
 pub fn combined_flow(flowing: [Stream]) -> Mix {
+  claim 0 <= flowing.sum(it => it.potential.oil * it.opening) - result.oil * 100 < 100
+  claim 0 <= result.gas * 100 - flowing.sum(it => it.potential.gas * it.opening) < 100
+  claim 0 <= result.water * 100 - flowing.sum(it => it.potential.water * it.opening) < 100
+
   Mix {
     oil: flowing.sum(it => it.hundredths(:oil)) / 100,
     gas: (flowing.sum(it => it.hundredths(:gas)) + 99) / 100,

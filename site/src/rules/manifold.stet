@@ -97,7 +97,8 @@ pub fn Manifold.pass_hour(edit self) -> Settled? {
 
   // A test that's left alone does count, as soon as that time is up.
   claim match old @test {
-    some(test) if test.due() == @hour() => result?.test == test and @test is none
+    some(test) if test.started + test.well.settling_hours == @hour() =>
+      result?.test == test and @test is none
     else => result is none and @test == old @test
   }
 

@@ -10,6 +10,10 @@ pub fn saleable_oil(flow: Mix, limits: Limits) -> Size {
   claim result <= flow.oil
   claim if flow.gas <= limits.gas and flow.water <= limits.water { result == flow.oil }
 
+  // An overload never sells more than the same flow would, if it were all cut back to the limit.
+  claim result * flow.gas <= flow.oil * limits.gas or flow.gas <= limits.gas
+  claim result * flow.water <= flow.oil * limits.water or flow.water <= limits.water
+
   min(unspoiled(flow.oil, flow.gas, limits.gas), unspoiled(flow.oil, flow.water, limits.water))
 }
 

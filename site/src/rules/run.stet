@@ -46,6 +46,10 @@ pub type Run {
   claim @desk.ledger.measured.gas == @history.sum(it => it.measured.gas)
   claim @desk.ledger.measured.water == @history.sum(it => it.measured.water)
   claim if @history.last() is some(hour) { @desk.meters.measured == hour.measured }
+  // A well that was shut is credited with nothing.
+  claim if @history.last() is some(hour) {
+    every i, opening in hour.valves { opening > 0 or @desk.meters.shares.get(i) == Mix {} }
+  }
   // Tests are judged by the openings that the wells really flowed through.
   claim @desk.manifold.past.size == @history.size <= run_hours
   claim every i, hour in @history { @desk.manifold.past[i] == hour.valves }
@@ -148,6 +152,7 @@ pub fn Run.obey(edit self, order: Order) {
   }
 
   claim if not @is_over() and @has_auto_valves { @desk.has_free_valves_as_advised() }
+  claim if not @is_over() and @has_auto_valves and @desk.held_valves_fit() { @desk.valves_fit() }
   claim every well: Well {
     order.may_move(well)
       or @lets_auto_move(well)
@@ -218,6 +223,7 @@ pub fn Run.pass_hour(edit self) {
   }
 
   claim if not @is_over() and @has_auto_valves { @desk.has_free_valves_as_advised() }
+  claim if not @is_over() and @has_auto_valves and @desk.held_valves_fit() { @desk.valves_fit() }
   claim every well: Well {
     @lets_auto_move(well) or @desk.manifold.opening(well) == (old @desk).manifold.opening(well)
   }
@@ -229,6 +235,7 @@ pub fn Run.pass_hour(edit self) {
   hour = @hour()
   truth = @field.potentials(hour)
   measured = fluids.combined_flow(fluids.streams(truth, @desk.manifold.valves))
+  prove @desk.manifold.valves.any(it => it > 0) or measured == Mix {}
   @history.push(Hour {
     truth,
     believed: @desk.potentials(),
