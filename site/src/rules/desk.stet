@@ -172,6 +172,12 @@ fn Desk.holds(self) -> List<Opening?> {
   Well.all.map(well => if @is_held(well) { some(@manifold.opening(well)) } else { none })
 }
 
+// Whether the advice is to close a held valve further, which only the engineer can do.
+pub fn Desk.has_to_cut_back(self) -> Bool {
+  advised = @advice().valves()
+  Well.all.any(well => @is_held(well) and advised[Int(well)] != @manifold.opening(well))
+}
+
 // What the valves would give as they're set now, if the estimates are right.
 pub fn Desk.forecast(self) -> Mix {
   fluids.combined_flow(fluids.streams(@potentials(), @manifold.valves))

@@ -21,11 +21,12 @@ pub fn so_far(current: Run) -> List<Item> {
   items.filter(it => it.hour <= current.hour()).sorted_by(it => it.hour).reversed()
 }
 
-// Whether this is something that the automatic controls won't see to. They can't hear the deck.
+// Whether this is something that the automatic controls won't see to. They can't hear the deck,
+// or move a held valve.
 pub fn Item.needs_engineer(self, current: Run) -> Bool {
   match @topic {
     :result => not (current.has_auto_tests and current.has_auto_valves)
-    :overload | :maintenance => not current.has_auto_valves
+    :overload | :maintenance => not current.has_auto_valves or current.desk.has_to_cut_back()
     :deck_report => true
     :lost_test => false
   }

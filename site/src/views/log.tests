@@ -1,4 +1,5 @@
 import test_tabs { BrowserTab, css, open_tab, wait }
+import ../rules/wells { Well }
 
 with test_tabs
 
@@ -47,4 +48,30 @@ test "tests that don't count are logged, newest first" {
     "Curlew's test was spoiled, because its valve moved.",
     "Brant's test was stopped before it settled.",
   ]
+}
+
+test "on automatic, the clock stops for an overload that only the engineer can end" {
+  tab = open_tab("/")
+  tab.click("Automatic valves")
+  for well in Well.all { tab.type("{well.label}'s valve", "99") }
+  expect run_until_paused(tab) == "Day 1, 01:00"
+}
+
+test "on automatic, maintenance stops the clock only if the held valves no longer fit" {
+  is_locked = each(false, true)
+  tab = open_tab("/")
+  tab.store(
+    :local,
+    "run",
+    `{"field":8,"hour":214,"entries":[{"hour":0,"order":{"auto_valves":true}}]}`,
+  )
+  tab.reload()
+  if is_locked {
+    for well in Well.all { tab.click("Lock {well.label}'s valve") }
+  }
+
+  // It begins two hours later, and the clock has time for four.
+  tab.click("Run")
+  wait(1100ms)
+  expect tab.texts(css(".time")) == [if is_locked { "Day 10, 00:00" } else { "Day 10, 02:00" }]
 }
