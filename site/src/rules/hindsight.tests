@@ -95,3 +95,18 @@ test "the run that follows the advice has the same tests" (
       .map(it => (it.in_tank?.well, it.in_tank?.started))
     == trial.history.map(it => (it.in_tank?.well, it.in_tank?.started))
 }
+
+test "whatever the engineer does, hindsight has the oil that was sold, and that's not above the best" (
+  number: FieldNumber,
+  moves: List<(Order, u8)>,
+) {
+  var trial = Run(number)
+  for (order, hours) in moves[..min(moves.size, 12)] {
+    trial.obey(order)
+    for _ in 0..hours % 12 { trial.pass_hour() }
+  }
+
+  days = review(number, trial.history).days
+  expect total(days).sold == trial.sold()
+  expect days.all(it => it.sold <= it.best and it.cost(:estimates) >= 0 and it.cost(:testing) >= 0)
+}

@@ -154,3 +154,20 @@ test "on a real field, that's so for every choice of valves to hold" (
     expect F64(recommend(estimated, room, held).flow().oil) >= most - rounding
   }
 }
+
+test "a free valve never takes the last 1% of a limit" (
+  wells: List<(u8, u8, u8, Opening?)>,
+  gas: u8,
+  water: u8,
+) {
+  few = wells[..min(wells.size, 8)]
+  estimated = few.map(it => Mix { oil: it.0, gas: it.1, water: it.2 })
+  plan =
+    recommend(estimated, Limits { gas: Int(gas) * 3, water: Int(water) * 3 }, few.map(it => it.3))
+
+  for i, stream in plan.streams {
+    if few[i].3 is not none or stream.opening == 0 { continue }
+    expect stream.potential.gas == 0 or plan.flow().gas * 100 <= plan.limits.gas * 99
+    expect stream.potential.water == 0 or plan.flow().water * 100 <= plan.limits.water * 99
+  }
+}

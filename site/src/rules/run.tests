@@ -1,3 +1,5 @@
+import ./next_test
+
 fn on_automatic(number: FieldNumber) -> Run {
   var trial = Run(number)
   trial.obey(:auto_valves(true))
@@ -91,4 +93,59 @@ test "with all of field 8's valves locked wide open, the advice keeps the best w
 
   // About 1,741 would fit. Cutting back the last wells in the list would give 1,633.
   expect 1735 <= trial.desk.advice().flow().oil <= 1741
+}
+
+test "while the held valves alone break a limit, the automatic ones add nothing to it" (
+  number: FieldNumber,
+  free: Well,
+  other_free: Well,
+) {
+  var trial = Run(number)
+  trial.obey(:auto_valves(true))
+  for well in Well.all {
+    if well != free and well != other_free { trial.obey(:set_valve(well, 100)) }
+  }
+
+  for _ in 0..3 {
+    (flow, limits) = (trial.desk.forecast(), trial.desk.limits)
+    is_over = flow.gas > limits.gas or flow.water > limits.water
+    expect trial.desk.has_to_cut_back() == is_over
+    if is_over {
+      expect [free, other_free].all(it => trial.desk.manifold.opening(it) == 0)
+    }
+
+    trial.pass_hour()
+  }
+}
+
+// The claims say that the desk's advice works around the held valves, and not that it's any good.
+test "whatever the engineer does, the advice is the planner's for just the locked and tested valves" (
+  number: FieldNumber,
+  moves: List<(Order, u8)>,
+) {
+  var trial = Run(number)
+  for (order, hours) in moves[..min(moves.size, 12)] {
+    trial.obey(order)
+    for _ in 0..hours % 12 { trial.pass_hour() }
+
+    var held = List<Opening?>.filled(well_count, none)
+    for well in trial.desk.locked { held[Int(well)] = trial.desk.manifold.valves[Int(well)] }
+    if trial.desk.manifold.test is some(test) { held[Int(test.well)] = test.opening }
+    estimated = trial.desk.estimates.map(it => it.potential)
+    expect trial.desk.advice() == plan.recommend(estimated, trial.field.limits(trial.hour()), held)
+  }
+}
+
+test "automatic tests take the best well that can be tested without opening a locked valve" (
+  number: FieldNumber,
+  locks: [Bool; 8],
+) {
+  var trial = Run(number)
+  for well in Well.all { trial.obey(:set_locked(well, locks[Int(well)])) }
+  best = next_test.rank(trial.desk.estimates, trial.desk.limits, 0).first_where(it => {
+    not locks[Int(it.well)] or trial.desk.manifold.opening(it.well) >= 30
+  })
+
+  trial.obey(:auto_tests(true))
+  expect trial.desk.manifold.test?.well == best?.well
 }
