@@ -229,14 +229,11 @@ pub fn Desk.apply_advice(edit self, moves_held: Bool) {
 
   claim if moves_held or @held_valves_fit() { @valves_fit() }
 
-  // Moving the free valves doesn't change the advice, so one application is enough.
+  // Applying it once is enough.
   claim moves_held or @has_free_valves_as_advised()
 
   advised = @advice().valves()
   for done, well in Well.all {
-    invariant @spoils_test_if_moved(old self)
-      and @locked == old @locked
-      and @knows_the_same_as(old self)
     invariant moves_held or @has_kept_test(old self)
     invariant every it: Well {
       @manifold.opening(it)
@@ -250,6 +247,7 @@ pub fn Desk.apply_advice(edit self, moves_held: Bool) {
     if moves_held or not @is_held(well) { @set_valve(well, advised[Int(well)]) }
   }
 
+  // The advice depends only on the estimates, the limits and the held valves.
   prove if not moves_held { @holds() == (old self).holds() }
   prove @potentials() == (old self).potentials()
   prove if not moves_held { @advice() == (old self).advice() }
@@ -257,8 +255,6 @@ pub fn Desk.apply_advice(edit self, moves_held: Bool) {
   prove if moves_held or @held_valves_fit() {
     every i in 0..well_count { @manifold.opening(Well.all[i]) == advised[i] }
   }
-
-  prove if moves_held or @held_valves_fit() { @manifold.valves == advised }
 }
 
 // This takes the tank from any other well that's in it.

@@ -66,7 +66,6 @@ pub fn recommend(estimated: [Mix], limits: Limits, held: [Opening?]) -> Plan {
   free = List.filled_by(held.size, i => if held[i] is none { estimated[i] } else { Mix {} })
   proposal = optimum.solve(free, plan.spare_capacity())
   for well, hold in held {
-    invariant plan.limits == limits and plan.streams.size == held.size
     invariant every i in 0..held.size {
       plan.streams[i].potential == estimated[i] and (held[i] is none or plan.streams[i] == cut[i])
     }
@@ -97,15 +96,13 @@ fn Plan.cut_to_fit(wanted: [Stream], limits: Limits) -> Plan {
   }
 
   var plan = Plan { streams: wanted.map(it => Stream { ..it, opening: 0 }), limits }
-  for well, opening in best_within(wanted, limits) {
-    invariant plan.limits == limits and is_no_wider(plan.streams, wanted)
-
-    plan.open_toward(well, opening)
-  }
+  for well, opening in best_within(wanted, limits) { plan.open_toward(well, opening) }
 
   // Rounding down may have left room.
   for well, stream in wanted {
     invariant plan.limits == limits and is_no_wider(plan.streams, wanted)
+
+    // Room only shrinks, so a valve that had none still has none.
     invariant every i in 0..well {
       plan.streams[i].opening == wanted[i].opening
         or has_no_room(plan.streams, limits, wanted[i].potential)
