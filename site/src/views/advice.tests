@@ -95,3 +95,23 @@ test "asking twice for the suggested test starts it once" {
   tab.press("t")
   expect tab.count(css("#well-heron .settling")) == 1 and tab.count(css("#log .item")) == 0
 }
+
+test "as maintenance begins, the advice goes by the new limit, and not the last reading's" {
+  tab = open_tab("/")
+  tab.store(
+    :local,
+    "run",
+    `{"field":8,"hour":215,"entries":[{"hour":0,"order":{"auto_valves":true}}]}`,
+  )
+  tab.reload()
+  tab.click("Automatic valves")
+  tab.click("Run one hour")
+
+  // The valves give 1,162 of oil and 2,512 of water. That's 600 over the new limit of 1,912, which
+  // spoils 62.8% of the oil.
+  expect tab.texts(css(".forecast span")) == [
+    "As set", "432 bbl/h", "gas 99%", "water 132%",
+    "Advised", "1,012 bbl/h", "gas 99%", "water 99%",
+  ]
+  expect headline(tab) == "Move 2 valves to sell 580 bbl/h more."
+}
