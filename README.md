@@ -28,22 +28,63 @@ will do, so two people can compare runs. Your run is kept in the browser.
 
 ## The rules that it keeps
 
-| Rule | What's proved | Where |
-|-|-|-|
-| The amounts attributed to wells add up to the measured totals. | They add up exactly, for oil, gas and water, in each hour and over the run. In an hour when any well is open, a shut one gets nothing. | `allocation.stet`, `desk.stet` |
-| Recommended settings stay within the gas and water limits, under the current estimates. | That holds for any estimates, limits and held valves. A valve that's given to the planner as held stays where it is, unless the held valves by themselves break a limit. | `plan.stet`, `desk.stet` |
-| A test counts only if the well's valve stayed unchanged through its settling time. | The tank gives a result only if the valve had one opening in every hour of that time. Any move ends the test, even if it's undone at once, and a test that's left alone gives its result on time. As an hour passes, no well's last test is replaced unless that well has just settled. | `manifold.stet`, `desk.stet` |
+The page changes a run in just two ways, by `Run.obey` for an order and by `Run.pass_hour`. What's
+below is proved of those, for every field and any orders. The files are in site/src/rules/.
 
-Those files are in site/src/rules/. It's also proved that no oil is spoiled within the limits, and
-that the oil sold and hindsight's three costs add up to its figure for the best possible.
+**The amounts attributed to wells add up to the measured totals** (`allocation.stet`, `desk.stet`,
+`run.stet`).
+
+- They add up exactly, for oil, gas and water, in each hour and over the run.
+- An hour's totals are the field's flow through the valves as they stood. The run's totals are the sum
+  of its recorded hours, and that record is only ever added to.
+- A well that was shut in an hour gets nothing from it.
+
+**Recommended settings stay within the gas and water limits, under the current estimates**
+(`plan.stet`, `desk.stet`, `run.stet`).
+
+- That holds for any estimates and held valves, and the limits are those of the coming hour.
+- A locked or tested valve is *held*. The advice never opens one, and only cuts one back if the held
+  valves alone break a limit. Even with the other valves shut, it couldn't then be 1% wider.
+- Applying the advice sets every valve as advised. On Auto, those that aren't held then follow the
+  newest advice, as they do after every order and hour until the run is over. So on Auto the valves
+  are within the limits, by the estimates, whenever the held ones are.
+- Auto never moves a locked or tested valve, and only you lock or unlock one. With Auto off, a valve
+  moves only when you set it, test its well or apply the advice.
+
+**A test counts only if the well's valve stayed unchanged through its settling time**
+(`manifold.stet`, `desk.stet`, `run.stet`).
+
+- Every test that's listed as counted had one opening in all the recorded hours of that time. A well's
+  last test is one of those, unless it's from before the run.
+- An order that moves the tested valve ends the test at once and lists it as spoiled, so moving it
+  back doesn't help. Only that, stopping it or testing another well ends a test early.
+- A test that's left alone is always taken, in the hour when it's due. The tank's reading of that
+  well, scaled up to a fully open valve, becomes its last test, with that date. Nothing else changes a
+  last test's rates or its date.
+
+It's also proved that no estimate falls below 35% of its last test, and that no oil is spoiled within
+the limits. The oil sold and hindsight's three costs add up to its figure for the best possible, which
+says nothing of whether any of them is right.
+
+**Where the proofs stop.** They're about calls that return: that the code never panics or hangs is only
+tested. They take the simulated field's rates, limits and tank readings as they come. And they stop at
+the `Run`, so they don't cover which order a control gives, or which figure is drawn. No rule above
+depends on a check at run time.
 
 **These are only tested:**
 
-- that the advice gives nearly the most oil, which is checked against an upper bound on generated wells;
+- that the advice gives nearly the most oil *that the held valves allow*. They come first, so a lock
+  can cost any amount. If they fit, the others share what's left of 99% of each limit. If they don't,
+  they share the whole limits among themselves, and none is cut to make room for a better free well.
+  Both cases are checked against an upper bound, on generated wells and real fields, allowing for
+  the rounding to whole percents and units;
+- that free valves leave that 1% spare, and that Auto keeps them shut while held ones break a limit;
 - reconciling the estimates, and so which open well is credited with what;
 - the ranking of tests. Summed over many fields it beats testing in turn, but not on every one;
-- the simulated field, the feeding of its readings to the console, and the size of each cost in hindsight;
-- saving and replaying a run, and all that the page draws.
+- the simulated field, how much an overload spoils, and the size of each cost in hindsight;
+- the news, and when it stops the clock;
+- saving and replaying a run, the controls, and all that the page draws. One test makes random
+  gestures, and checks the three rules from the screen alone.
 
 ## What the brief left open
 
@@ -53,8 +94,9 @@ that the oil sold and hindsight's three costs add up to its figure for the best 
 - A gap between the meters and the estimates is shared among the open wells, and most of it goes to
   those whose tests are oldest. No estimate falls below 35% of its last test.
 - A test needs its valve at least 30% open, and opens it that far.
-- If locked or tested valves alone break a limit, the advice cuts them back and says so. Only you
-  can apply that: Auto never moves them. On Auto, a valve that you move is locked.
+- If locked or tested valves alone break a limit, the advice cuts back those that lose the least oil,
+  and says so. Only you can apply that: Auto never moves them, so news of an overload or of
+  maintenance then stops the clock even on Auto. On Auto, a valve that you move is locked.
 - **The cost of outdated estimates** comes from running the field again with your tests and with the
   advice followed. It's how far that run falls short of the best settings, less what the console
   knowingly gave up to hold valves for tests. So it includes the 1% that the advice keeps spare.
