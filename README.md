@@ -44,7 +44,7 @@ below is proved of those, for every field and any orders. The files are in site/
 
 - That holds for any estimates and held valves, and the limits are those of the coming hour.
 - A locked or tested valve is *held*. The advice never opens one, and only cuts one back if the held
-  valves alone break a limit. Even with the other valves shut, it couldn't then be 1% wider.
+  valves alone break a limit. Even with the free valves shut, it couldn't then be 1% wider.
 - Applying the advice sets every valve as advised. On Auto, those that aren't held then follow the
   newest advice, as they do after every order and hour until the run is over. So on Auto the valves
   are within the limits, by the estimates, whenever the held ones are.
@@ -68,8 +68,8 @@ says nothing of whether any of them is right.
 
 **Where the proofs stop.** They're about calls that return: that the code never panics or hangs is only
 tested. They take the simulated field's rates, limits and tank readings as they come. And they stop at
-the `Run`, so they don't cover which order a control gives, or which figure is drawn. No rule above
-depends on a check at run time.
+the `Run`, so they don't cover which order a control gives, or which figure is drawn. Some indexes
+and ranges are checked at run time, and would panic, but none of the three rules is left to that.
 
 **These are only tested:**
 
