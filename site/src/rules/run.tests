@@ -149,3 +149,16 @@ test "automatic tests take the best well that can be tested without opening a lo
   trial.obey(:auto_tests(true))
   expect trial.desk.manifold.test?.well == best?.well
 }
+
+test "automatic tests don't open a shut well that the locked ones leave no room for" {
+  var trial = Run(2)
+  trial.obey(:auto_valves(true))
+  for well in Well.all {
+    if trial.desk.manifold.opening(well) >= 30 { trial.obey(:set_locked(well, true)) }
+  }
+
+  trial.obey(:auto_tests(true))
+  (flow, limits) = (trial.desk.forecast(), trial.desk.limits)
+  expect flow.gas <= limits.gas and flow.water <= limits.water
+  expect trial.desk.manifold.test is not none
+}
