@@ -135,6 +135,12 @@ pub spec fn Desk.held_valves_fit(self) -> Bool {
   plan.is_within(fluids.streams(@potentials(), held_alone), @limits)
 }
 
+// Whether the held valves still fit, if a test that began just now has added to them.
+pub spec fn Desk.had_room_for_new_test(self) -> Bool {
+  test = @manifold.test else return true
+  test.started < @hour() or @locked.has(test.well) or @held_valves_fit()
+}
+
 pub spec fn Desk.advised(self, well: Well) -> Opening { @advice().streams[Int(well)].opening }
 
 pub spec fn Desk.has_free_valves_as_advised(self) -> Bool {

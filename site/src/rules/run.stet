@@ -153,6 +153,12 @@ pub fn Run.obey(edit self, order: Order) {
 
   claim if not @is_over() and @has_auto_valves { @desk.has_free_valves_as_advised() }
   claim if not @is_over() and @has_auto_valves and @desk.held_valves_fit() { @desk.valves_fit() }
+
+  // A test that Auto starts is never what makes the held valves break a limit.
+  claim if order is :auto_tests(_) and old @desk.manifold.test is none {
+    @desk.had_room_for_new_test()
+  }
+
   claim every well: Well {
     order.may_move(well)
       or @lets_auto_move(well)
@@ -224,6 +230,7 @@ pub fn Run.pass_hour(edit self) {
 
   claim if not @is_over() and @has_auto_valves { @desk.has_free_valves_as_advised() }
   claim if not @is_over() and @has_auto_valves and @desk.held_valves_fit() { @desk.valves_fit() }
+  claim old @is_over() or @desk.had_room_for_new_test()
   claim every well: Well {
     @lets_auto_move(well) or @desk.manifold.opening(well) == (old @desk).manifold.opening(well)
   }
