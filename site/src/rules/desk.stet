@@ -189,15 +189,39 @@ pub fn Desk.forecast(self) -> Mix {
   fluids.combined_flow(fluids.streams(@potentials(), @manifold.valves))
 }
 
-// The tests that could come next, best first. It leaves out any that would open a locked valve.
+// The valves that would be held if this well were in the tank, with the rest shut.
+fn Desk.held_to_test(self, well: Well) -> List<Opening> {
+  Well.all.map(it => {
+    opening = @manifold.opening(it)
+    if it == well {
+      max(opening, least_test_opening)
+    } else if @locked.has(it) {
+      opening
+    } else {
+      0
+    }
+  })
+}
+
+// A test mustn't open a locked valve, or hold one that the locked ones leave no room for.
+fn Desk.locks_allow_test(self, well: Well) -> Bool {
+  if @locked.has(well) { return @manifold.opening(well) >= least_test_opening }
+  flow = fluids.combined_flow(fluids.streams(@potentials(), @held_to_test(well)))
+  flow.gas <= @limits.gas and flow.water <= @limits.water
+}
+
+// The tests that could come next, best first.
 pub fn Desk.prospects(self) -> List<Prospect> {
   claim every it in result {
-    not @locked.has(it.well) or @manifold.opening(it.well) >= least_test_opening
+    if @locked.has(it.well) {
+      @manifold.opening(it.well) >= least_test_opening
+    } else {
+      plan.is_within(fluids.streams(@potentials(), @held_to_test(it.well)), @limits)
+    }
   }
 
   next_test.rank(@estimates, @limits, @hour()).filter(it => {
-    is_locked_low = @locked.has(it.well) and @manifold.opening(it.well) < least_test_opening
-    not is_locked_low and not @manifold.is_testing(it.well)
+    @locks_allow_test(it.well) and not @manifold.is_testing(it.well)
   })
 }
 

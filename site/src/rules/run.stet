@@ -270,6 +270,8 @@ fn Run.follow_advice(edit self) {
 }
 
 fn Run.keep_tank_busy(edit self) {
+  claim if old @desk.manifold.test is none { @desk.had_room_for_new_test() }
+
   if not @has_auto_tests or @desk.manifold.test is not none { return }
   best = @desk.prospects().first() else return
   @desk.start_test(best.well)

@@ -136,14 +136,19 @@ test "whatever the engineer does, the advice is the planner's for just the locke
   }
 }
 
-test "automatic tests take the best well that can be tested without opening a locked valve" (
+test "automatic tests take the best well that can be tested without opening a locked valve or breaking a limit" (
   number: FieldNumber,
   locks: [Bool; 8],
 ) {
   var trial = Run(number)
   for well in Well.all { trial.obey(:set_locked(well, locks[Int(well)])) }
   best = next_test.rank(trial.desk.estimates, trial.desk.limits, 0).first_where(it => {
-    not locks[Int(it.well)] or trial.desk.manifold.opening(it.well) >= 30
+    if locks[Int(it.well)] { return trial.desk.manifold.opening(it.well) >= 30 }
+
+    // The engineer could start this one by hand. Would the advice then have to cut a valve back?
+    var by_hand = copy trial
+    by_hand.obey(:start_test(it.well))
+    not by_hand.desk.has_to_cut_back()
   })
 
   trial.obey(:auto_tests(true))

@@ -91,7 +91,7 @@ pub view TestAdvice() {
         <Icon name={icons.flask_conical}/>"Send {best.well.label} to the tank"
       </button>
     } else {
-      <p class="muted">"Every valve is locked too low for a test."</p>
+      <p class="muted">"The locked valves leave no test to suggest."</p>
     }
   </section>
 }

@@ -85,7 +85,7 @@ test "with every valve shut and locked, there's no test to suggest" {
   }
 
   tab.click("Run one hour")
-  expect tab.is_visible("Every valve is locked too low for a test.")
+  expect tab.is_visible("The locked valves leave no test to suggest.")
   expect tab.texts(css(".reading b")) == ["0", "0", "0"]
 }
 
