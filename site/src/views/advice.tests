@@ -115,3 +115,15 @@ test "as maintenance begins, the advice goes by the new limit, and not the last 
   ]
   expect headline(tab) == "Move 2 valves to sell 580 bbl/h more."
 }
+
+test "no test is suggested that would still be settling when the run ends" {
+  tab = open_tab("/")
+  tab.store(:local, "run", `{"field":8,"hour":663}`)
+  tab.reload()
+
+  // Nine hours are left. Curlew settles in eight, and the others in ten or more.
+  expect tab.texts(css("#test-advice .name")) == ["Curlew"]
+  tab.click("Run one hour")
+  expect tab.count(css("#test-advice .name")) == 0
+  expect tab.is_visible("It's too late for another test to help.")
+}
