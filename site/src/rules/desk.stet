@@ -1,6 +1,7 @@
 // The console itself: all that the engineer can know and do. This file is given readings, and never
 // the field, so its advice can't peek at the truth.
 import ./allocation { Allocation }
+import ./calendar { run_hours }
 import ./estimates { Estimate }
 import ./fluids { Mix, Opening }
 import ./manifold { Manifold, Test, least_test_opening }
@@ -219,6 +220,9 @@ pub fn Desk.prospects(self) -> List<Prospect> {
       plan.is_within(fluids.streams(@potentials(), @held_to_test(it.well)), @limits)
     }
   }
+
+  // The result comes while there's still an hour to use it in.
+  claim every it in result { @hour() + it.well.settling_hours < run_hours }
 
   next_test.rank(@estimates, @limits, @hour()).filter(it => {
     @locks_allow_test(it.well) and not @manifold.is_testing(it.well)
