@@ -190,6 +190,8 @@ pub fn Desk.forecast(self) -> Mix {
   fluids.combined_flow(fluids.streams(@potentials(), @manifold.valves))
 }
 
+pub fn Desk.has_time_to_test(self, well: Well) -> Bool { @hour() + well.settling_hours < run_hours }
+
 // The valves that would be held if this well were in the tank, with the rest shut.
 fn Desk.held_to_test(self, well: Well) -> List<Opening> {
   Well.all.map(it => {
@@ -225,7 +227,7 @@ pub fn Desk.prospects(self) -> List<Prospect> {
   claim every it in result { @hour() + it.well.settling_hours < run_hours }
 
   next_test.rank(@estimates, @limits, @hour()).filter(it => {
-    @locks_allow_test(it.well) and not @manifold.is_testing(it.well)
+    @has_time_to_test(it.well) and @locks_allow_test(it.well) and not @manifold.is_testing(it.well)
   })
 }
 

@@ -90,8 +90,10 @@ pub view TestAdvice() {
       <button class="suggested" on.click={session.start_test(best.well)}>
         <Icon name={icons.flask_conical}/>"Send {best.well.label} to the tank"
       </button>
-    } else {
+    } else if Well.all.any(well => session.desk.has_time_to_test(well)) {
       <p class="muted">"The locked valves leave no test to suggest."</p>
+    } else {
+      <p class="muted">"It's too late for another test to help."</p>
     }
   </section>
 }
