@@ -167,3 +167,12 @@ test "automatic tests don't open a shut well that the locked ones leave no room 
   expect flow.gas <= limits.gas and flow.water <= limits.water
   expect trial.desk.manifold.test is not none
 }
+
+test "on automatic, a valve that made way for one test is put right before its own" {
+  var trial = Run(8)
+  trial.obey(:auto_valves(true))
+  trial.obey(:start_test(:fulmar))
+  expect trial.desk.manifold.opening(:eider) == 56
+  trial.obey(:start_test(:eider))
+  expect trial.desk.manifold.opening(:eider) == 100
+}
