@@ -110,3 +110,19 @@ test "whatever the engineer does, hindsight has the oil that was sold, and that'
   expect total(days).sold == trial.sold()
   expect days.all(it => it.sold <= it.best and it.cost(:estimates) >= 0 and it.cost(:testing) >= 0)
 }
+
+test "an engineer who leaves the valves to Auto is never blamed for them, whatever is tested" (
+  number: FieldNumber,
+  moves: List<(Order, u8)>,
+) {
+  var trial = Run(number)
+  trial.obey(:auto_valves(true))
+  for (order, hours) in moves[..min(moves.size, 25)] {
+    if order is :start_test(_) | :stop_test | :auto_tests(_) | :apply_advice { trial.obey(order) }
+    for _ in 0..hours % 6 { trial.pass_hour() }
+  }
+
+  expect with_advice_followed(number, trial.history).map(it => it.valves)
+    == trial.history.map(it => it.valves)
+  expect review(number, trial.history).days.all(it => it.cost(:engineer) == 0)
+}
