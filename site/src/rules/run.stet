@@ -189,7 +189,12 @@ pub fn Run.obey(edit self, order: Order) {
     }
     :set_locked(well, is_locked) => @desk.set_locked(well, is_locked)
     :apply_advice => @desk.apply_advice(moves_held: true)
-    :start_test(well) => @desk.start_test(well)
+    :start_test(well) => if not @desk.manifold.is_testing(well) {
+      // This well may have made way for the last test, so it's put right before it's held.
+      @desk.stop_test()
+      @follow_advice()
+      @desk.start_test(well)
+    }
     :stop_test => @desk.stop_test()
     :auto_valves(is_on) => @has_auto_valves = is_on
     :auto_tests(is_on) => {
