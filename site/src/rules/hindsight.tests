@@ -26,6 +26,12 @@ test "following mistaken advice is all the estimates' cost" {
   expect costs(compare([mistaken_hour(198)], [mistaken_hour(198)])) == [102, 0, 0]
 }
 
+test "estimates that are exactly right cost nothing" {
+  // Auk really makes 400, and the advice keeps 1% of that spare.
+  known = Hour { ..mistaken_hour(396), truth: mistaken_hour(0).believed }
+  expect total(compare([known], [known]).days).cost(:estimates) == 0
+}
+
 test "an engineer who guesses right wins back what the estimates cost" {
   expect costs(compare([mistaken_hour(300)], [mistaken_hour(198)])) == [102, 0, -102]
 }
