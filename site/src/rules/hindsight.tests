@@ -1,7 +1,10 @@
+import ./field { Field }
 import ./fluids { Mix }
+import ./journal { RunHour }
 import ./manifold { Test }
 import ./optimum { Limits }
 import ./run { Order }
+import ./wells { Well }
 
 fn wells_making(auk: Mix, brant: Mix) -> List<Mix> { [auk, brant] + List.filled(6, Mix {}) }
 
@@ -29,6 +32,22 @@ test "following mistaken advice is all the estimates' cost" {
 test "estimates that are exactly right cost nothing" {
   // Auk really makes 400, and the advice keeps 1% of that spare.
   known = Hour { ..mistaken_hour(396), truth: mistaken_hour(0).believed }
+  expect total(compare([known], [known]).days).cost(:estimates) == 0
+}
+
+test "that's so in any hour of any field, whichever well is in the tank" (
+  number: FieldNumber,
+  hour: RunHour,
+  tested: Well?,
+  opening: Opening,
+) {
+  site = Field(number)
+  (truth, limits) = (site.potentials(hour), site.limits(hour))
+  in_tank = tested.map(well => Test { well, started: hour, opening: max(opening, 30) })
+  held = Well.all.map(well => if well == tested { in_tank?.opening } else { none })
+  advice = plan.recommend(truth, limits, held)
+  (valves, measured) = (advice.valves(), advice.flow())
+  known = Hour { truth, believed: truth, valves, in_tank, limits, measured, sold: measured.oil }
   expect total(compare([known], [known]).days).cost(:estimates) == 0
 }
 
