@@ -63,7 +63,7 @@ below is proved of those, for every field and any orders. The files are in site/
   last test's rates or its date.
 
 It's also proved that no estimate falls below 35% of its last test, and that no oil is spoiled within
-the limits. The oil sold and hindsight's three costs add up to its figure for the best possible, which
+the limits. The oil sold and hindsight's four costs add up to its figure for the best possible, which
 says nothing of whether any of them is right.
 
 **Where the proofs stop.** They're about calls that return: that the code never panics or hangs is only
@@ -99,8 +99,9 @@ and ranges are checked at run time, and would panic, but none of the three rules
   maintenance then stops the clock even on Auto. On Auto, a valve that you move is locked.
 - **The cost of outdated estimates** comes from running the field again with your tests and with the
   advice followed. It's how far that run falls short of the best settings, less what the console
-  knowingly gave up to hold valves for tests. So it includes the 1% that the advice keeps spare.
-  The difference between that run and yours is "Your own settings", and may be a gain.
+  knowingly gave up to hold valves for tests, and what the advice would keep spare even if it knew
+  every well. So exact estimates cost nothing, and an hour when wrong ones were lucky counts as
+  nothing too. The difference between that run and yours is "Your own settings", and may be a gain.
 - Two tabs share one run, and the tab that acted last has it.
 
 ## The code

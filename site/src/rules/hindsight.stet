@@ -1,34 +1,41 @@
 // Looks back at a stretch of a run with the truth in hand, and says where the missing oil went.
 import ./field { FieldNumber }
-import ./fluids { Opening }
-import ./optimum
+import ./fluids { Mix, Opening }
+import ./optimum { Limits }
 import ./plan
 import ./plant
 import ./run { Hour, Run }
 import ./wells { well_count }
 
 // `best` is the oil from the best settings with every well known, `followed` is what following the
-// advice would have sold, and `sold` is what really was. `given_up` is the part of the first gap
-// that the console knew it was giving up, to hold a valve still for a test.
-pub data Tally { best: Int, given_up: Int, followed: Int, sold: Int }
+// advice would have sold, and `sold` is what really was. Two parts of the first gap aren't the
+// estimates' fault. The console knew that it was `given_up` to hold a valve still for a test, or it
+// would have been `kept_spare` even with every well known.
+pub data Tally { best: Int, given_up: Int, kept_spare: Int, followed: Int, sold: Int }
 
 pub table Cause | label: Str {
   estimates     | "Outdated estimates"
   testing       | "Valves held for tests"
+  headroom      | "Kept spare below the limits"
   engineer      | "Your own settings"
 }
 
 // A negative cost is a gain, as when the engineer guesses better than the console.
 pub fn Tally.cost(self, cause: Cause) -> Int {
   match cause {
-    :estimates => @best - @followed - @given_up
+    :estimates => @best - @followed - @given_up - @kept_spare
     :testing => @given_up
+    :headroom => @kept_spare
     :engineer => @followed - @sold
   }
 }
 
 pub proof fn every_missing_barrel_has_one_cause(tally: Tally) {
-  claim tally.sold + tally.cost(:estimates) + tally.cost(:testing) + tally.cost(:engineer)
+  claim tally.sold
+      + tally.cost(:estimates)
+      + tally.cost(:testing)
+      + tally.cost(:headroom)
+      + tally.cost(:engineer)
     == tally.best
 }
 
@@ -36,6 +43,7 @@ pub fn total(tallies: [Tally]) -> Tally {
   Tally {
     best: tallies.sum(it => it.best),
     given_up: tallies.sum(it => it.given_up),
+    kept_spare: tallies.sum(it => it.kept_spare),
     followed: tallies.sum(it => it.followed),
     sold: tallies.sum(it => it.sold),
   }
@@ -72,9 +80,10 @@ fn compare(played: [Hour], guided: [Hour]) -> Review {
     perfect = optimum.solve(hour.truth, hour.limits)
     best = perfect.oil.round().to_int_clamped()
 
-    // Where a held valve turned out to be lucky, it can't have cost more than went missing.
+    // Where the valves turned out to be lucky, these can't have cost more than went missing.
     given_up = min(expected_cost_of_test(hour), best - hour.sold)
-    tallies.push(Tally { best, given_up, followed: hour.sold, sold: played[i].sold })
+    kept_spare = min(best - advised_oil(hour.truth, hour.limits), best - hour.sold - given_up)
+    tallies.push(Tally { best, given_up, kept_spare, followed: hour.sold, sold: played[i].sold })
 
     for well, truth in hour.truth {
       misjudged[well] += regret(perfect.prices.margin(truth), hour.valves[well])
@@ -90,8 +99,13 @@ fn compare(played: [Hour], guided: [Hour]) -> Review {
 // How much more the console would have expected to sell with no valve held.
 fn expected_cost_of_test(hour: Hour) -> Int {
   if hour.in_tank is none { return 0 }
-  unheld = plan.recommend(hour.believed, hour.limits, List<Opening?>.filled(well_count, none))
-  max(unheld.flow().oil - plant.sales(hour.believed, hour.valves, hour.limits), 0)
+  unheld = advised_oil(hour.believed, hour.limits)
+  max(unheld - plant.sales(hour.believed, hour.valves, hour.limits), 0)
+}
+
+// What the advice would get from these wells, with no valve held.
+fn advised_oil(potentials: [Mix], limits: Limits) -> Size {
+  plan.recommend(potentials, limits, List<Opening?>.filled(well_count, none)).flow().oil
 }
 
 // The oil that's lost by opening a well that doesn't earn its handling, or shutting one that does.

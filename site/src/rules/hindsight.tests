@@ -1,15 +1,13 @@
 import ./field { Field }
-import ./fluids { Mix }
 import ./journal { RunHour }
 import ./manifold { Test }
-import ./optimum { Limits }
 import ./run { Order }
 import ./wells { Well }
 
 fn wells_making(auk: Mix, brant: Mix) -> List<Mix> { [auk, brant] + List.filled(6, Mix {}) }
 
 // Auk is thought to be the better well, but its oil has halved. There's room for one of the two, so
-// the advice is Auk at 99%. That sells 198 barrels, where Brant would have sold 300.
+// the advice is Auk at 99%. That sells 198 barrels, where Brant would have sold 300, or 297 at 99%.
 fn mistaken_hour(sold: Size) -> Hour {
   brant = Mix { oil: 300, water: 1000 }
   Hour {
@@ -25,8 +23,8 @@ fn mistaken_hour(sold: Size) -> Hour {
 
 fn costs(looked_back: Review) -> List<Int> { Cause.all.map(it => total(looked_back.days).cost(it)) }
 
-test "following mistaken advice is all the estimates' cost" {
-  expect costs(compare([mistaken_hour(198)], [mistaken_hour(198)])) == [102, 0, 0]
+test "following mistaken advice is the estimates' cost, apart from what any advice keeps spare" {
+  expect costs(compare([mistaken_hour(198)], [mistaken_hour(198)])) == [99, 0, 3, 0]
 }
 
 test "estimates that are exactly right cost nothing" {
@@ -52,7 +50,7 @@ test "that's so in any hour of any field, whichever well is in the tank" (
 }
 
 test "an engineer who guesses right wins back what the estimates cost" {
-  expect costs(compare([mistaken_hour(300)], [mistaken_hour(198)])) == [102, 0, -102]
+  expect costs(compare([mistaken_hour(300)], [mistaken_hour(198)])) == [99, 0, 3, -102]
 }
 
 test "what the console expected to give up for a test is put down to testing" {
@@ -63,7 +61,7 @@ test "what the console expected to give up for a test is put down to testing" {
     in_tank: Test { well: :brant, started: 0, opening: 30 },
   }
 
-  expect costs(compare([mistaken_hour(90)], [testing])) == [42, 30, 138]
+  expect costs(compare([mistaken_hour(90)], [testing])) == [39, 30, 3, 138]
 }
 
 test "hours are added up by day, and the cost is pinned on the misjudged well" {
@@ -83,8 +81,8 @@ test "hours are added up by day, and the cost is pinned on the misjudged well" {
 test "an engineer who does nothing isn't credited for advice that was never corrected" {
   var idle = Run(8)
   for _ in 0..168 { idle.pass_hour() }
-  [estimates, testing, engineer] =
-    costs(review(8, idle.history)) else panic("there are three causes")
+  [estimates, testing, _, engineer] =
+    costs(review(8, idle.history)) else panic("there are four causes")
   expect testing == 0 and engineer > estimates > 0
 }
 
@@ -133,7 +131,10 @@ test "whatever the engineer does, hindsight has the oil that was sold, and that'
 
   days = review(number, trial.history).days
   expect total(days).sold == trial.sold()
-  expect days.all(it => it.sold <= it.best and it.cost(:estimates) >= 0 and it.cost(:testing) >= 0)
+  expect days.all(it => it.sold <= it.best)
+  for cause in [Cause.estimates, Cause.testing, Cause.headroom] {
+    expect days.all(it => it.cost(cause) >= 0)
+  }
 }
 
 test "an engineer who leaves the valves to Auto is never blamed for them, whatever is tested" (

@@ -95,7 +95,7 @@ view Misjudged() {
   <Bars
     id="misjudged"
     style.--bar="var(--alarm)"
-    caption="What the estimates and tests cost, by the well that was set wrongly"
+    caption="What following the advice would miss, by the well that was set wrongly"
     bars={@wells.sorted_by(it => -it.barrels) + [@rest]}
   />
 }

@@ -52,21 +52,21 @@ test "a week's report stops the clock, and accounts for every barrel of that wee
   finish_week(tab)
   expect tab.is_visible("Day 8, 00:00")
   first = numbers(tab, "dialog .breakdown dd")
-  expect first[0] == best_possible(0, 168) and first[..4].sum() == first[4]
-  expect numbers(tab, ".sold") == [first[4]] and numbers(tab, "dialog .cost") == [-first[1]]
+  expect first[0] == best_possible(0, 168) and first[..5].sum() == first[5]
+  expect numbers(tab, ".sold") == [first[5]] and numbers(tab, "dialog .cost") == [-first[1]]
 
   // Nothing was tested, and the advice was ignored.
-  expect first[2] == 0 and first[3] < 0
+  expect first[2] == 0 and first[3] < 0 and first[4] < 0
 
   tab.click("On to week 2")
   finish_week(tab)
   second = numbers(tab, "dialog .breakdown dd")
-  expect second[0] == best_possible(168, 336) and numbers(tab, ".sold") == [first[4] + second[4]]
+  expect second[0] == best_possible(168, 336) and numbers(tab, ".sold") == [first[5] + second[5]]
   expect numbers(tab, "dialog .day small") == [8, 9, 10, 11, 12, 13, 14]
 
   tab.press("escape")
   tab.click("Hindsight")
-  expect numbers(tab, "#hindsight .breakdown dd") == List.filled_by(5, i => first[i] + second[i])
+  expect numbers(tab, "#hindsight .breakdown dd") == List.filled_by(6, i => first[i] + second[i])
   expect tab.count(css("#misjudged")) == 0
 }
 
@@ -79,8 +79,8 @@ test "a whole run on automatic ties with the console, and then the controls are 
   }
 
   finish_week(tab)
-  [best, estimates, testing, engineer, sold] =
-    numbers(tab, "dialog .breakdown dd") else panic("five figures")
+  [best, estimates, testing, headroom, engineer, sold] =
+    numbers(tab, "dialog .breakdown dd") else panic("six figures")
   expect best == best_possible(0, 672) and engineer == 0
   expect tab.texts(css("#standings dt"))
     == ["You", "Testing what the console picks", "Testing each well in turn", "Never testing"]
@@ -97,7 +97,7 @@ test "a whole run on automatic ties with the console, and then the controls are 
   expect tab.is_visible("Run complete")
   expect ["Run", "Run one hour", "Auk's valve", "Test Auk"].all(it => tab.is_disabled(it))
   tab.click("Hindsight")
-  expect numbers(tab, "#misjudged .barrels").sum() == -estimates - testing
+  expect numbers(tab, "#misjudged .barrels").sum() == -estimates - testing - headroom
   expect numbers(tab, "#misjudged .barrels").all(it => it >= 0)
 }
 
@@ -123,7 +123,7 @@ test "the daily columns and the headline agree with the sum" {
   // A column's height is a percentage of the worst day, which the caption gives.
   caption = tab.texts(css(".daily figcaption"))[0]
   worst = caption.cut('.').0.cut_last(' ').1?.replace(",", "").to_float() else panic("no figure")
-  for i, cause in ["estimates", "testing"] {
+  for i, cause in ["estimates", "testing", "headroom"] {
     var drawn = 0.0
     for day in 1..=7 {
       drawn += height(tab, ".day:nth-child({day}) .pile:not(.gain) .{cause}") * worst / 100.0

@@ -3,6 +3,7 @@ dt { color: inherit; font-weight: 400; }
 figcaption { margin: 0 0 0.6rem; color: var(--muted-foreground); font-size: 0.82rem; }
 .estimates { --cause: var(--alarm); }
 .testing { --cause: var(--advice); }
+.headroom { --cause: #5d7392; }
 .engineer { --cause: #a9bbd6; }
 
 .headline p { color: var(--muted-foreground); }
