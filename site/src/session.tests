@@ -58,6 +58,29 @@ test "a second tab follows the first, and stops it by taking over" {
   expect readings(first) == readings(second) and first.is_visible("18 h to settle")
 }
 
+test "a tab that slept through another's weeks doesn't save over them" {
+  tab = open_tab("/")
+  tab.store(:local, "run", `{"field":21,"hour":400}`, is_heard: false)
+  tab.click("Run one hour")
+  tab.reload()
+  expect tab.has_text(css("hgroup"), "Field 21 ") and tab.is_visible("Day 17, 17:00")
+}
+
+test "agreeing to stop one test doesn't stop another that has taken its place" {
+  tab = open_tab("/")
+  tab.click("Test Eider")
+  tab.click("Run one hour")
+  tab.click("Test Curlew")
+  tab.store(
+    :local,
+    "run",
+    `{"field":8,"hour":15,"entries":[{"hour":0,"order":{"start_test":"gannet"}}]}`,
+  )
+  wait(1s)
+  tab.click("Test Curlew instead")
+  expect tab.texts(css(".testing h3, .settling")) == ["Gannet", "1 h to settle"]
+}
+
 test "a new run needs a field that exists, and leaves nothing of the old one" {
   tab = open_tab("/")
   tab.store(:local, "run", `{"field":8,"hour":200}`)
