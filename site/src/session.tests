@@ -66,6 +66,64 @@ test "a tab that slept through another's weeks doesn't save over them" {
   expect tab.has_text(css("hgroup"), "Field 21 ") and tab.is_visible("Day 17, 17:00")
 }
 
+type Act = move_valve | lock | send_to_tank | send_best | apply | switch_auto | step | run
+
+fn perform(tab: BrowserTab, act: Act) {
+  match act {
+    :move_valve => tab.type("Auk's valve", "15")
+    :lock => tab.click("Lock Auk's valve")
+    :send_to_tank => tab.click("Test Eider")
+    :send_best => tab.press("t")
+    :apply => tab.press("a")
+    :switch_auto => tab.click("Automatic valves")
+    :step => tab.click("Run one hour")
+    :run => tab.click("Run")
+  }
+
+  wait(600ms)
+}
+
+test "whatever a tab does next, it does to the newest run, even if it hasn't heard of that" {
+  set_time_limit(120s)
+  (act, is_heard) = (Act.all[each(0..Act.all.size)], each(false, true))
+  newest = `{"field":21,"hour":5,"entries":[{"hour":0,"order":{"start_test":"eider"}},{"hour":4,"order":"stop_test"}]}`
+
+  behind = open_tab("/")
+  behind.store(:local, "run", newest, is_heard: is_heard)
+  perform(behind, act)
+
+  up_to_date = open_blank_tab(browser: "another")
+  up_to_date.store(:local, "run", newest)
+  up_to_date.visit("/")
+  expect up_to_date.is_visible("Day 1, 05:00")
+  kept = behind.stored(:local, "run")
+  perform(up_to_date, act)
+  expect up_to_date.stored(:local, "run") == kept
+}
+
+test "a tab that wakes with its clock running stops, and takes up the newer run" {
+  tab = open_tab("/")
+  tab.click("Run")
+  tab.store(:local, "run", `{"field":21,"hour":400}`, is_heard: false)
+  wait(2s)
+  expect tab.is_visible("Day 17, 16:00") and tab.is_visible("Run")
+}
+
+test "a run goes on when the browser has no room to save it" {
+  tab = open_tab("/")
+  tab.click("Run one hour")
+  tab.set_storage_full(true)
+  tab.click("Test Eider")
+  for _ in 0..3 { tab.click("Run one hour") }
+  wait(1s)
+  expect tab.is_visible("Day 1, 04:00") and tab.is_visible("15 h to settle")
+
+  tab.set_storage_full(false)
+  tab.click("Run one hour")
+  tab.reload()
+  expect tab.is_visible("Day 1, 05:00") and tab.is_visible("14 h to settle")
+}
+
 test "agreeing to stop one test doesn't stop another that has taken its place" {
   tab = open_tab("/")
   tab.click("Test Eider")
