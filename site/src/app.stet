@@ -22,6 +22,7 @@ var popup: Popup? = none
 
 fn open(chosen: Popup) {
   session.pause()
+  session.catch_up()
   @popup = chosen
 }
 

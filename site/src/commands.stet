@@ -25,6 +25,7 @@ pub fn hear(key: KeyEvent) {
 }
 
 fn test_best() {
+  session.catch_up()
   if session.desk.manifold.test is not none { return }
   best = session.desk.prospects().first() else return
   session.give(:start_test(best.well))

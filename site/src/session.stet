@@ -25,6 +25,9 @@ var entries: List<Entry> = []
 live saved =
   storage.slot("run", Journal { field: first_field }, on.outside_change: follow_other_tab())
 
+// What was in the browser when this tab last saved or replayed it.
+var last_seen = Journal { field: first_field }
+
 pub var is_running = false
 pub var speed = Speed.slow
 pub var pauses_for_news = true
@@ -45,6 +48,7 @@ pub live news_items = news.so_far(@run)
 pub live metered_limits = @run.history.last()?.limits else @desk.limits
 
 pub fn give(order: Order) {
+  catch_up()
   tests_before = @run.desk.tests.size
   @run.obey(order)
   @entries.push(Entry { hour: @hour, order })
@@ -64,6 +68,7 @@ pub fn give(order: Order) {
 pub action start_test(well: Well) {
   skip if running
 
+  catch_up()
   if @desk.manifold.test is some(current) and current.started < @hour {
     pause()
     is_sure = await dialog.confirm(
@@ -72,7 +77,10 @@ pub action start_test(well: Well) {
       accept: "Test {well.label} instead",
       decline: "Let it finish",
     )
-    if not is_sure { return }
+
+    // Another tab may have put a different test in the tank meanwhile.
+    catch_up()
+    if not is_sure or @desk.manifold.test != current { return }
   }
 
   give(:start_test(well))
@@ -82,12 +90,17 @@ pub fn set_speed(chosen: Speed) { @speed = chosen }
 
 pub fn set_pauses_for_news(pauses: Bool) { @pauses_for_news = pauses }
 
-pub fn toggle_clock() { @is_running = not @is_running and not @run.is_over() }
+pub fn toggle_clock() {
+  was_running = @is_running
+  catch_up()
+  @is_running = not was_running and not @run.is_over()
+}
 
 pub fn pause() { @is_running = false }
 
 pub fn step() {
   pause()
+  catch_up()
   pass_hour()
 }
 
@@ -122,6 +135,7 @@ task keep_time {
 
   loop {
     await sleep(@speed.tick)
+    catch_up()
     for _ in 0..@speed.hours_a_tick {
       if @is_running { pass_hour() }
     }
@@ -135,6 +149,16 @@ pub fn start_over(number: FieldNumber) {
 
 fn save() {
   @saved.set(Journal { field: @run.field.number, entries: @entries, hour: @hour })
+  @last_seen = @saved.value
+}
+
+// This comes before any change to the run, which would otherwise be saved over another tab's work.
+// A tab that was frozen may not have heard of that.
+pub fn catch_up() {
+  @saved.read_again()
+  if @saved.value == @last_seen { return }
+  @last_seen = @saved.value
+  resume(@saved.value)
 }
 
 fn resume(kept: Journal) {
@@ -145,7 +169,7 @@ fn resume(kept: Journal) {
   look_back()
 }
 
-task resume_saved_run { resume(@saved.value) }
+task resume_saved_run { catch_up() }
 
 // A tab that's running saves many times a second, which is too often to replay.
 action follow_other_tab() {
@@ -153,5 +177,5 @@ action follow_other_tab() {
 
   pause()
   await sleep(300ms)
-  resume(@saved.value)
+  catch_up()
 }

@@ -109,6 +109,13 @@ test "a tab that wakes with its clock running stops, and takes up the newer run"
   expect tab.is_visible("Day 17, 16:00") and tab.is_visible("Run")
 }
 
+test "nor does it offer to start over without a warning about that run" {
+  tab = open_tab("/")
+  tab.store(:local, "run", `{"field":21,"hour":5}`, is_heard: false)
+  tab.click("New run")
+  expect tab.is_visible("This ends the run that you're in.")
+}
+
 test "a run goes on when the browser has no room to save it" {
   tab = open_tab("/")
   tab.click("Run one hour")
