@@ -75,3 +75,15 @@ test "on automatic, maintenance stops the clock only if the held valves no longe
   wait(1100ms)
   expect tab.texts(css(".time")) == [if is_locked { "Day 10, 00:00" } else { "Day 10, 02:00" }]
 }
+
+test "the clock stops again if a valve was moved and the overload goes on" {
+  tab = open_tab("/")
+  tab.click("Apply the advice")
+  tab.click("Test Heron")
+  expect run_until_paused(tab) == "Day 1, 01:00"
+
+  // The extra gas is all Heron's, so closing Brant a little isn't enough.
+  tab.type("Brant's valve", "95")
+  expect run_until_paused(tab) == "Day 1, 02:00"
+  expect log(tab)[0] == "Gas is still over its limit, and oil is being spoiled."
+}
