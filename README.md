@@ -102,6 +102,7 @@ and ranges are checked at run time, and would panic, but none of the three rules
   knowingly gave up to hold valves for tests, and what the advice would keep spare even if it knew
   every well. So exact estimates cost nothing, and an hour when wrong ones were lucky counts as
   nothing too. The difference between that run and yours is "Your own settings", and may be a gain.
+- An overload is news at 3% over a limit, and again whenever moving the valves fails to end it.
 - Two tabs share one run. Each takes up what the other has saved before it acts.
 
 ## The code

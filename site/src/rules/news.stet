@@ -54,6 +54,7 @@ pub fn surprise(found: Mix, expected: Mix) -> Text {
   "{percent.abs()}% {if percent > 0 { "more" } else { "less" }} {fluid.name} than estimated"
 }
 
+// An overload is news when it begins, and again whenever moving the valves has failed to end it.
 fn overloads(history: [Hour]) -> List<Item> {
   var items = List<Item>()
   for fluid in Fluid.all {
@@ -61,11 +62,12 @@ fn overloads(history: [Hour]) -> List<Item> {
     for i, hour in history {
       limit = hour.limits.for_fluid(fluid) else break
       is_over = fluids.percent_change(limit, hour.measured.amount(fluid)) >= overload_percent
-      if is_over and not was_over {
+      if is_over and (not was_over or hour.valves != history[i - 1].valves) {
+        state = if was_over { "still over" } else { "over" }
         items.push(Item {
           hour: i + 1,
           topic: :overload,
-          text: "{fluid.label} is over its limit, and oil is being spoiled.",
+          text: "{fluid.label} is {state} its limit, and oil is being spoiled.",
         })
       }
 
