@@ -87,3 +87,12 @@ test "the clock stops again if a valve was moved and the overload goes on" {
   expect run_until_paused(tab) == "Day 1, 02:00"
   expect log(tab)[0] == "Gas is still over its limit, and oil is being spoiled."
 }
+
+test "the welcome's steps, in the order given, leave the valves within the limits" {
+  tab = open_tab("/")
+  welcome = tab.texts(css(".welcome"))[0].lower_ascii()
+  steps = [("apply the advice", "a"), ("send a well to the tank", "t")]
+  for (_, key) in steps.sorted_by(it => welcome.cut_text(it.0).0.size) { tab.press(key) }
+  expect steps.all(it => welcome.contains(it.0)) and tab.count(css(".settling")) == 1
+  expect tab.count(css(".forecast .alarm")) == 0
+}
