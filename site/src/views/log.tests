@@ -90,6 +90,8 @@ test "the clock stops again if a valve was moved and the overload goes on" {
 
 test "the welcome's steps, in the order given, leave the valves within the limits" {
   tab = open_tab("/")
+  tab.store(:local, "run", `{"field":` + "{each(1..=12)}" + `}`)
+  tab.reload()
   welcome = tab.texts(css(".welcome"))[0].lower_ascii()
   steps = [("apply the advice", "a"), ("send a well to the tank", "t")]
   for (_, key) in steps.sorted_by(it => welcome.cut_text(it.0).0.size) { tab.press(key) }
