@@ -15,8 +15,9 @@ wells are a toy model, and no guide to running real ones.
 
 ## Using it
 
-1. **Apply the advice,** or move the valves yourself. The advice works around a valve that you lock.
-2. **Send a well to the tank.** The console ranks the tests by the oil that each should gain.
+1. **Send a well to the tank.** The console ranks the tests by the oil that each should gain.
+2. **Apply the advice,** or move the valves yourself. The advice makes room for the test, and works
+   around a valve that you lock.
 3. **Press Run.** The clock stops when there's news for you, unless you tell it not to.
 
 Either kind of advice can be put on Auto. The deck crew's reports are usually right, and the console

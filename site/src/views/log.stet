@@ -39,7 +39,7 @@ view Welcome() {
   <div class="welcome">
     <p>"Sell all the oil you can in four weeks, without overloading the gas or water handling."</p>
     <p>
-      "The meters only see the wells' combined flow, and the tests you've been handed are days old. Apply the advice, send a well to the tank, and press Run. Or switch both to Auto, and step in when you know better."
+      "The meters only see the wells' combined flow, and the tests you've been handed are days old. Send a well to the tank, apply the advice, and press Run. Or switch both to Auto, and step in when you know better."
     </p>
   </div>
 }
