@@ -21,6 +21,13 @@ test "the advice says what it would gain, and applying it sets the valves" {
   expect headline(tab) == "The valves are as advised." and tab.is_disabled("Apply the advice")
 }
 
+test "the advice doesn't say to ease off when the valves already keep 1% spare" {
+  tab = open_tab("/")
+  for key in ["t", "a", "h", "a", "h"] { tab.press(key) }
+  expect tab.texts(css(".forecast span"))[..4] == ["As set", "1,639 bbl/h", "gas 99%", "water 99%"]
+  expect headline(tab) == "The valves are as good as advised."
+}
+
 test "the suggested test can be started and stopped" {
   tab = open_tab("/")
   expect tab.texts(css("#test-advice .name")) == ["Heron", "Fulmar", "Brant"]
