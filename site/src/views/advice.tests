@@ -28,6 +28,36 @@ test "the advice doesn't say to ease off when the valves already keep 1% spare" 
   expect headline(tab) == "The valves are as good as advised."
 }
 
+test "hour after hour, the headline agrees with the figures under it" {
+  set_time_limit(120s)
+  tab = open_tab("/")
+  var said = Set<Text>()
+  for _ in 0..30 {
+    for key in ["t", "a", "h"] { tab.press(key) }
+    [oil, gas, water, advised_oil, _, _] = tab.texts(css(".forecast span:not(.muted)"))
+        .map(text => {
+          text.replace(",", "").replace("%", "").words().list().filter_map(it => it.to_int())[0]
+        })
+      else panic("there are six figures")
+
+    moving = tab.count(css(".advised.differs"))
+    expect headline(tab)
+      == if moving == 0 {
+        "The valves are as advised."
+      } else if advised_oil > oil {
+        "Move {moving.with_noun("valve", "valves")} to sell {advised_oil - oil} bbl/h more."
+      } else if max(gas, water) > 99 {
+        "Ease off, to keep 1% below the limits."
+      } else {
+        "The valves are as good as advised."
+      }
+
+    said.add(if advised_oil > oil { "Move" } else { headline(tab) })
+  }
+
+  expect said.size == 4
+}
+
 test "the suggested test can be started and stopped" {
   tab = open_tab("/")
   expect tab.texts(css("#test-advice .name")) == ["Heron", "Fulmar", "Brant"]
