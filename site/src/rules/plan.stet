@@ -164,6 +164,11 @@ fn Plan.spare_capacity(self) -> Limits {
   Limits { gas: spare(@limits.gas, used.gas), water: spare(@limits.water, used.water) }
 }
 
+// Whether this flow is as far below the limits as the advice aims to be.
+pub fn leaves_headroom(flow: Mix, limits: Limits) -> Bool {
+  flow.gas <= spare(limits.gas, 0) and flow.water <= spare(limits.water, 0)
+}
+
 fn spare(limit: Size, used: Size) -> Size { max(limit * (100 - headroom_percent) / 100 - used, 0) }
 
 // That part of an opening. It rounds down, but forgives the optimizer's 0.9999999.

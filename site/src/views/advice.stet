@@ -2,6 +2,7 @@
 import icons { Icon }
 import ../rules/fluids { Mix }
 import ../rules/next_test { Prospect }
+import ../rules/plan
 import ../rules/plant
 import ../rules/wells { Well }
 import ../session
@@ -35,6 +36,8 @@ pub view ValveAdvice() {
         "Move {@moving.size.with_noun("valve", "valves")} to sell "
         <b>"{@gain.with_commas()} bbl/h"</b>
         " more."
+      } else if plan.leaves_headroom(@as_set, session.desk.limits) {
+        "The valves are as good as advised."
       } else {
         "Ease off, to keep 1% below the limits."
       }
