@@ -1,4 +1,4 @@
-import test_tabs { css, open_tab, wait }
+import test_tabs { css, open_tab, role, wait }
 
 with test_tabs
 
@@ -12,6 +12,15 @@ test "a card shows its own well's estimate, test age, valve and advice" {
 
   // Brant's test found 822 of gas. Its oil and water have moved too little to point out.
   expect tab.texts(css("#well-brant dt small")) == ["▼10%"]
+}
+
+test "the keyboard can find out what a well's last test found" {
+  tab = open_tab("/")
+  tab.press_in("Brant's valve", "shift+tab")
+  tab.press("shift+tab")
+  wait(1s)
+  expect tab.texts(role(:tooltip))
+    == ["Its last test found oil at 343 bbl/h, gas at 822 Mscf/h and water at 268 bbl/h."]
 }
 
 test "a test counts once its well has settled" {
