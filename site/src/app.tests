@@ -54,6 +54,21 @@ test "the help stops the clock, and no key starts it behind the help" {
   expect tab.is_visible("Day 1, 00:00") and tab.is_visible("Run")
 }
 
+test "the keyboard can reach every tip, on every screen" {
+  set_time_limit(120s)
+  mouse_only = css(`[data-tip]:not(button):not([tabindex="0"])`)
+  tab = open_tab("/")
+  tab.store(:local, "run", `{"field":8,"hour":167}`)
+  tab.reload()
+  tab.click("Run one hour")
+  expect tab.count(css("dialog [data-tip]")) > 0 and tab.count(mouse_only) == 0
+  tab.click("On to week 2")
+  for name in ["Who made what", "Well history", "Tests", "Hindsight", "Help"] {
+    tab.click(name)
+    expect tab.count(mouse_only) == 0
+  }
+}
+
 test "nothing that's clicked or typed at random breaks the page" {
   set_time_limit(120s)
   open_tab("/").run_random_steps(150)
