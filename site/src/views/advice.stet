@@ -80,7 +80,10 @@ pub view TestAdvice() {
         on.switch={session.give(:auto_tests(value))}
       />
     </header>
-    <ol data-tip="The oil that each test is expected to gain. That's most for a doubtful well that's close to the line between open and shut.">
+    <ol
+      tabindex="0"
+      data-tip="The oil that each test is expected to gain. That's most for a doubtful well that's close to the line between open and shut."
+    >
       for rank, prospect in @prospects[..min(@prospects.size, 3)] key rank {
         <Ranked prospect={prospect} most={@prospects[0].worth}/>
       }

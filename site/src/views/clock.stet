@@ -39,6 +39,7 @@ pub view Timeline() {
         class="outage {outage.fluid.name}"
         style.left="{chart.percent(outage.from, run_hours)}%"
         style.width="{chart.percent(outage.until - outage.from, run_hours)}%"
+        tabindex="0"
         data-tip="Maintenance takes a quarter of the {outage.fluid.name} handling on days {calendar.day(outage.from)} and {calendar.day(outage.until - 1)}."
       >
         <span>"{outage.fluid.label} −25%"</span>

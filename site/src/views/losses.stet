@@ -49,6 +49,7 @@ pub view DailyLosses(days: [Tally], first_day: Int) {
       for i, day in days key i {
         <div
           class="day"
+          tabindex="0"
           data-tip="Day {first_day + i}: {day.sold.with_commas()} barrels sold, of {day.best.with_commas()} possible"
         >
           <Stack

@@ -2,7 +2,7 @@
 import icons { Icon }
 import ../rules/calendar
 import ../rules/estimates { Estimate }
-import ../rules/fluids { Fluid, Opening }
+import ../rules/fluids { Fluid, Mix, Opening }
 import ../rules/manifold { least_test_opening }
 import ../rules/wells { Well }
 import ../session
@@ -41,7 +41,7 @@ view WellCard(well: Well) {
         if @age == 0 { "Just tested" } else { "Tested {calendar.span(@age)} ago" }
       </p>
     </div>
-    <dl>
+    <dl tabindex="0" data-tip={last_test(@estimate.tested)}>
       for fluid in Fluid.all { <Rate estimate={@estimate} fluid={fluid}/> }
     </dl>
     <Valve well={well}/>
@@ -49,15 +49,17 @@ view WellCard(well: Well) {
   </article>
 }
 
+fn last_test(found: Mix) -> Text {
+  rates = Fluid.all.map(it => "{it.name} at {found.amount(it).with_commas()} {it.unit}/h")
+  "Its last test found {rates[0]}, {rates[1]} and {rates[2]}."
+}
+
 view Rate(estimate: Estimate, fluid: Fluid) {
   live rate = estimate.potential.amount(fluid)
   live tested = estimate.tested.amount(fluid)
   live drift = fluids.percent_change(@tested, @rate)
 
-  <div
-    class="rate {fluid.name}"
-    data-tip="Fully open, it would make about {@rate} {fluid.unit}/h. Its last test found {@tested}."
-  >
+  <div class="rate {fluid.name}">
     <dt>
       {fluid.label}
       if @drift.abs() >= notable_drift_percent {
