@@ -172,10 +172,21 @@ pub fn Desk.advice(self) -> Plan {
     }
   }
 
+  // One that's cut back couldn't be any wider, even with the free valves shut.
+  spec held_alone = plan.only_held(result.streams, @holds())
+  claim every well: Well {
+    if @is_held(well) and result.streams[Int(well)].opening < @manifold.opening(well) {
+      plan.has_no_room(held_alone, @limits, @estimates[Int(well)].potential)
+    }
+  }
+
   plan.recommend(@potentials(), @limits, @holds())
 }
 
 fn Desk.holds(self) -> List<Opening?> {
+  claim result.size == well_count
+  claim every well: Well { (result[Int(well)] is none) == not @is_held(well) }
+
   Well.all.map(well => if @is_held(well) { some(@manifold.opening(well)) } else { none })
 }
 

@@ -5,7 +5,7 @@ import ./desk { Desk }
 import ./estimates { Estimate }
 import ./field { Field, FieldNumber }
 import ./fluids { Mix, Opening }
-import ./manifold { Test }
+import ./manifold { Test, least_test_opening }
 import ./optimum { Limits }
 import ./plan
 import ./plant
@@ -87,7 +87,12 @@ pub fn Run.new(number: FieldNumber) -> Run {
 
 pub fn Run.hour(self) -> Size { @history.size }
 
-pub fn Run.is_over(self) -> Bool { @hour() >= run_hours }
+pub fn Run.is_over(self) -> Bool {
+  // Most claims below say nothing of a run that's over, so it mustn't end early.
+  claim result == (@history.size == run_hours)
+
+  @hour() >= run_hours
+}
 
 pub fn Run.sold(self) -> Int { @history.sum(it => it.sold) }
 
@@ -141,6 +146,12 @@ pub fn Run.obey(edit self, order: Order) {
   // A valve goes where it's told. On Auto, one that isn't held then follows the newest advice.
   claim if not @is_over() and order is :set_valve(well, opening) {
     @desk.manifold.opening(well) == opening
+  }
+
+  // A test opens its valve no further than it needs to, unless that valve was Auto's to set.
+  claim if not @is_over() and order is :start_test(well) {
+    @has_auto_valves and not @desk.locked.has(well)
+      or @desk.manifold.opening(well) == max((old @desk).manifold.opening(well), least_test_opening)
   }
 
   claim if not @is_over() and order is :apply_advice {
