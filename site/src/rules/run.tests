@@ -176,3 +176,25 @@ test "on automatic, a valve that made way for one test is put right before its o
   trial.obey(:start_test(:eider))
   expect trial.desk.manifold.opening(:eider) == 100
 }
+
+// The claims would allow all of a reading to go to one open well.
+test "whatever the engineer does, each well is credited in proportion to its estimated flow" (
+  number: FieldNumber,
+  moves: List<(Order, u8)>,
+) {
+  var trial = Run(number)
+  for (order, hours) in moves[..min(moves.size, 12)] {
+    trial.obey(order)
+    for _ in 0..=hours % 12 { trial.pass_hour() }
+
+    hour = trial.history[trial.hour() - 1]
+    for fluid in fluids.Fluid.all {
+      flows =
+        List.filled_by(8, i => trial.desk.estimates[i].potential.amount(fluid) * hour.valves[i])
+      for i, share in trial.desk.meters.shares {
+        exact = F64(hour.measured.amount(fluid) * flows[i]) / F64(max(flows.sum(), 1))
+        expect F64(share.amount(fluid)).is_near(exact, 1.0)
+      }
+    }
+  }
+}
