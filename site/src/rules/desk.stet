@@ -205,6 +205,11 @@ pub fn Desk.has_time_to_test(self, well: Well) -> Bool { @hour() + well.settling
 
 // The valves that would be held if this well were in the tank, with the rest shut.
 fn Desk.held_to_test(self, well: Well) -> List<Opening> {
+  claim result.size == well_count and result[Int(well)] >= least_test_opening
+  claim every it: Well {
+    if it == well or @locked.has(it) { result[Int(it)] >= @manifold.opening(it) }
+  }
+
   Well.all.map(it => {
     opening = @manifold.opening(it)
     if it == well {
