@@ -13,6 +13,20 @@ wells are a toy model, and no guide to running real ones.
     stet prove          # proves the claims
     stet release        # writes the site to site/dist
 
+## Questions for the owner
+
+1. **Should Auto start a test that overloads the platform, when the valves aren't on Auto?** It does,
+   by up to 14%, until you apply the advice. If it didn't, it could seldom test a shut well.
+2. **Should the advice spare a running test?** When held valves break a limit, it cuts whichever loses
+   the least oil, and warns if that spoils the test. It could cut the locked ones first.
+3. **Should a locked valve go back after its test?** One that you test while it's shut stays at 30%.
+4. **Should the ranking weigh what a test costs?** It goes by what the result would be worth with no
+   valve held, and not by the hours in the tank or the oil that's lost to opening a poor well.
+5. **Should a mild overload stop the clock in the end?** Below 3% it only turns the meter red, though
+   it can spoil up to 6% of the oil for days.
+6. **Should more of the past be kept?** The log shows its last 30 items, and a new run replaces a
+   finished one without a warning.
+
 ## Using it
 
 1. **Send a well to the tank.** The console ranks the tests by the oil that each should gain.
@@ -51,6 +65,9 @@ below is proved of those, for every field and any orders. The files are in site/
   are within the limits, by the estimates, whenever the held ones are.
 - Auto never moves a locked or tested valve, and only you lock or unlock one. With Auto off, a valve
   moves only when you set it, test its well or apply the advice.
+- A test that the console suggests never opens a locked valve, and never holds one that the locked
+  ones leave no room for. So a test that Auto starts is never what makes the held valves break a
+  limit. With the valves off Auto, it can still overload the platform until you apply the advice.
 
 **A test counts only if the well's valve stayed unchanged through its settling time**
 (`manifold.stet`, `desk.stet`, `run.stet`).
@@ -63,9 +80,9 @@ below is proved of those, for every field and any orders. The files are in site/
   well, scaled up to a fully open valve, becomes its last test, with that date. Nothing else changes a
   last test's rates or its date.
 
-It's also proved that no estimate falls below 35% of its last test, and that no oil is spoiled within
-the limits. The oil sold and hindsight's four costs add up to its figure for the best possible, which
-says nothing of whether any of them is right.
+It's also proved that a suggested test settles before the run ends, that no estimate falls below 35% of
+its last test, and that no oil is spoiled within the limits. The oil sold and hindsight's four costs
+add up to its figure for the best possible, which says nothing of whether any of them is right.
 
 **Where the proofs stop.** They're about calls that return: that the code never panics or hangs is only
 tested. They take the simulated field's rates, limits and tank readings as they come. And they stop at
@@ -81,11 +98,13 @@ and ranges are checked at run time, and would panic, but none of the three rules
   the rounding to whole percents and units;
 - that free valves leave that 1% spare, and that Auto keeps them shut while held ones break a limit;
 - reconciling the estimates, and so which open well is credited with what;
-- the ranking of tests. Summed over many fields it beats testing in turn, but not on every one;
+- that any test is suggested at all, and the ranking. Summed over many fields it beats testing in
+  turn, but it loses on about three fields in ten;
+- that on Auto a valve is put right before its test holds it;
 - the simulated field, how much an overload spoils, and the size of each cost in hindsight;
 - the news, and when it stops the clock;
-- saving and replaying a run, the controls, and all that the page draws. One test makes random
-  gestures, and checks the three rules from the screen alone.
+- saving and replaying a run, sharing it between tabs, the controls, and all that the page draws. One
+  test makes random gestures, and checks the three rules from the screen alone.
 
 ## What the brief left open
 
@@ -94,7 +113,8 @@ and ranges are checked at run time, and would panic, but none of the three rules
   are wrong, following it can still overload the platform until the next hour's reading.
 - A gap between the meters and the estimates is shared among the open wells, and most of it goes to
   those whose tests are oldest. No estimate falls below 35% of its last test.
-- A test needs its valve at least 30% open, and opens it that far.
+- A test needs its valve at least 30% open, and opens it that far. A locked one stays there
+  afterward.
 - If locked or tested valves alone break a limit, the advice cuts back those that lose the least oil,
   and says so. Only you can apply that: Auto never moves them, so news of an overload or of
   maintenance then stops the clock even on Auto. On Auto, a valve that you move is locked.
