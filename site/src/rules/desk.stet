@@ -203,6 +203,11 @@ pub fn Desk.forecast(self) -> Mix {
 
 pub fn Desk.has_time_to_test(self, well: Well) -> Bool { @hour() + well.settling_hours < run_hours }
 
+// Whether the locked valves would be within the limits, with this well in the tank beside them.
+pub spec fn Desk.has_room_to_test(self, well: Well) -> Bool {
+  plan.is_within(fluids.streams(@potentials(), @held_to_test(well)), @limits)
+}
+
 // The valves that would be held if this well were in the tank, with the rest shut.
 fn Desk.held_to_test(self, well: Well) -> List<Opening> {
   claim result.size == well_count and result[Int(well)] >= least_test_opening
@@ -235,7 +240,7 @@ pub fn Desk.prospects(self) -> List<Prospect> {
     if @locked.has(it.well) {
       @manifold.opening(it.well) >= least_test_opening
     } else {
-      plan.is_within(fluids.streams(@potentials(), @held_to_test(it.well)), @limits)
+      @has_room_to_test(it.well)
     }
   }
 
@@ -283,6 +288,7 @@ pub fn Desk.apply_advice(edit self, moves_held: Bool) {
 
   // Applying it once is enough.
   claim moves_held or @has_free_valves_as_advised()
+  claim moves_held or @held_valves_fit() == (old self).held_valves_fit()
 
   advised = @advice().valves()
   for done, well in Well.all {
@@ -319,6 +325,8 @@ pub fn Desk.start_test(edit self, well: Well) {
     @manifold.test == Test { well, started: @hour(), opening }
       and @has_listed_test(old self, :stopped)
   }
+
+  claim if (old self).has_room_to_test(well) { @held_valves_fit() }
 
   if @manifold.is_testing(well) { return }
   @stop_test()
