@@ -13,19 +13,32 @@ wells are a toy model, and no guide to running real ones.
     stet prove          # proves the claims
     stet release        # writes the site to site/dist
 
-## Questions for the owner
+## The owner's rules
 
-1. **Should Auto start a test that overloads the platform, when the valves aren't on Auto?** It does,
-   by up to 14%, until you apply the advice. If it didn't, it could seldom test a shut well.
-2. **Should the advice spare a running test?** When held valves break a limit, it cuts whichever loses
-   the least oil, and warns if that spoils the test. It could cut the locked ones first.
-3. **Should a locked valve go back after its test?** One that you test while it's shut stays at 30%.
-4. **Should the ranking weigh what a test costs?** It goes by what the result would be worth with no
-   valve held, and not by the hours in the tank or the oil that's lost to opening a poor well.
-5. **Should a mild overload stop the clock in the end?** Below 3% it only turns the meter red, though
-   it can spoil up to 6% of the oil for days.
-6. **Should more of the past be kept?** The log shows its last 30 items, and a new run replaces a
-   finished one without a warning.
+- **The advice spares a running test.** When the held (locked or tested) valves alone break a limit,
+  the tested valve stays where it is, locked or not. The other locked valves share what's left of the
+  whole limits, losing the least oil. Only if the tested valve breaks a limit by itself do they all
+  share the limits, and then the advice warns that it spoils the test.
+- **A locked valve goes back after its test.** If a test opened it, it returns to its earlier opening
+  as soon as the test counts, is stopped or gives way to another well's, on Auto or not. It stays
+  locked, and Auto works around it at once. It stays where it was put if the test was spoiled, if
+  you've unlocked it since the test began, or if you first locked it during the test. The Test
+  button's tip says when it will go back, and to what.
+- **A long overload is news, however mild.** When gas or water has been over its limit in six readings
+  running, and none of them brought overload news for that fluid, the sixth does. It gives the length
+  of the whole stretch, so it repeats every six hours. It stops the clock as other overload news does.
+- **The past is kept.** The log lists all of the run's news, newest first, and the dialog for a new run
+  warns before it replaces a finished one.
+- **A test's result stops the clock,** unless both kinds of advice are on Auto.
+- **Hindsight's chart by well** depends on the field and your tests, and never on your valves.
+- **A saved run** is replayed under today's rules, even if it was played under older ones.
+
+Two limits are there on purpose:
+
+- With the tests on Auto and the valves off it, a test that Auto starts can overload the platform, by
+  up to 14%, until you apply the advice. Otherwise it could seldom test a shut well.
+- The ranking goes by what a test's result would be worth with no valve held, and not by the hours in
+  the tank or the oil that's lost to opening a poor well.
 
 ## Using it
 
@@ -113,17 +126,16 @@ and ranges are checked at run time, and would panic, but none of the three rules
   are wrong, following it can still overload the platform until the next hour's reading.
 - A gap between the meters and the estimates is shared among the open wells, and most of it goes to
   those whose tests are oldest. No estimate falls below 35% of its last test.
-- A test needs its valve at least 30% open, and opens it that far. A locked one stays there
-  afterward.
-- If locked or tested valves alone break a limit, the advice cuts back those that lose the least oil,
-  and says so. Only you can apply that: Auto never moves them, so news of an overload or of
-  maintenance then stops the clock even on Auto. On Auto, a valve that you move is locked.
+- A test needs its valve at least 30% open, and opens it that far.
+- If locked or tested valves alone break a limit, the advice says that it has to cut one back. Only
+  you can apply that: Auto never moves them, so news of an overload or of maintenance then stops the
+  clock even on Auto. On Auto, a valve that you move is locked.
 - **The cost of outdated estimates** comes from running the field again with your tests and with the
   advice followed. It's how far that run falls short of the best settings, less what the console
   knowingly gave up to hold valves for tests, and what the advice would keep spare even if it knew
   every well. So exact estimates cost nothing, and an hour when wrong ones were lucky counts as
   nothing too. The difference between that run and yours is "Your own settings", and may be a gain.
-- An overload is news at 3% over a limit, and again whenever moving the valves fails to end it.
+- An overload is news at once at 3% over a limit, and again whenever moving the valves fails to end it.
 - Two tabs share one run. Each takes up what the other has saved before it acts.
 
 ## The code
