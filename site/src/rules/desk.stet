@@ -142,6 +142,12 @@ pub spec fn Desk.had_room_for_new_test(self) -> Bool {
   test.started < @hour() or @locked.has(test.well) or @held_valves_fit()
 }
 
+// Whether the well in the tank would be within the limits, if all the others were shut.
+pub spec fn Desk.tested_valve_fits(self) -> Bool {
+  @manifold.test is some(test)
+    and plan.fits_alone(@estimates[Int(test.well)].potential, test.opening, @limits)
+}
+
 pub spec fn Desk.advised(self, well: Well) -> Opening { @advice().streams[Int(well)].opening }
 
 pub spec fn Desk.has_free_valves_as_advised(self) -> Bool {
@@ -172,6 +178,11 @@ pub fn Desk.advice(self) -> Plan {
     }
   }
 
+  // The tested valve is spared even then, unless it breaks a limit by itself.
+  claim if @manifold.test is some(test) and @tested_valve_fits() {
+    result.streams[Int(test.well)].opening == test.opening
+  }
+
   // One that's cut back couldn't be any wider, even with the free valves shut.
   spec held_alone = plan.only_held(result.streams, @holds())
   claim every well: Well {
@@ -180,7 +191,7 @@ pub fn Desk.advice(self) -> Plan {
     }
   }
 
-  plan.recommend(@potentials(), @limits, @holds())
+  plan.recommend(@potentials(), @limits, @holds(), tested: @manifold.test.map(it => Int(it.well)))
 }
 
 fn Desk.holds(self) -> List<Opening?> {

@@ -21,6 +21,11 @@ pub spec fn has_no_room(flowing: [Stream], limits: Limits, well: Mix) -> Bool {
     or flowing.sum(it => it.potential.water * it.opening) + well.water > limits.water * 100
 }
 
+// Whether this well would be within the limits, if all the others were shut.
+pub spec fn fits_alone(well: Mix, opening: Opening, limits: Limits) -> Bool {
+  well.gas * opening <= limits.gas * 100 and well.water * opening <= limits.water * 100
+}
+
 pub spec fn only_held(flowing: [Stream], held: [Opening?]) -> [Stream] {
   require flowing.size == held.size
 
@@ -42,13 +47,19 @@ pub fn Plan.flow(self) -> Mix {
 
 // The settings that give the most oil if the wells are as estimated. A valve that's `held` at an
 // opening stays there, unless the held valves by themselves would break a limit. Then they share
-// the whole of the limits, and a free valve only gets what they can't use.
-pub fn recommend(estimated: [Mix], limits: Limits, held: [Opening?]) -> Plan {
+// the whole of the limits, and a free valve only gets what they can't use. The one that's held for
+// a test is served first, unless it would break a limit by itself.
+pub fn recommend(estimated: [Mix], limits: Limits, held: [Opening?], tested: Size? = none) -> Plan {
   require held.size == estimated.size
+  require if tested is some(well) { well < held.size }
   claim result.limits == limits and result.streams.size == estimated.size
   claim every i in 0..estimated.size { result.streams[i].potential == estimated[i] }
   claim if is_within(fluids.streams(estimated, held.map(it => it else 0)), limits) {
     every i in 0..held.size { held[i] is none or held[i] == result.streams[i].opening }
+  }
+
+  claim if tested is some(i) and held[i] is some(hold) and fits_alone(estimated[i], hold, limits) {
+    result.streams[i].opening == hold
   }
 
   // A held valve is never opened. If it's cut back, it couldn't be any wider even with the free
@@ -61,7 +72,7 @@ pub fn recommend(estimated: [Mix], limits: Limits, held: [Opening?]) -> Plan {
     }
   }
 
-  var plan = Plan.cut_to_fit(fluids.streams(estimated, held.map(it => it else 0)), limits)
+  var plan = Plan.cut_to_fit(fluids.streams(estimated, held.map(it => it else 0)), limits, tested)
   spec cut = plan.streams
   free = List.filled_by(held.size, i => if held[i] is none { estimated[i] } else { Mix {} })
   proposal = optimum.solve(free, plan.spare_capacity())
@@ -79,8 +90,10 @@ pub fn recommend(estimated: [Mix], limits: Limits, held: [Opening?]) -> Plan {
   plan
 }
 
-// Closes valves only if they break a limit, and then those that lose the least oil.
-fn Plan.cut_to_fit(wanted: [Stream], limits: Limits) -> Plan {
+// Closes valves only if they break a limit, and then those that lose the least oil. The tested one
+// is spared if it can be.
+fn Plan.cut_to_fit(wanted: [Stream], limits: Limits, tested: Size?) -> Plan {
+  require if tested is some(well) { well < wanted.size }
   claim result.limits == limits and result.streams.size == wanted.size
   claim every i in 0..wanted.size { result.streams[i].potential == wanted[i].potential }
   claim if is_within(wanted, limits) { result.streams == wanted }
@@ -90,13 +103,20 @@ fn Plan.cut_to_fit(wanted: [Stream], limits: Limits) -> Plan {
         and has_no_room(result.streams, limits, wanted[i].potential)
   }
 
-  flow = fluids.combined_flow(wanted)
-  if flow.gas <= limits.gas and flow.water <= limits.water {
-    return Plan { streams: wanted, limits }
+  claim if tested is some(i) and fits_alone(wanted[i].potential, wanted[i].opening, limits) {
+    result.streams[i].opening == wanted[i].opening
   }
 
+  if fits(wanted, limits) { return Plan { streams: wanted, limits } }
+
   var plan = Plan { streams: wanted.map(it => Stream { ..it, opening: 0 }), limits }
-  for well, opening in best_within(wanted, limits) { plan.open_toward(well, opening) }
+  var sharing: List<Stream> = wanted
+  if tested is some(well) and fits([wanted[well]], limits) {
+    plan.open_toward(well, wanted[well].opening)
+    sharing[well].opening = 0
+  }
+
+  for well, opening in best_within(sharing, plan.room()) { plan.open_toward(well, opening) }
 
   // Rounding down may have left room.
   for well, stream in wanted {
@@ -114,18 +134,25 @@ fn Plan.cut_to_fit(wanted: [Stream], limits: Limits) -> Plan {
   plan
 }
 
+fn fits(flowing: [Stream], limits: Limits) -> Bool {
+  claim result == is_within(flowing, limits)
+
+  flow = fluids.combined_flow(flowing)
+  flow.gas <= limits.gas and flow.water <= limits.water
+}
+
 spec fn is_no_wider(flowing: [Stream], widest: [Stream]) -> Bool {
   flowing.size == widest.size and every i in 0..widest.size {
     flowing[i].potential == widest[i].potential and flowing[i].opening <= widest[i].opening
   }
 }
 
-// The optimizer's proposal, if no valve may open wider than it is.
-fn best_within(widest: [Stream], limits: Limits) -> List<Opening> {
+// The optimizer's proposal, if no valve may open wider than it is. The room is in hundredths.
+fn best_within(widest: [Stream], room: Limits) -> List<Opening> {
   claim result.size == widest.size and every i, it in widest { result[i] <= it.opening }
 
   flows = widest.map(stream => Mix.by(fluid => stream.hundredths(fluid)))
-  proposal = optimum.solve(flows, Limits { gas: limits.gas * 100, water: limits.water * 100 })
+  proposal = optimum.solve(flows, room)
   List.filled_by(widest.size, i => whole_steps(proposal.fractions[i], widest[i].opening))
 }
 
@@ -144,10 +171,17 @@ fn Plan.open_toward(edit self, well: Int, wanted: Opening) {
     >= (old @streams).sum(it => it.potential.water * it.opening)
 
   stream = @streams[well]
-  gas_room = @limits.gas * 100 - @streams.sum(it => it.potential.gas * it.opening)
-  water_room = @limits.water * 100 - @streams.sum(it => it.potential.water * it.opening)
-  step = affordable(max(wanted - stream.opening, 0), stream.potential.gas, gas_room)
-  @streams[well].opening += affordable(step, stream.potential.water, water_room)
+  room = @room()
+  step = affordable(max(wanted - stream.opening, 0), stream.potential.gas, room.gas)
+  @streams[well].opening += affordable(step, stream.potential.water, room.water)
+}
+
+// What's left of the whole limits, in hundredths.
+fn Plan.room(self) -> Limits {
+  Limits {
+    gas: @limits.gas * 100 - @streams.sum(it => it.potential.gas * it.opening),
+    water: @limits.water * 100 - @streams.sum(it => it.potential.water * it.opening),
+  }
 }
 
 // How many of the wanted steps fit in the room that's left, at this cost for each.

@@ -1,5 +1,6 @@
 import ./field { Field, FieldNumber }
 import ./journal { RunHour }
+import ./wells { Well }
 
 const clean = Mix { oil: 400, gas: 200, water: 100 }
 const wet = Mix { oil: 300, gas: 100, water: 1000 }
@@ -32,6 +33,17 @@ test "of the held valves, the one that earns least is cut back, and only as far 
 
 test "a held valve isn't cut back to make room for a free one" {
   expect recommend([clean, wet, gassy], limits, [none, 61, none]).valves() == [0, 60, 100]
+}
+
+test "the tested valve is spared though it earns least, and the others share all that's left" {
+  expect recommend([wet, clean], limits, [55, 100], tested: 0).valves() == [55, 50]
+
+  // Wet takes all of the water, and gassy needs none.
+  expect recommend([wet, clean, gassy], limits, [60, 100, 100], tested: 0).valves() == [60, 0, 100]
+}
+
+test "a tested valve that breaks a limit by itself is cut back like any other" {
+  expect recommend([wet, clean], limits, [61, 100], tested: 0).valves() == [50, 100]
 }
 
 test "held valves stay where they are whenever they fit" (
@@ -98,12 +110,23 @@ fn ceiling(widest: [Stream], gas_room: Int, water_room: Int) -> F64 {
   least / 100.0
 }
 
-// The most oil that's to be had when the held valves come first, and the rest keep 1% spare.
-fn most_oil(estimated: [Mix], room: Limits, held: [Opening?]) -> F64 {
+// The most oil that's to be had when the tested valve comes first if it fits, the other held ones
+// come next, and the rest keep 1% spare.
+fn most_oil(estimated: [Mix], room: Limits, held: [Opening?], tested: Size? = none) -> F64 {
   held_alone = fluids.streams(estimated, held.map(it => it else 0))
   gas = held_alone.sum(it => it.potential.gas * it.opening)
   water = held_alone.sum(it => it.potential.water * it.opening)
   if gas > room.gas * 100 or water > room.water * 100 {
+    if tested is some(well) {
+      spared = held_alone[well]
+      gas_left = room.gas * 100 - spared.potential.gas * spared.opening
+      water_left = room.water * 100 - spared.potential.water * spared.opening
+      if gas_left >= 0 and water_left >= 0 {
+        return F64(spared.potential.oil * spared.opening) / 100.0
+          + ceiling(held_alone[..well] + held_alone[well + 1..], gas_left, water_left)
+      }
+    }
+
     return ceiling(held_alone, room.gas * 100, room.water * 100)
   }
 
@@ -116,26 +139,39 @@ test "the ceiling is the oil from the best settings" {
   // Clean takes 100 of the water and wet the other 500. With 1% spare, wet has 494.
   expect most_oil([clean, wet], limits, [100, 100]).is_near(550.0, 1e-9)
   expect most_oil([clean, wet], limits, [100, none]).is_near(548.2, 1e-9)
+
+  // In the tank, wet takes 550 of the water, which leaves half of what clean would use.
+  expect most_oil([clean, wet], limits, [100, 55], tested: 1).is_near(365.0, 1e-9)
+}
+
+// A valve that's tested is always held.
+fn if_held(in_tank: Well?, held: [Opening?]) -> Size? {
+  well = Int(try in_tank)
+  if well < held.size and held[well] is not none { well } else { none }
 }
 
 test "whichever valves are held, the advice gives nearly the most oil" (
   wells: List<(u8, u8, u8, Opening?)>,
   gas: u8,
   water: u8,
+  in_tank: Well?,
 ) {
   few = wells[..min(wells.size, 8)]
   estimated = few.map(it => Mix { oil: it.0, gas: Int(it.1) * 100, water: Int(it.2) * 100 })
   room = Limits { gas: Int(gas) * 300, water: Int(water) * 300 }
   held = few.map(it => it.3)
+  tested = if_held(in_tank, held)
 
   // Two valves may each be rounded down by 1% of 255 barrels, and then the total is rounded too.
-  expect F64(recommend(estimated, room, held).flow().oil) >= most_oil(estimated, room, held) - 6.1
+  expect F64(recommend(estimated, room, held, tested: tested).flow().oil)
+    >= most_oil(estimated, room, held, tested: tested) - 6.1
 }
 
 test "on a real field, that's so for every choice of valves to hold" (
   number: FieldNumber,
   hour: RunHour,
   closed_by: [u8; 8],
+  in_tank: Well,
 ) {
   site = Field(number)
   (estimated, room) = (site.potentials(hour), site.limits(hour))
@@ -150,8 +186,10 @@ test "on a real field, that's so for every choice of valves to hold" (
       if (choice >> i) % 2 == 1 { some(100 - Int(closed_by[i]) % 101) } else { none }
     })
 
-    most = most_oil(estimated, room, held)
-    expect F64(recommend(estimated, room, held).flow().oil) >= most - rounding
+    for tested in [none, if_held(in_tank, held)] {
+      most = most_oil(estimated, room, held, tested: tested)
+      expect F64(recommend(estimated, room, held, tested: tested).flow().oil) >= most - rounding
+    }
   }
 }
 

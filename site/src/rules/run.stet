@@ -143,6 +143,11 @@ pub fn Run.obey(edit self, order: Order) {
     order.has_done_to_tank(old @desk, @desk)
   }
 
+  // The advice never costs a test whose valve fits by itself.
+  claim if order is :apply_advice and (old @desk).tested_valve_fits() {
+    @desk.has_kept_test(old @desk)
+  }
+
   // A valve goes where it's told. On Auto, one that isn't held then follows the newest advice.
   claim if not @is_over() and order is :set_valve(well, opening) {
     @desk.manifold.opening(well) == opening

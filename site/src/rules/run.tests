@@ -132,7 +132,9 @@ test "whatever the engineer does, the advice is the planner's for just the locke
     for well in trial.desk.locked { held[Int(well)] = trial.desk.manifold.valves[Int(well)] }
     if trial.desk.manifold.test is some(test) { held[Int(test.well)] = test.opening }
     estimated = trial.desk.estimates.map(it => it.potential)
-    expect trial.desk.advice() == plan.recommend(estimated, trial.field.limits(trial.hour()), held)
+    tested: Size? = trial.desk.manifold.test.map(it => Int(it.well))
+    expect trial.desk.advice()
+      == plan.recommend(estimated, trial.field.limits(trial.hour()), held, tested: tested)
   }
 }
 

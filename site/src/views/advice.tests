@@ -104,12 +104,40 @@ test "when held valves break a limit, the advice says what it has to do about it
   expect tab.count(css(".forecast .alarm")) == 0 and tab.count(css(".settling")) == 1
 }
 
-test "the advice warns if the valve that it has to cut back is the tested one" {
+test "the advice spares the tested valve, locked or not, and cuts a locked one in its place" {
   tab = open_tab("/")
   for name in ["Brant", "Curlew", "Dunlin", "Eider", "Gannet"] { tab.click("Lock {name}'s valve") }
+  if each(false, true) { tab.click("Lock Fulmar's valve") }
   tab.click("Test Fulmar")
+  expect headline(tab) == "The held valves alone break a limit, so Eider has to close further."
+  expect tab.texts(css(".advised.differs")) == ["Advice: 84%"]
+  tab.click("Apply the advice")
+  expect valves(tab) == "Shut 67% 100% 100% 84% 36% 100% Shut"
+  expect tab.count(css(".forecast .alarm")) == 0
+
+  for _ in 0..10 { tab.click("Run one hour") }
+  tab.click("Tests")
+  row = tab.texts(css("tbody td"))
+  expect row[..3] == ["Day 1, 10:00", "Fulmar", "36"] and row[6].starts_with("Counted")
+}
+
+test "the advice warns if the tested valve breaks a limit by itself" {
+  tab = open_tab("/")
+  tab.store(
+    :local,
+    "run",
+    `{"field":19,"hour":456,"entries":[{"hour":0,"order":{"auto_valves":true}},{"hour":0,"order":{"auto_tests":true}}]}`,
+  )
+  tab.reload()
+  tab.type("Auk's valve", "100")
+  tab.click("Test Auk")
+  tab.click("Test Auk instead")
+
+  // The gas limit is 1,725.
+  expect tab.texts(css(".time, #well-auk .gas > dd:not(.bar)")) == ["Day 20, 00:00", "1,831"]
+  expect tab.texts(css("#well-auk .advised")) == ["Advice: 94%"]
   expect headline(tab)
-    == "The held valves alone break a limit, so Fulmar has to close further. That spoils the test."
+    == "The held valves alone break a limit, so Auk has to close further. That spoils the test."
   tab.click("Apply the advice")
   expect tab.count(css(".forecast .alarm")) == 0 and tab.count(css(".settling")) == 0
 }
