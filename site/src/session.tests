@@ -183,7 +183,7 @@ test "a week's report closes when another tab starts over" {
 // the rest of this file follows the rules with a plain model, from what's on the screen alone.
 
 type Gesture = move | lock | send_to_tank | apply | switch_auto | wait_hours
-data InTank { well: Well, hours_left: Int }
+data InTank { well: Well, hours_left: Int, goes_back_to: Int? }
 
 fn figures(tab: BrowserTab, selector: Str) -> List<Int> {
   tab.texts(css(selector)).map(text => {
@@ -241,11 +241,13 @@ test "whatever is pressed, the screen keeps the three rules, and a reload brings
       :lock => {
         tab.click("Lock {well.label}'s valve")
         locked[Int(well)] = not locked[Int(well)]
+        if edit in_tank is some(test) and test.well == well { test.goes_back_to = none }
       }
       :send_to_tank => if in_tank is none {
         tab.click("Test {well.label}")
         ordered[Int(well)] = max(before[Int(well)], 30)
-        in_tank = InTank { well, hours_left: well.settling_hours }
+        goes_back_to = if locked[Int(well)] { some(before[Int(well)]) } else { none }
+        in_tank = InTank { well, hours_left: well.settling_hours, goes_back_to }
       }
       :apply => {
         for i, opening in advised_on_cards(tab) { ordered[i] = opening }
@@ -257,6 +259,10 @@ test "whatever is pressed, the screen keeps the three rules, and a reload brings
       }
       :wait_hours => for _ in 0..rng.between(1, 9) {
         tab.press("h")
+        if in_tank is some(test) and test.hours_left == 1 and test.goes_back_to is some(earlier) {
+          ordered[Int(test.well)] = earlier
+        }
+
         settled = if in_tank?.hours_left == 1 { in_tank.take()?.well } else { none }
         if edit in_tank is some(test) { test.hours_left -= 1 }
         if settled is not none { counted += 1 }
@@ -265,7 +271,8 @@ test "whatever is pressed, the screen keeps the three rules, and a reload brings
       }
     }
 
-    if tested is some(it) and ordered[Int(it)] != before[Int(it)] {
+    // A valve that went back as its test counted has spoiled nothing.
+    if tested is some(it) and in_tank is not none and ordered[Int(it)] != before[Int(it)] {
       in_tank = none
       spoiled += 1
     }

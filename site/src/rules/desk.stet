@@ -22,7 +22,8 @@ pub spec fn TestRecord.is_source_of(self, well: Well, estimate: Estimate) -> Boo
     and found == estimate.tested
 }
 
-// `meters` is the latest hour's reading, and `ledger` is the sum of all the run's readings.
+// `meters` is the latest hour's reading, and `ledger` is the sum of all the run's readings. If the
+// running test opened a locked valve, `goes_back_to` is where that valve stood before.
 pub type Desk {
   pub readonly manifold: Manifold,
   pub readonly estimates: List<Estimate>,
@@ -31,6 +32,7 @@ pub type Desk {
   pub readonly meters: Allocation,
   pub readonly ledger: Allocation,
   pub readonly tests: List<TestRecord>,
+  pub readonly goes_back_to: Opening?,
 }
   claim @estimates.size == well_count
   claim @meters.shares.size == well_count and @ledger.shares.size == well_count
@@ -44,6 +46,10 @@ pub type Desk {
   claim every well: Well {
     @estimates[Int(well)].tested_at <= 0
       or any record in @tests { record.is_source_of(well, @estimates[Int(well)]) }
+  }
+  // Only a locked valve that's in the tank is waiting to go back, and that can only close it.
+  claim if @goes_back_to is some(earlier) {
+    @manifold.test is some(test) and @locked.has(test.well) and earlier < test.opening
   }
   // What the console knows changes only as an hour passes.
   claim every pub method except [pass_hour] { @knows_the_same_as(old self) }
@@ -109,9 +115,10 @@ pub fn Desk.new(handed_over: [Estimate], valves: [Opening], limits: Limits, meas
     meters: Allocation.empty(well_count),
     ledger: Allocation.empty(well_count),
     tests: [],
+    goes_back_to: none,
   }
 
-  desk.read_meters(measured)
+  desk.read_meters(measured, valves)
   desk
 }
 
@@ -128,6 +135,27 @@ pub fn Desk.is_held(self, well: Well) -> Bool {
   claim result == (@locked.has(well) or @manifold.test is some(test) and test.well == well)
 
   @locked.has(well) or @manifold.is_testing(well)
+}
+
+// Where a valve goes back to if a test of it starts now: only a locked one that has to be opened.
+pub fn Desk.would_go_back_to(self, well: Well) -> Opening? {
+  claim (result is not none) == (@locked.has(well) and @manifold.opening(well) < least_test_opening)
+  claim result is none or result == @manifold.opening(well)
+
+  opening = @manifold.opening(well)
+  if @locked.has(well) and opening < least_test_opening { opening } else { none }
+}
+
+// Where a valve will stand once the running test, if any, has counted or been stopped.
+pub fn Desk.opening_after_test(self, well: Well) -> Opening {
+  claim if @manifold.is_testing(well) and @goes_back_to is some(earlier) {
+    result == earlier
+  } else {
+    result == @manifold.opening(well)
+  }
+
+  opening = @manifold.opening(well)
+  if @manifold.is_testing(well) { @goes_back_to else opening } else { opening }
 }
 
 // Whether the held valves would be within the limits, if the rest were shut.
@@ -221,17 +249,17 @@ pub spec fn Desk.has_room_to_test(self, well: Well) -> Bool {
 
 // The valves that would be held if this well were in the tank, with the rest shut.
 fn Desk.held_to_test(self, well: Well) -> List<Opening> {
-  claim result.size == well_count and result[Int(well)] >= least_test_opening
+  claim result.size == well_count
+  claim result[Int(well)] >= max(@manifold.opening(well), least_test_opening)
   claim every it: Well {
-    if it == well or @locked.has(it) { result[Int(it)] >= @manifold.opening(it) }
+    if @locked.has(it) { result[Int(it)] >= @opening_after_test(it) }
   }
 
   Well.all.map(it => {
-    opening = @manifold.opening(it)
     if it == well {
-      max(opening, least_test_opening)
+      max(@manifold.opening(it), least_test_opening)
     } else if @locked.has(it) {
-      opening
+      @opening_after_test(it)
     } else {
       0
     }
@@ -266,8 +294,11 @@ pub fn Desk.prospects(self) -> List<Prospect> {
 pub fn Desk.set_valve(edit self, well: Well, opening: Opening) {
   claim @has_set_only(old self, well, opening)
   claim @spoils_test_if_moved(old self) and @locked == old @locked
+  claim @manifold.test is none or @goes_back_to == old @goes_back_to
 
-  if @manifold.set_valve(well, opening) is some(test) { @log(test, :spoiled) }
+  test = @manifold.set_valve(well, opening) else return
+  @goes_back_to = none
+  @log(test, :spoiled)
 }
 
 pub fn Desk.set_locked(edit self, well: Well, is_locked: Bool) {
@@ -277,7 +308,10 @@ pub fn Desk.set_locked(edit self, well: Well, is_locked: Bool) {
   }
 
   claim @manifold == old @manifold and @tests == old @tests
+  claim @goes_back_to
+    == if not is_locked and @manifold.is_testing(well) { none } else { old @goes_back_to }
 
+  if not is_locked and @manifold.is_testing(well) { @goes_back_to = none }
   @locked.retain(it => it != well)
   if is_locked { @locked.push(well) }
 }
@@ -294,6 +328,7 @@ pub fn Desk.apply_advice(edit self, moves_held: Bool) {
   }
 
   claim @spoils_test_if_moved(old self) and @locked == old @locked
+  claim @manifold.test is none or @goes_back_to == old @goes_back_to
 
   claim if moves_held or @held_valves_fit() { @valves_fit() }
 
@@ -329,34 +364,46 @@ pub fn Desk.apply_advice(edit self, moves_held: Bool) {
 // This takes the tank from any other well that's in it.
 pub fn Desk.start_test(edit self, well: Well) {
   spec opening = max((old @manifold).opening(well), least_test_opening)
-  claim @has_set_only(old self, well, opening) and @locked == old @locked
+  claim @manifold.opening(well) == opening and @locked == old @locked
   claim if (old @manifold).is_testing(well) {
-    @has_kept_test(old self)
+    identical(self, old self)
   } else {
     @manifold.test == Test { well, started: @hour(), opening }
       and @has_listed_test(old self, :stopped)
+      and @goes_back_to == (old self).would_go_back_to(well)
+      and every it: Well {
+        it == well or @manifold.opening(it) == (old self).opening_after_test(it)
+      }
   }
 
   claim if (old self).has_room_to_test(well) { @held_valves_fit() }
 
   if @manifold.is_testing(well) { return }
   @stop_test()
+  @goes_back_to = @would_go_back_to(well)
   _ = @manifold.start_test(well)
 }
 
 pub fn Desk.stop_test(edit self) {
   claim @manifold.test is none and @has_listed_test(old self, :stopped)
-  claim @manifold.valves == old @manifold.valves and @locked == old @locked
+  claim every well: Well {
+    @manifold.opening(well) == (old self).opening_after_test(well)
+  }
 
-  if @manifold.stop_test() is some(test) { @log(test, :stopped) }
+  claim @locked == old @locked
+
+  test = @manifold.stop_test() else return
+  if @goes_back_to.take() is some(earlier) { _ = @manifold.set_valve(test.well, earlier) }
+  @log(test, :stopped)
 }
 
 // Takes in an hour's readings. The tank is only read if its test has settled.
 pub fn Desk.pass_hour(edit self, measured: Mix, next_limits: Limits, read_tank: fn(Test) -> Mix) {
   claim @meters.measured == measured and @ledger.measured == (old @ledger.measured).plus(measured)
-  claim if @manifold.valves.any(it => it > 0) or measured == (Mix {}) {
+  spec flowed = old @manifold.valves
+  claim if flowed.any(it => it > 0) or measured == (Mix {}) {
     every i in 0..well_count {
-      if @manifold.valves[i] == 0 { @meters.shares[i] == Mix {} }
+      if flowed[i] == 0 { @meters.shares[i] == Mix {} }
     }
   }
 
@@ -364,8 +411,15 @@ pub fn Desk.pass_hour(edit self, measured: Mix, next_limits: Limits, read_tank: 
     @ledger.shares[i] == (old @ledger).shares[i].plus(@meters.shares[i])
   }
 
-  claim @manifold.past == old @manifold.past + [@manifold.valves] and @limits == next_limits
-  claim @manifold.valves == old @manifold.valves and @locked == old @locked
+  claim @manifold.past == old @manifold.past + [flowed] and @limits == next_limits
+  claim @locked == old @locked
+  claim if @manifold.test is none {
+    every well: Well {
+      @manifold.opening(well) == (old self).opening_after_test(well)
+    }
+  } else {
+    @manifold.valves == flowed and @goes_back_to == old @goes_back_to
+  }
 
   // A test that has settled is always taken, and no other changes a last test's rates or its date.
   claim match old @manifold.test {
@@ -379,21 +433,24 @@ pub fn Desk.pass_hour(edit self, measured: Mix, next_limits: Limits, read_tank: 
       or @estimates[Int(well)].has_same_test((old @estimates)[Int(well)])
   }
 
+  // The meters read the hour's flow, so they go by the valves as they were before one went back.
+  valves = @manifold.valves
   if @manifold.pass_hour() is some(settled) {
+    if @goes_back_to.take() is some(earlier) { _ = @manifold.set_valve(settled.test.well, earlier) }
     well = Int(settled.test.well)
     fresh = Estimate.from_test(settled, read_tank(settled.test))
     @log(settled.test, :counted(fresh.tested, @estimates[well].potential))
     @estimates[well] = fresh
   }
 
-  @read_meters(measured)
+  @read_meters(measured, valves)
   @ledger = @ledger.plus(@meters)
   @limits = next_limits
 }
 
-fn Desk.read_meters(edit self, measured: Mix) {
-  estimates.reconcile(edit @estimates, @manifold.valves, measured, @hour())
-  @meters = allocation.allocate(measured, fluids.streams(@potentials(), @manifold.valves))
+fn Desk.read_meters(edit self, measured: Mix, valves: [Opening]) {
+  estimates.reconcile(edit @estimates, valves, measured, @hour())
+  @meters = allocation.allocate(measured, fluids.streams(@potentials(), valves))
 }
 
 fn Desk.log(edit self, test: Test, outcome: Outcome) {

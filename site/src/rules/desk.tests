@@ -78,3 +78,15 @@ test "no test is suggested that would open a locked valve" {
   desk.start_test(:auk)
   expect desk.prospects().map(it => Int(it.well)).sorted() == [1, 2, 3]
 }
+
+test "the next test is given the room that a locked valve will leave when it goes back" {
+  var desk = handed_over()
+  desk.set_valve(:dunlin, 80)
+  for well in Well.all[..5] { desk.set_locked(well, true) }
+
+  // The locked valves take 1,900 of the 2,100 of water, and a test of a shut well takes 150.
+  desk.start_test(:eider)
+  expect desk.prospects().any(it => it.well == :heron)
+  desk.start_test(:heron)
+  expect desk.manifold.opening(:eider) == 0 and not desk.has_to_cut_back()
+}

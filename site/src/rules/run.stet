@@ -129,6 +129,15 @@ spec fn Order.may_move(self, well: Well) -> Bool {
   }
 }
 
+// Where an order that isn't about this valve leaves it. It goes back if its test has been stopped.
+spec fn Order.leaves_valve_at(self, before: Desk, well: Well) -> Opening {
+  match self {
+    :stop_test => before.opening_after_test(well)
+    :start_test(named) if not before.manifold.is_testing(named) => before.opening_after_test(well)
+    else => before.manifold.opening(well)
+  }
+}
+
 // Auto never moves a locked valve. With just the tests on Auto, it only opens the one that it
 // tests.
 spec fn Run.lets_auto_move(self, well: Well) -> Bool {
@@ -175,10 +184,23 @@ pub fn Run.obey(edit self, order: Order) {
     @desk.had_room_for_new_test()
   }
 
-  claim every well: Well {
-    order.may_move(well)
-      or @lets_auto_move(well)
-      or @desk.manifold.opening(well) == (old @desk).manifold.opening(well)
+  claim if not @is_over() {
+    every well: Well {
+      order.may_move(well)
+        or @lets_auto_move(well)
+        or @desk.manifold.opening(well) == order.leaves_valve_at(old @desk, well)
+    }
+  }
+
+  // A valve is to go back only to where it stood before a test that the engineer ordered, and only
+  // if it was locked then, and has been ever since.
+  claim if not @is_over() and @desk.manifold.test is some(test) {
+    @desk.goes_back_to == match order {
+      :start_test(well) if not (old @desk).manifold.is_testing(well) =>
+        (old @desk).would_go_back_to(well)
+      :set_locked(well, false) if well == test.well => none
+      else => old @desk.goes_back_to
+    }
   }
 
   claim @has_auto_valves == old @has_auto_valves or order == :auto_valves(@has_auto_valves)
@@ -252,9 +274,20 @@ pub fn Run.pass_hour(edit self) {
   claim if not @is_over() and @has_auto_valves { @desk.has_free_valves_as_advised() }
   claim if not @is_over() and @has_auto_valves and @desk.held_valves_fit() { @desk.valves_fit() }
   claim old @is_over() or @desk.had_room_for_new_test()
+
+  // A locked valve that was opened for its test goes back as that test counts, and not before.
+  spec has_counted = not old @is_over() and (old @desk).manifold.test?.due() == (old @hour()) + 1
   claim every well: Well {
-    @lets_auto_move(well) or @desk.manifold.opening(well) == (old @desk).manifold.opening(well)
+    @lets_auto_move(well)
+      or @desk.manifold.opening(well)
+        == if has_counted {
+          (old @desk).opening_after_test(well)
+        } else {
+          (old @desk).manifold.opening(well)
+        }
   }
+
+  claim @desk.goes_back_to == if has_counted { none } else { old @desk.goes_back_to }
 
   claim @desk.locked == old @desk.locked
   claim @has_auto_valves == old @has_auto_valves and @has_auto_tests == old @has_auto_tests

@@ -200,3 +200,62 @@ test "whatever the engineer does, each well is credited in proportion to its est
     }
   }
 }
+
+// Auk was locked at 10%, and has been in the tank for three of its ten hours.
+fn testing_locked_auk() -> Run {
+  var trial = Run(8)
+  for order in [Order.set_valve(:auk, 10), Order.set_locked(:auk, true), Order.start_test(:auk)] {
+    trial.obey(order)
+  }
+
+  for _ in 0..3 { trial.pass_hour() }
+  trial
+}
+
+// Where Auk's valve stands once its test is over, and how that test ended.
+fn auk_after(orders: [Order]) -> (Opening, Text) {
+  var trial = testing_locked_auk()
+  for order in orders { trial.obey(order) }
+  while trial.desk.tests.is_empty() { trial.pass_hour() }
+  ending = match trial.desk.tests[0].outcome {
+    :counted(_, _) => "counted"
+    :spoiled => "spoiled"
+    :stopped => "stopped"
+  }
+
+  (trial.desk.manifold.opening(:auk), ending)
+}
+
+test "a locked valve goes back when its test counts, is stopped or gives way" {
+  expect auk_after([]) == (10, "counted")
+  expect auk_after([:stop_test]) == (10, "stopped")
+  expect auk_after([:start_test(:curlew)]) == (10, "stopped")
+
+  // None of these moves the valve, or unlocks it.
+  expect auk_after([:start_test(:auk), :set_locked(:brant, false)]) == (10, "counted")
+  expect auk_after([:auto_valves(true), :set_valve(:auk, 30)]) == (10, "counted")
+}
+
+test "it stays where it was put if the test was spoiled, or it has been unlocked since" {
+  expect auk_after([:set_valve(:auk, 50)]) == (50, "spoiled")
+  expect auk_after([:set_valve(:auk, 50), :start_test(:auk), :stop_test]) == (50, "spoiled")
+  expect auk_after([:set_locked(:auk, false), :set_locked(:auk, true)]) == (30, "counted")
+}
+
+test "a valve that's first locked during its test doesn't go back" {
+  var trial = Run(8)
+  for order in [Order.start_test(:auk), Order.set_locked(:auk, true), Order.stop_test] {
+    trial.obey(order)
+  }
+
+  expect trial.desk.manifold.opening(:auk) == 30
+}
+
+test "a valve goes back even if its test counts as the run ends" {
+  var trial = Run(8)
+  for _ in 0..662 { trial.pass_hour() }
+  trial.obey(:set_locked(:auk, true))
+  trial.obey(:start_test(:auk))
+  for _ in 0..10 { trial.pass_hour() }
+  expect trial.is_over() and trial.desk.manifold.opening(:auk) == 0
+}

@@ -1,6 +1,7 @@
 // A card for each well, with its estimate, its valve and its way into the test tank.
 import icons { Icon }
 import ../rules/calendar
+import ../rules/desk { Desk }
 import ../rules/estimates { Estimate }
 import ../rules/fluids { Fluid, Mix, Opening }
 import ../rules/manifold { least_test_opening }
@@ -121,9 +122,16 @@ view Valve(well: Well) {
   </div>
 }
 
-view TestButton(well: Well) {
-  live opens = session.desk.manifold.opening(well) < least_test_opening
+// What a test would do to this well's valve, if anything.
+fn test_tip(desk: Desk, well: Well) -> Text? {
+  if desk.manifold.opening(well) >= least_test_opening { return none }
+  opens = "This opens the valve to {least_test_opening}%."
+  earlier = desk.would_go_back_to(well) else return opens
+  setting = if earlier == 0 { "shut" } else { "{earlier}%" }
+  "{opens} It's locked, so it goes back to {setting} when the test counts or is stopped."
+}
 
+view TestButton(well: Well) {
   if session.desk.manifold.test is some(test) and test.well == well {
     <p
       class="settling"
@@ -135,7 +143,7 @@ view TestButton(well: Well) {
     <button
       class="small test"
       aria-label="Test {well.label}"
-      data-tip={if @opens { some("This opens the valve to {least_test_opening}%.") } else { none }}
+      data-tip={test_tip(session.desk, well)}
       disabled={session.run.is_over()}
       on.click={session.start_test(well)}
     >

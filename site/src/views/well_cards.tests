@@ -83,3 +83,42 @@ test "a rate's bar is the estimate, and its tick is the last test" {
   expect tab.attribute(css("#well-brant .gas .bar span"), "style") == "width: 45.9%;"
   expect tab.attribute(css("#well-brant .gas .bar i"), "style") == "left: 51.4%;"
 }
+
+test "the Test button's tip says whether the valve will go back, and to what" {
+  tab = open_tab("/")
+  opens = "This opens the valve to 30%."
+  expect tab.attribute("Test Auk", "data-tip") == opens
+  tab.click("Lock Auk's valve")
+  expect tab.attribute("Test Auk", "data-tip")
+    == "{opens} It's locked, so it goes back to shut when the test counts or is stopped."
+  tab.type("Auk's valve", "29")
+  expect tab.attribute("Test Auk", "data-tip")
+    == "{opens} It's locked, so it goes back to 29% when the test counts or is stopped."
+  tab.type("Auk's valve", "30")
+  expect tab.attribute("Test Auk", "data-tip") is none
+}
+
+test "a locked valve shuts again as its test counts, and is credited with the test's last hour" {
+  tab = open_tab("/")
+  tab.click("Lock Heron's valve")
+  tab.click("Automatic valves")
+  tab.click("Test Heron")
+  for _ in 0..12 {
+    expect tab.value("Heron's valve") == "30"
+    tab.click("Run one hour")
+  }
+
+  expect tab.texts(css("#well-heron .valve b, #well-heron .advised")) == ["Shut", "Locked"]
+  expect tab.is_visible("The valves are as advised.")
+
+  // Its share is 30% of the oil that's on its card.
+  expect tab.texts(css("#well-heron .oil > dd:not(.bar)")) == ["223"]
+  herons_oil = css("tbody tr:last-child td:nth-child(2)")
+  expect tab.texts(herons_oil) == ["67"]
+  tab.click("Run one hour")
+  expect tab.texts(herons_oil) == ["0"]
+
+  tab.click("Tests")
+  row = tab.texts(css("tbody td"))
+  expect row[..3] == ["Day 1, 12:00", "Heron", "30"] and row[6].starts_with("Counted")
+}
