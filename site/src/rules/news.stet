@@ -12,9 +12,24 @@ pub data Item { hour: Int, topic: Topic, text: Text }
 const overload_percent = 3
 const surprise_percent = 8
 
+// However mild an overload is, it's never left this many readings without news.
+const reminder_hours = 6
+
 // Everything so far, newest first.
 pub fn so_far(current: Run) -> List<Item> {
-  items = overloads(current.history)
+  // Neither gas nor water is ever over its limit for six readings running with no news of it.
+  claim every fluid: Fluid {
+    every until in 6..=current.hour() {
+      if was_long_over(current.history, fluid, until) {
+        any item in result {
+          until - 6 < item.hour <= until and item.tells_of_overload(fluid)
+        }
+      }
+    }
+  }
+
+  items = overloads(current.history, :gas)
+    + overloads(current.history, :water)
     + current.desk.tests.map(about_test)
     + maintenance(current)
     + deck_reports(current)
@@ -54,28 +69,45 @@ pub fn surprise(found: Mix, expected: Mix) -> Text {
   "{percent.abs()}% {if percent > 0 { "more" } else { "less" }} {fluid.name} than estimated"
 }
 
-// An overload is news when it begins, and again whenever moving the valves has failed to end it.
-fn overloads(history: [Hour]) -> List<Item> {
-  var items = List<Item>()
-  for fluid in Fluid.all {
-    var was_over = false
-    for i, hour in history {
-      limit = hour.limits.for_fluid(fluid) else break
-      is_over = fluids.percent_change(limit, hour.measured.amount(fluid)) >= overload_percent
-      if is_over and (not was_over or hour.valves != history[i - 1].valves) {
-        state = if was_over { "still over" } else { "over" }
-        items.push(Item {
-          hour: i + 1,
-          topic: :overload,
-          text: "{fluid.label} is {state} its limit, and oil is being spoiled.",
-        })
-      }
+// Whether this fluid was over its limit, by any amount, in the six readings that end at this hour.
+spec fn was_long_over(history: [Hour], fluid: Fluid, until: Int) -> Bool {
+  6 <= until <= history.size and every i in until - 6..until {
+    history[i].limits.for_fluid(fluid) is some(limit) and history[i].measured.amount(fluid) > limit
+  }
+}
 
-      was_over = is_over
+spec fn Item.tells_of_overload(self, fluid: Fluid) -> Bool {
+  @topic == :overload and @text.starts_with(fluid.label)
+}
+
+// A bad overload is news when it begins, and again whenever moving the valves has failed to end it.
+// Any overload is news when it has gone on for long enough without any.
+fn overloads(history: [Hour], fluid: Fluid) -> List<Item> {
+  var items = List<Item>(), was_bad = false, hours_over = 0, hours_untold = 0
+  for i, hour in history {
+    limit = hour.limits.for_fluid(fluid) else break
+    load = hour.measured.amount(fluid)
+    hours_over = if load > limit { hours_over + 1 } else { 0 }
+    hours_untold = if load > limit { hours_untold + 1 } else { 0 }
+
+    is_bad = fluids.percent_change(limit, load) >= overload_percent
+    if is_bad and (not was_bad or hour.valves != history[i - 1].valves) {
+      state = if was_bad { "still over" } else { "over" }
+      items.push(about_overload(i + 1, fluid, "is {state} its limit"))
+      hours_untold = 0
+    } else if hours_untold == reminder_hours {
+      items.push(about_overload(i + 1, fluid, "has been over its limit for {hours_over} h"))
+      hours_untold = 0
     }
+
+    was_bad = is_bad
   }
 
   items
+}
+
+fn about_overload(hour: Int, fluid: Fluid, state: Str) -> Item {
+  Item { hour, topic: :overload, text: "{fluid.label} {state}, and oil is being spoiled." }
 }
 
 fn maintenance(current: Run) -> List<Item> {

@@ -1,4 +1,6 @@
 import ./field { FieldNumber }
+import ./optimum { Limits }
+import ./run { Order }
 import ./wells { Well }
 
 test "an engineer who applies the advice at every stop is never left with a bad overload" (
@@ -19,6 +21,72 @@ test "an engineer who applies the advice at every stop is never left with a bad 
     } else {
       // The clock runs on. An overload is let pass below 3%, and the estimates are rounded.
       expect flow.gas * 100 < limits.gas * 104 and flow.water * 100 < limits.water * 104
+    }
+  }
+}
+
+// Readings of gas and water, against limits of 1,000. The valves never move.
+fn readings(loads: [(Size, Size)]) -> List<Hour> {
+  loads.map(((gas, water)) => Hour {
+    truth: [],
+    believed: [],
+    valves: [],
+    in_tank: none,
+    limits: Limits { gas: 1000, water: 1000 },
+    measured: Mix { gas, water },
+    sold: 0,
+  })
+}
+
+fn hours_of_water_news(loads: [Size]) -> List<Int> {
+  overloads(readings(loads.map(it => (0, it))), :water).map(it => it.hour)
+}
+
+test "one unit over for six readings is news, and a reading at the limit starts the count again" {
+  five = List<Size>.filled(5, 1001)
+  expect hours_of_water_news(five) == [] and hours_of_water_news(five + [1001]) == [6]
+  expect hours_of_water_news(five + [1000] + five + [1001]) == [12]
+}
+
+test "a bad overload is told at once and every six hours, and never twice in an hour" {
+  expect hours_of_water_news(List<Size>.filled(14, 1030)) == [1, 7, 13]
+  expect hours_of_water_news(List<Size>.filled(5, 1029) + [1030]) == [6]
+}
+
+test "news of the gas doesn't stand in for news of the water" {
+  history = readings(List<(Size, Size)>.filled(2, (1000, 1001)) + List.filled(7, (1100, 1001)))
+  expect (overloads(history, :gas) + overloads(history, :water)).map(it => (it.hour, it.text)) == [
+    (3, "Gas is over its limit, and oil is being spoiled."),
+    (9, "Gas has been over its limit for 7 h, and oil is being spoiled."),
+    (6, "Water has been over its limit for 6 h, and oil is being spoiled."),
+  ]
+}
+
+// This looks back from each hour, where the code keeps counts as it goes.
+test "whatever the engineer does, a long overload is told just when it's due, with its length" (
+  number: FieldNumber,
+  moves: List<(Order, u8)>,
+) {
+  var trial = Run(number)
+  for (order, hours) in moves[..min(moves.size, 12)] {
+    trial.obey(order)
+    for _ in 0..hours % 24 { trial.pass_hour() }
+  }
+
+  for fluid in [Fluid.gas, Fluid.water] {
+    told = so_far(trial).filter(it => it.topic == :overload and it.text.starts_with(fluid.label))
+    is_over =
+      trial.history.map(it => it.measured.amount(fluid) > (it.limits.for_fluid(fluid) else 0))
+    for hour in 1..=trial.hour() {
+      stretch = hour - 1 - (is_over[..hour].find_last_where(it => not it) else -1)
+      recent = told.filter(it => hour - 6 < it.hour <= hour)
+      reminders = recent.filter(it => it.hour == hour and it.text.contains("has been"))
+      expect reminders.map(it => it.text)
+        == if stretch >= 6 and recent.size == reminders.size {
+          ["{fluid.label} has been over its limit for {stretch} h, and oil is being spoiled."]
+        } else {
+          []
+        }
     }
   }
 }

@@ -12,13 +12,19 @@ fn run_until_paused(tab: BrowserTab) -> Text {
   tab.texts(css(".time")).join("")
 }
 
-test "the clock stops for an overload, and doesn't stop again for the same one" {
+fn long_overload(fluid: Str, hours: Int) -> Text {
+  "{fluid} has been over its limit for {hours} h, and oil is being spoiled."
+}
+
+test "the clock stops for an overload, and not again for the same one until six hours later" {
   tab = open_tab("/")
   tab.click("Test Curlew")
   expect run_until_paused(tab) == "Day 1, 01:00"
   expect log(tab) == ["Water is over its limit, and oil is being spoiled."]
+  expect run_until_paused(tab) == "Day 1, 07:00"
+  expect log(tab).size == 2 and log(tab)[0] == long_overload("Water", 7)
   expect run_until_paused(tab) == "Day 1, 08:00"
-  expect log(tab).size == 2 and log(tab)[0].starts_with("Curlew's test found")
+  expect log(tab).size == 3 and log(tab)[0].starts_with("Curlew's test found")
 }
 
 test "on automatic, the clock only stops for a report from the deck" {
@@ -35,7 +41,7 @@ test "the clock can be told not to stop" {
   tab.click("Pause for news")
   tab.click("Run")
   wait(2100ms)
-  expect tab.is_visible("Day 1, 08:00") and log(tab).size == 1
+  expect tab.is_visible("Day 1, 08:00") and log(tab).size == 2
 }
 
 test "tests that don't count are logged, newest first" {
@@ -55,6 +61,7 @@ test "on automatic, the clock stops for an overload that only the engineer can e
   tab.click("Automatic valves")
   for well in Well.all { tab.type("{well.label}'s valve", "99") }
   expect run_until_paused(tab) == "Day 1, 01:00"
+  expect run_until_paused(tab) == "Day 1, 07:00"
 }
 
 test "on automatic, maintenance stops the clock only if the held valves no longer fit" {
@@ -97,4 +104,26 @@ test "the welcome's steps, in the order given, leave the valves within the limit
   for (_, key) in steps.sorted_by(it => welcome.cut_text(it.0).0.size) { tab.press(key) }
   expect steps.all(it => welcome.contains(it.0)) and tab.count(css(".settling")) == 1
   expect tab.count(css(".forecast .alarm")) == 0
+}
+
+test "a mild overload stops the clock every six hours, counting from the last news of it" {
+  set_time_limit(120s)
+  tab = open_tab("/")
+  tab.store(:local, "run", `{"field":18}`)
+  tab.reload()
+
+  var stops = List<(Text, Text)>()
+  for _ in 0..10 { stops.push((run_until_paused(tab), log(tab)[0])) }
+  expect stops == [
+    ("Day 1, 06:00", long_overload("Water", 6)),
+    ("Day 1, 12:00", long_overload("Water", 12)),
+    ("Day 1, 18:00", long_overload("Water", 18)),
+    ("Day 2, 00:00", long_overload("Water", 24)),
+    ("Day 2, 06:00", long_overload("Water", 30)),
+    ("Day 2, 12:00", long_overload("Water", 36)),
+    ("Day 2, 18:00", long_overload("Water", 42)),
+    ("Day 2, 19:00", "Water is over its limit, and oil is being spoiled."),
+    ("Day 2, 23:00", "From the deck: Auk's flowline is running hot, which often means more water."),
+    ("Day 3, 01:00", long_overload("Water", 49)),
+  ]
 }
