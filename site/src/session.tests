@@ -168,6 +168,24 @@ test "a new run needs a field that exists, and leaves nothing of the old one" {
   expect tab.is_visible("Day 1, 00:00") and tab.has_text(css("hgroup"), "Field 21 ")
 }
 
+test "a new run warns of just what it would replace, and Cancel leaves that as it was" {
+  (played, warning) = each(
+    (0, ""),
+    (671, "This ends the run that you're in."),
+    (672, "This replaces your finished run and its hindsight."),
+  )
+
+  tab = open_tab("/")
+  orders = `[{"hour":0,"order":{"auto_valves":true}},{"hour":0,"order":{"auto_tests":true}}]`
+  tab.store(:local, "run", `{"field":8,"hour":` + "{played}" + `,"entries":` + orders + `}`)
+  tab.reload()
+  (shown, kept) = (readings(tab), tab.stored(:local, "run"))
+  tab.click("New run")
+  expect tab.texts(css("dialog .warning")).join("") == warning
+  tab.click("Cancel")
+  expect readings(tab) == shown and tab.stored(:local, "run") == kept
+}
+
 test "a week's report closes when another tab starts over" {
   first = open_tab("/")
   first.store(:local, "run", `{"field":8,"hour":167}`)

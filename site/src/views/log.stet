@@ -4,11 +4,7 @@ import ../rules/calendar
 import ../rules/news { Topic }
 import ../session
 
-const items_shown = 30
-
 pub view ShiftLog() {
-  live items = session.news_items[..min(session.news_items.size, items_shown)].map(item => item)
-
   <section class="panel" id="log">
     <header>
       <h2>"Log"</h2>
@@ -23,8 +19,8 @@ pub view ShiftLog() {
       </label>
     </header>
     <div class="scroller" role="log" tabindex="0" aria-label="Log">
-      if @items.is_empty() { <Welcome/> }
-      for i, item in @items key session.news_items.size - i {
+      if session.news_items.is_empty() { <Welcome/> }
+      for i, item in session.news_items key session.news_items.size - i {
         <div class="item {item.topic.name}" class.fresh={item.hour == session.hour}>
           <TopicIcon topic={item.topic}/>
           <p>{item.text}</p>

@@ -1,4 +1,5 @@
 import test_tabs { BrowserTab, css, open_tab, wait }
+import ../rules/run { Run }
 import ../rules/wells { Well }
 
 with test_tabs
@@ -126,4 +127,23 @@ test "a mild overload stops the clock every six hours, counting from the last ne
     ("Day 2, 23:00", "From the deck: Auk's flowline is running hot, which often means more water."),
     ("Day 3, 01:00", long_overload("Water", 49)),
   ]
+}
+
+test "at the end of a run, the log still has all of its news, newest first" {
+  tab = open_tab("/")
+  tab.store(
+    :local,
+    "run",
+    `{"field":8,"hour":672,"entries":[{"hour":0,"order":{"auto_valves":true}},{"hour":0,"order":{"auto_tests":true}}]}`,
+  )
+  tab.reload()
+  expect tab.texts(css("#log .item:last-child p, #log .item:last-child small"))
+    == ["Gas is over its limit, and oil is being spoiled.", "Day 1, 01:00"]
+
+  var played = Run(8)
+  played.obey(:auto_valves(true))
+  played.obey(:auto_tests(true))
+  while not played.is_over() { played.pass_hour() }
+  expect log(tab) == news.so_far(played).map(it => it.text)
+  expect tab.count(css("#log .result")) == played.desk.tests.size > 30
 }

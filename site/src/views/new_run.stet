@@ -22,7 +22,9 @@ pub view NewRun(on.close) {
       <p class="muted">
         "Each number from 1 to 9999 is a different field, and always behaves the same way. Give yours to a friend, and compare."
       </p>
-      if 0 < session.hour and not session.run.is_over() {
+      if session.run.is_over() {
+        <p class="alert warning">"This replaces your finished run and its hindsight."</p>
+      } else if session.hour > 0 {
         <p class="alert warning">"This ends the run that you're in."</p>
       }
       <footer>
