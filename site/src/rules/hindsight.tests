@@ -152,3 +152,22 @@ test "an engineer who leaves the valves to Auto is never blamed for them, whatev
     == trial.history.map(it => it.valves)
   expect review(number, trial.history).days.all(it => it.cost(:engineer) == 0)
 }
+
+test "what's pinned on each well depends on the tests, and never on the engineer's valves" (
+  number: FieldNumber,
+  moves: List<(Order, u8)>,
+) {
+  var played = Run(number), only_tested = Run(number)
+  for (order, hours) in moves[..min(moves.size, 12)] {
+    played.obey(order)
+    for _ in 0..hours % 12 {
+      in_tank = played.desk.manifold.test
+      if in_tank is none or in_tank?.started == played.hour() { only_tested.obey(:stop_test) }
+      if in_tank is some(test) { only_tested.obey(:start_test(test.well)) }
+      played.pass_hour()
+      only_tested.pass_hour()
+    }
+  }
+
+  expect review(number, played.history).misjudged == review(number, only_tested.history).misjudged
+}

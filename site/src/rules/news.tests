@@ -90,3 +90,12 @@ test "whatever the engineer does, a long overload is told just when it's due, wi
     }
   }
 }
+
+test "a result needs the engineer, unless both kinds of advice are on Auto" {
+  (valves, tests, is_needed) =
+    each((false, false, true), (false, true, true), (true, false, true), (true, true, false))
+  var trial = Run(8)
+  trial.obey(:auto_valves(valves))
+  trial.obey(:auto_tests(tests))
+  expect Item { hour: 0, topic: :result, text: "" }.needs_engineer(trial) == is_needed
+}

@@ -155,3 +155,17 @@ test "each well is shown with its own part of the cost, and only gains hang belo
       == (day.sold > day.followed)
   }
 }
+
+test "the chart by well is the same whether the valves were left alone or put on Auto" {
+  charts = [`[]`, `[{"hour":0,"order":{"auto_valves":true}}]`].map(entries => {
+    tab = open_tab("/")
+    tab.store(:local, "run", `{"field":8,"hour":672,"entries":` + entries + `}`)
+    tab.reload()
+    tab.click("Hindsight")
+    (tab.texts(css("#misjudged dt")), numbers(tab, "#misjudged .barrels"))
+  })
+
+  expect charts[0] == charts[1]
+  (names, barrels) = charts[0]
+  expect (names[0], barrels[0]) == ("Brant", 21_907)
+}

@@ -147,3 +147,15 @@ test "at the end of a run, the log still has all of its news, newest first" {
   expect log(tab) == news.so_far(played).map(it => it.text)
   expect tab.count(css("#log .result")) == played.desk.tests.size > 30
 }
+
+test "with only the tests on Auto, a result stops the clock, to make room for the next test" {
+  tab = open_tab("/")
+  tab.click("Automatic tests")
+  tab.click("Apply the advice")
+  expect run_until_paused(tab) == "Day 1, 01:00"
+  expect log(tab) == ["Gas is over its limit, and oil is being spoiled."]
+  tab.click("Apply the advice")
+  expect run_until_paused(tab) == "Day 1, 12:00"
+  expect log(tab)[0].starts_with("Heron's test found")
+  expect tab.texts(css(".testing h3")) == ["Fulmar"]
+}
