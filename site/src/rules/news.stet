@@ -17,23 +17,23 @@ const reminder_hours = 6
 
 // Everything so far, newest first.
 pub fn so_far(current: Run) -> List<Item> {
-  // Neither gas nor water is ever over its limit for six readings running with no news of it.
-  claim every fluid: Fluid {
-    every until in 6..=current.hour() {
-      if was_long_over(current.history, fluid, until) {
-        any item in result {
-          until - 6 < item.hour <= until and item.tells_of_overload(fluid)
-        }
-      }
-    }
-  }
+  claim has_no_silent_overload(result, current.history, :gas)
+  claim has_no_silent_overload(result, current.history, :water)
 
   items = overloads(current.history, :gas)
     + overloads(current.history, :water)
     + current.desk.tests.map(about_test)
     + maintenance(current)
     + deck_reports(current)
-  items.filter(it => it.hour <= current.hour()).sorted_by(it => it.hour).reversed()
+  listed = items.filter(it => it.hour <= current.hour()).sorted_by(it => it.hour).reversed()
+  proof other_news_hides_nothing(overloads(current.history, :gas), listed, current.history, :gas)
+  proof other_news_hides_nothing(
+    overloads(current.history, :water),
+    listed,
+    current.history,
+    :water,
+  )
+  listed
 }
 
 // Whether this is something that the automatic controls won't see to. They can't hear the deck,
@@ -69,10 +69,24 @@ pub fn surprise(found: Mix, expected: Mix) -> Text {
   "{percent.abs()}% {if percent > 0 { "more" } else { "less" }} {fluid.name} than estimated"
 }
 
-// Whether this fluid was over its limit, by any amount, in the six readings that end at this hour.
-spec fn was_long_over(history: [Hour], fluid: Fluid, until: Int) -> Bool {
-  6 <= until <= history.size and every i in until - 6..until {
-    history[i].limits.for_fluid(fluid) is some(limit) and history[i].measured.amount(fluid) > limit
+spec fn is_over_limit(hour: Hour, fluid: Fluid) -> Bool {
+  hour.limits.for_fluid(fluid) is some(limit) and hour.measured.amount(fluid) > limit
+}
+
+// The fluid is never over its limit, by any amount, for six readings running with no news of it.
+spec fn has_no_silent_overload(items: [Item], history: [Hour], fluid: Fluid) -> Bool {
+  every until in 6..=history.size { is_told_if_over(items, history, fluid, until) }
+}
+
+spec fn is_told_if_over(items: [Item], history: [Hour], fluid: Fluid, until: Int) -> Bool {
+  require 6 <= until <= history.size
+
+  if every i in until - 6..until { is_over_limit(history[i], fluid) } {
+    any item in items {
+      until - 6 < item.hour <= until and item.tells_of_overload(fluid)
+    }
+  } else {
+    true
   }
 }
 
@@ -80,11 +94,29 @@ spec fn Item.tells_of_overload(self, fluid: Fluid) -> Bool {
   @topic == :overload and @text.starts_with(fluid.label)
 }
 
+proof fn other_news_hides_nothing(told: [Item], listed: [Item], history: [Hour], fluid: Fluid) {
+  require has_no_silent_overload(told, history, fluid)
+  require every item in told { item.hour > history.size or listed.has(item) }
+  claim has_no_silent_overload(listed, history, fluid)
+}
+
 // A bad overload is news when it begins, and again whenever moving the valves has failed to end it.
 // Any overload is news when it has gone on for long enough without any.
 fn overloads(history: [Hour], fluid: Fluid) -> List<Item> {
+  claim has_no_silent_overload(result, history, fluid)
+
   var items = List<Item>(), was_bad = false, hours_over = 0, hours_untold = 0
   for i, hour in history {
+    invariant every until in 6..=i { is_told_if_over(items, history, fluid, until) }
+
+    // Before the untold hours, the run began, or the fluid was within its limit, or there was news.
+    invariant 0 <= hours_untold < 6 and hours_untold <= i
+    invariant hours_untold == i
+      or not is_over_limit(history[i - hours_untold - 1], fluid)
+      or items.last() is some(last)
+        and last.hour == i - hours_untold
+        and last.tells_of_overload(fluid)
+
     limit = hour.limits.for_fluid(fluid) else break
     load = hour.measured.amount(fluid)
     hours_over = if load > limit { hours_over + 1 } else { 0 }

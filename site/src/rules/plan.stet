@@ -116,11 +116,22 @@ fn Plan.cut_to_fit(wanted: [Stream], limits: Limits, tested: Size?) -> Plan {
     sharing[well].opening = 0
   }
 
-  for well, opening in best_within(sharing, plan.room()) { plan.open_toward(well, opening) }
+  // From here on valves only open, so the spared one keeps its place.
+  spec spared = plan.streams
+  prove if tested is some(i) and fits_alone(wanted[i].potential, wanted[i].opening, limits) {
+    spared[i].opening == wanted[i].opening
+  }
+
+  for well, opening in best_within(sharing, plan.room()) {
+    invariant is_no_wider(spared, plan.streams) and is_no_wider(plan.streams, wanted)
+
+    plan.open_toward(well, opening)
+  }
 
   // Rounding down may have left room.
   for well, stream in wanted {
     invariant plan.limits == limits and is_no_wider(plan.streams, wanted)
+    invariant is_no_wider(spared, plan.streams)
 
     // Room only shrinks, so a valve that had none still has none.
     invariant every i in 0..well {
