@@ -107,6 +107,7 @@ fn overloads(history: [Hour], fluid: Fluid) -> List<Item> {
 
   var items = List<Item>(), was_bad = false, hours_over = 0, hours_untold = 0
   for i, hour in history {
+    // The rule holds of the readings so far.
     invariant every until in 6..=i { is_told_if_over(items, history, fluid, until) }
 
     // Before the untold hours, the run began, or the fluid was within its limit, or there was news.
