@@ -73,11 +73,15 @@ below is proved of those, for every field and any orders. The files are in site/
 - That holds for any estimates and held valves, and the limits are those of the coming hour.
 - A locked or tested valve is *held*. The advice never opens one, and only cuts one back if the held
   valves alone break a limit. Even with the free valves shut, it couldn't then be 1% wider.
+- The advice leaves a tested valve where it is if that valve fits by itself, and applying it then
+  never spoils the test.
 - Applying the advice sets every valve as advised. On Auto, those that aren't held then follow the
   newest advice, as they do after every order and hour until the run is over. So on Auto the valves
   are within the limits, by the estimates, whenever the held ones are.
 - Auto never moves a locked or tested valve, and only you lock or unlock one. With Auto off, a valve
-  moves only when you set it, test its well or apply the advice.
+  moves only when you set it, test its well or apply the advice, or when it goes back after a test.
+- A valve goes back if, and only if, it was locked when your test opened it, has been locked ever
+  since, and that test counts, is stopped or gives way. It goes at once, to just where it stood before.
 - A test that the console suggests never opens a locked valve, and never holds one that the locked
   ones leave no room for. So a test that Auto starts is never what makes the held valves break a
   limit. With the valves off Auto, it can still overload the platform until you apply the advice.
@@ -93,31 +97,38 @@ below is proved of those, for every field and any orders. The files are in site/
   well, scaled up to a fully open valve, becomes its last test, with that date. Nothing else changes a
   last test's rates or its date.
 
+**Neither gas nor water is ever over its limit for six readings running with no news of it**
+(`news.stet`). One of those six hours has overload news that names that fluid. The readings are the
+run's own, so the one that you're handed at the start isn't counted.
+
 It's also proved that a suggested test settles before the run ends, that no estimate falls below 35% of
 its last test, and that no oil is spoiled within the limits. The oil sold and hindsight's four costs
 add up to its figure for the best possible, which says nothing of whether any of them is right.
 
 **Where the proofs stop.** They're about calls that return: that the code never panics or hangs is only
 tested. They take the simulated field's rates, limits and tank readings as they come. And they stop at
-the `Run`, so they don't cover which order a control gives, or which figure is drawn. Some indexes
-and ranges are checked at run time, and would panic, but none of the three rules is left to that.
+the `Run` and its news, so they don't cover which order a control gives, or which figure is drawn.
+Some indexes and ranges are checked at run time, and would panic, but none of these rules is left to
+that.
 
 **These are only tested:**
 
 - that the advice gives nearly the most oil *that the held valves allow*. They come first, so a lock
   can cost any amount. If they fit, the others share what's left of 99% of each limit. If they don't,
-  they share the whole limits among themselves, and none is cut to make room for a better free well.
-  Both cases are checked against an upper bound, on generated wells and real fields, allowing for
-  the rounding to whole percents and units;
+  they share the whole limits among themselves, the tested one first if it fits, and none is cut to
+  make room for a better free well. Each case is checked against an upper bound, on generated wells
+  and real fields, allowing for the rounding to whole percents and units;
 - that free valves leave that 1% spare, and that Auto keeps them shut while held ones break a limit;
 - reconciling the estimates, and so which open well is credited with what;
 - that any test is suggested at all, and the ranking. Summed over many fields it beats testing in
   turn, but it loses on about three fields in ten;
 - that on Auto a valve is put right before its test holds it;
-- the simulated field, how much an overload spoils, and the size of each cost in hindsight;
-- the news, and when it stops the clock;
+- the simulated field, how much an overload spoils, the size of each cost in hindsight, and that its
+  chart by well ignores your valves;
+- the rest of the news: its words and figures, that it comes no oftener than it should, and when it
+  stops the clock;
 - saving and replaying a run, sharing it between tabs, the controls, and all that the page draws. One
-  test makes random gestures, and checks the three rules from the screen alone.
+  test makes random gestures, and checks the first three rules from the screen alone.
 
 ## What the brief left open
 
@@ -136,6 +147,8 @@ and ranges are checked at run time, and would panic, but none of the three rules
   every well. So exact estimates cost nothing, and an hour when wrong ones were lucky counts as
   nothing too. The difference between that run and yours is "Your own settings", and may be a gain.
 - An overload is news at once at 3% over a limit, and again whenever moving the valves fails to end it.
+- While a locked valve is open for its test, the next tests are suggested for the room that it will
+  leave when it goes back.
 - Two tabs share one run. Each takes up what the other has saved before it acts.
 
 ## The code

@@ -30,6 +30,24 @@ test "a test that was spoiled stays spoiled after a reload" {
   expect tab.is_visible("Test Curlew") and tab.count(css(".lost_test")) == 1
 }
 
+// When this was saved, the advice spoiled Fulmar's test, and Auk stayed at 30% after its own.
+test "a run that was saved under older rules opens, and replays under today's" {
+  locks: List<Text> = ["auk", "brant", "curlew", "dunlin", "eider", "gannet"].map(
+    name => `{"hour":0,"order":{"set_locked":["` + name + `",true]}}`
+  )
+  orders: List<Text> = [
+    `{"hour":0,"order":{"start_test":"fulmar"}}`,
+    `{"hour":0,"order":"apply_advice"}`,
+    `{"hour":10,"order":{"start_test":"auk"}}`,
+  ]
+
+  tab = open_tab("/")
+  tab.store(:local, "run", `{"field":8,"hour":20,"entries":[` + (locks + orders).join(",") + `]}`)
+  tab.reload()
+  expect tab.texts(css(".valve b")).join(" ") == "Shut 67% 100% 100% 84% 36% 100% Shut"
+  expect tab.count(css("#log .result")) == 2 and tab.count(css("#log .lost_test")) == 0
+}
+
 test "hindsight comes back too, for just the weeks that are over" {
   tab = open_blank_tab()
   tab.visit("/")
