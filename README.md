@@ -29,9 +29,30 @@ wells are a toy model, and no guide to running real ones.
   of the whole stretch, so it repeats every six hours. It stops the clock as other overload news does.
 - **The past is kept.** The log lists all of the run's news, newest first, and the dialog for a new run
   warns before it replaces a finished one.
-- **A test's result stops the clock,** unless both kinds of advice are on Auto.
-- **Hindsight's chart by well** depends on the field and your tests, and never on your valves.
-- **A saved run** is replayed under today's rules, even if it was played under older ones.
+- **A suspected fluid is doubted** as if the well's last test were 28 days older, in reconciling and in
+  ranking tests. So is that well's oil, once, even if you suspect both its gas and its water. The
+  ranking changes at once, no estimate changes before the next reading, and the last test and its date
+  are untouched.
+- **A suspicion ends** when you withdraw it, or as a test of that well counts, before that hour's
+  reading is reconciled. A stopped or spoiled test doesn't end it.
+- **A deck report has a button** that suspects that fluid. It's unavailable while that's suspected, and
+  once a test of the well has counted later than the report. The console never acts on a report by
+  itself.
+- **An empty tank takes the first queued well that can go,** ahead of Auto's pick, on Auto or not. That's
+  checked after each reading and each order, except setting a valve or applying the advice. It's like
+  any test that you order. A well can't be queued twice, or while it's in the tank, and its Test button
+  still takes the tank at once, and takes it off the queue.
+- **A queued well waits for room,** keeping its place, if the locked valves and its own, as the test
+  would hold it, would break a limit by the estimates. The wells behind it, and then Auto's pick, may
+  go first. One that's locked at 30% or more never waits.
+- **A test that could no longer count by Day 28, 23:00** can't be queued. If it's queued, it's dropped,
+  with news that doesn't stop the clock.
+- **A test's result stops the clock,** unless the valves are on Auto, and either the tests are too or a
+  queued test has just taken the tank.
+- **The cost of outdated estimates and hindsight's chart by well** depend on the field, your tests and
+  your suspicions, and never on your valves. The three rival runs suspect nothing.
+- **A saved run** includes its suspicions and its queue, which are frozen when it's over. It's replayed
+  under today's rules, even if it was played under older ones.
 
 Two limits are there on purpose:
 
