@@ -2,7 +2,7 @@
 // the field, so its advice can't peek at the truth.
 import ./allocation { Allocation }
 import ./calendar { run_hours }
-import ./estimates { Estimate }
+import ./estimates { Estimate, Suspect }
 import ./fluids { Mix, Opening }
 import ./manifold { Manifold, Test, least_test_opening }
 import ./next_test { Prospect }
@@ -53,9 +53,14 @@ pub type Desk {
   }
   // What the console knows changes only as an hour passes.
   claim every pub method except [pass_hour] { @knows_the_same_as(old self) }
+  claim every pub method except [pass_hour, set_suspected] { @estimates == old @estimates }
 
+// This leaves out what's suspected, which is the engineer's to say at any time.
 pub spec fn Desk.knows_the_same_as(self, before: Desk) -> Bool {
-  @estimates == before.estimates
+  @estimates.size == before.estimates.size
+    and every i, it in @estimates {
+      it.has_same_test(before.estimates[i]) and it.potential == before.estimates[i].potential
+    }
     and @limits == before.limits
     and @meters == before.meters
     and @ledger == before.ledger
@@ -128,6 +133,10 @@ pub fn Desk.potentials(self) -> List<Mix> {
   claim result.size == well_count and every i, it in @estimates { result[i] == it.potential }
 
   @estimates.map(it => it.potential)
+}
+
+pub fn Desk.suspects(self, well: Well, suspect: Suspect) -> Bool {
+  @estimates[Int(well)].suspected.has(suspect)
 }
 
 // The advice works around a valve that's locked, or whose well is in the tank.
@@ -314,6 +323,10 @@ pub fn Desk.set_locked(edit self, well: Well, is_locked: Bool) {
   if not is_locked and @manifold.is_testing(well) { @goes_back_to = none }
   @locked.retain(it => it != well)
   if is_locked { @locked.push(well) }
+}
+
+pub fn Desk.set_suspected(edit self, well: Well, suspect: Suspect, is_suspected: Bool) {
+  @estimates[Int(well)].set_suspected(suspect, is_suspected)
 }
 
 // A held valve only moves if the advice has had to cut it back, and `moves_held` allows that.

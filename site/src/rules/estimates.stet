@@ -3,11 +3,18 @@
 import ./fluids { Fluid, Mix, Opening }
 import ./manifold { Settled }
 
+// What the engineer can suspect of having changed since a well's last test.
+pub table Suspect | fluid: Fluid {
+  gas             | :gas
+  water           | :water
+}
+
 // `tested` is what the last test found, and `potential` is that, reconciled with the meters since.
 pub type Estimate {
   pub readonly tested: Mix,
   pub readonly tested_at: Int,
   pub readonly potential: Mix,
+  pub readonly suspected: List<Suspect> = [],
 }
   // No estimate falls below 35% of its last test.
   claim every fluid: Fluid { @potential.amount(fluid) >= @tested.amount(fluid) * 35 / 100 }
@@ -28,16 +35,32 @@ pub fn Estimate.handed_over(tested: Mix, hours_old: Size) -> Estimate {
   Estimate { tested, tested_at: -hours_old, potential: tested }
 }
 
-// The tank measures the flow through the valve, so this scales it up to a fully open one.
+// The tank measures the flow through the valve, so this scales it up to a fully open one. Nothing
+// is suspected of a new test.
 pub fn Estimate.from_test(settled: Settled, in_tank: Mix) -> Estimate {
   claim is_scaled_up(result.tested, in_tank, settled.test.opening)
   claim result.tested_at == settled.test.due() and result.potential == result.tested
+  claim result.suspected.is_empty()
 
   tested = Mix.by(fluid => in_tank.amount(fluid) * 100 / settled.test.opening)
   Estimate { tested, tested_at: settled.test.due(), potential: tested }
 }
 
 pub fn Estimate.age(self, hour: Int) -> Int { hour - @tested_at }
+
+pub fn Estimate.set_suspected(edit self, suspect: Suspect, is_suspected: Bool) {
+  @suspected.retain(it => it != suspect)
+  if is_suspected { @suspected.push(suspect) }
+}
+
+pub const suspicion_days = 28
+
+// How old the last test is taken to be, in hours. More gas or water comes at the oil's expense, so
+// suspecting either casts doubt on the oil too.
+pub fn Estimate.doubted_age(self, fluid: Fluid, hour: Int) -> Int {
+  is_doubted = @suspected.any(it => fluid == it.fluid or fluid == :oil)
+  @age(hour) + if is_doubted { suspicion_days * 24 } else { 0 }
+}
 
 // How far a test may be out when it's new, and how far a well drifts in a day, as fractions.
 const test_error = 0.02
@@ -52,7 +75,7 @@ table daily_drift(fluid: Fluid) -> F64 {
 // still turn wet, so the doubt about gas and water grows with the well's oil too.
 pub fn Estimate.doubt(self, fluid: Fluid, hour: Int) -> F64 {
   scale = F64(@tested.amount(fluid) + @tested.oil) / 2.0
-  days = F64(@age(hour)) / 24.0
+  days = F64(@doubted_age(fluid, hour)) / 24.0
   (test_error.powi(2) + daily_drift(fluid).powi(2) * days).sqrt() * max(scale, 1.0)
 }
 
@@ -61,6 +84,7 @@ pub fn reconcile(edit estimates: List<Estimate>, valves: [Opening], measured: Mi
   require estimates.size == valves.size
   claim estimates.size == valves.size
   claim every i, it in estimates { it.has_same_test((old estimates)[i]) }
+  claim every i, it in estimates { it.suspected == (old estimates)[i].suspected }
 
   oil = reconciled(estimates, valves, :oil, measured.oil, hour)
   gas = reconciled(estimates, valves, :gas, measured.gas, hour)

@@ -13,7 +13,7 @@ pub fn rank(believed: [Estimate], limits: Limits, hour: Int) -> List<Prospect> {
   prices = optimum.solve(believed.map(it => it.potential), limits).prices
   Well.all
     .map(well => Prospect { well, worth: worth(believed[Int(well)], prices, hour) })
-    .sorted_by(it => (-it.worth, believed[Int(it.well)].tested_at))
+    .sorted_by(it => (-it.worth, -believed[Int(it.well)].doubted_age(:oil, hour)))
 }
 
 // Wells jump as well as drift, so one that's far from the line crosses it more often than a bell

@@ -28,3 +28,13 @@ test "an old test of a well that will be open anyway isn't the most useful" {
 test "with room for every well, the oldest test comes first" {
   expect ranked([1, 1, 1, 1, 1, 2, 1, 1], water_limit: 99_000)[0] == Well.fulmar
 }
+
+test "a suspected well ranks as one whose test is 28 days older" {
+  (days, first) = each((27, Well.heron), (29, Well.auk))
+
+  // The wells are alike, and there's room for them all.
+  var believed = List.filled(8, Estimate.handed_over(Mix { oil: 300 }, 0))
+  believed[0] = Estimate.handed_over(Mix { oil: 300 }, days * 24)
+  believed[7].set_suspected(:gas, true)
+  expect rank(believed, Limits { gas: 1000, water: 1000 }, 0)[0].well == first
+}

@@ -2,7 +2,7 @@
 import json { Json }
 import ./calendar { run_hours }
 import ./desk { Desk }
-import ./estimates { Estimate }
+import ./estimates { Estimate, Suspect }
 import ./field { Field, FieldNumber }
 import ./fluids { Mix, Opening }
 import ./manifold { Test, least_test_opening }
@@ -20,6 +20,7 @@ pub type Order =
   | stop_test
   | auto_valves(Bool)
   | auto_tests(Bool)
+  | set_suspected(Well, Suspect, Bool)
 
 pub Order is Json
 
@@ -239,6 +240,7 @@ pub fn Run.obey(edit self, order: Order) {
       @has_auto_tests = is_on
       @keep_tank_busy()
     }
+    :set_suspected(well, suspect, is_suspected) => @desk.set_suspected(well, suspect, is_suspected)
   }
 
   @follow_advice()

@@ -259,3 +259,39 @@ test "a valve goes back even if its test counts as the run ends" {
   for _ in 0..10 { trial.pass_hour() }
   expect trial.is_over() and trial.desk.manifold.opening(:auk) == 0
 }
+
+test "a suspicion outlasts a stopped or spoiled test, and another well's that counts" {
+  var trial = Run(8)
+  for order in [
+    Order.set_suspected(:curlew, :gas, true),
+    Order.set_suspected(:curlew, :water, true),
+    Order.start_test(:curlew),
+    Order.stop_test,
+    Order.start_test(:curlew),
+    Order.set_valve(:curlew, 90),
+    Order.start_test(:auk),
+  ] {
+    trial.obey(order)
+  }
+
+  for _ in 0..10 { trial.pass_hour() }
+  trial.obey(:start_test(:curlew))
+  for _ in 0..8 {
+    expect Suspect.all.all(it => trial.desk.suspects(:curlew, it))
+    trial.pass_hour()
+  }
+
+  expect not Suspect.all.any(it => trial.desk.suspects(:curlew, it))
+}
+
+test "a suspicion ends as its well's test counts, before that hour's reading is reconciled" {
+  var plain = Run(8)
+  plain.obey(:start_test(:curlew))
+  for _ in 0..7 { plain.pass_hour() }
+
+  var suspicious = copy plain
+  suspicious.obey(:set_suspected(:curlew, :gas, true))
+  plain.pass_hour()
+  suspicious.pass_hour()
+  expect suspicious.desk == plain.desk
+}
