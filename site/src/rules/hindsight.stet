@@ -1,11 +1,12 @@
 // Looks back at a stretch of a run with the truth in hand, and says where the missing oil went.
+import ./estimates { Suspect }
 import ./field { FieldNumber }
 import ./fluids { Mix, Opening }
 import ./optimum { Limits }
 import ./plan
 import ./plant
 import ./run { Hour, Run }
-import ./wells { well_count }
+import ./wells { Well, well_count }
 
 // `best` is the oil from the best settings with every well known, `followed` is what following the
 // advice would have sold, and `sold` is what really was. Two parts of the first gap aren't the
@@ -57,8 +58,9 @@ pub fn review(number: FieldNumber, played: [Hour]) -> Review {
   compare(played, with_advice_followed(number, played))
 }
 
-// Runs the field again on automatic valves, with the same tests at the same times. Advice that was
-// ignored can't be judged as it stood, since the meters would have corrected it within the hour.
+// Runs the field again on automatic valves, with the same tests and suspicions at the same times.
+// Advice that was ignored can't be judged as it stood, since the meters would have corrected it
+// within the hour.
 fn with_advice_followed(number: FieldNumber, played: [Hour]) -> List<Hour> {
   var twin = Run(number)
   twin.obey(:auto_valves(true))
@@ -66,6 +68,15 @@ fn with_advice_followed(number: FieldNumber, played: [Hour]) -> List<Hour> {
     if hour.in_tank?.started != twin.desk.manifold.test?.started {
       twin.obey(:stop_test)
       if hour.in_tank is some(test) { twin.obey(:start_test(test.well)) }
+    }
+
+    for well in Well.all {
+      for suspect in Suspect.all {
+        was_suspected = hour.suspected[Int(well)].has(suspect)
+        if was_suspected != twin.desk.suspects(well, suspect) {
+          twin.obey(:set_suspected(well, suspect, was_suspected))
+        }
+      }
     }
 
     twin.pass_hour()

@@ -137,14 +137,14 @@ test "whatever the engineer does, hindsight has the oil that was sold, and that'
   }
 }
 
-test "an engineer who leaves the valves to Auto is never blamed for them, whatever is tested" (
+test "an engineer who leaves the valves to Auto is never blamed for them, whatever is tested or suspected" (
   number: FieldNumber,
   moves: List<(Order, u8)>,
 ) {
   var trial = Run(number)
   trial.obey(:auto_valves(true))
   for (order, hours) in moves[..min(moves.size, 25)] {
-    if order is :start_test(_) | :stop_test | :auto_tests(_) | :apply_advice { trial.obey(order) }
+    if order is not (:set_valve(_, _) | :set_locked(_, _) | :auto_valves(_)) { trial.obey(order) }
     for _ in 0..hours % 6 { trial.pass_hour() }
   }
 
@@ -153,13 +153,14 @@ test "an engineer who leaves the valves to Auto is never blamed for them, whatev
   expect review(number, trial.history).days.all(it => it.cost(:engineer) == 0)
 }
 
-test "what's pinned on each well depends on the tests, and never on the engineer's valves" (
+test "what's pinned on each well depends on the tests and suspicions, and never on the engineer's valves" (
   number: FieldNumber,
   moves: List<(Order, u8)>,
 ) {
   var played = Run(number), only_tested = Run(number)
   for (order, hours) in moves[..min(moves.size, 12)] {
     played.obey(order)
+    if order is :set_suspected(_, _, _) { only_tested.obey(order) }
     for _ in 0..hours % 12 {
       in_tank = played.desk.manifold.test
       if in_tank is none or in_tank?.started == played.hour() { only_tested.obey(:stop_test) }
@@ -169,5 +170,21 @@ test "what's pinned on each well depends on the tests, and never on the engineer
     }
   }
 
-  expect review(number, played.history).misjudged == review(number, only_tested.history).misjudged
+  (one, other) = (review(number, played.history), review(number, only_tested.history))
+  expect one.misjudged == other.misjudged and costs(one)[0] == costs(other)[0]
+}
+
+test "a suspicion changes what the estimates cost, but not one that's withdrawn within the hour" {
+  sayings: List<List<Bool>> = [[], [true, false], [true]]
+  reviews = sayings.map(said => {
+    var trial = Run(8)
+    trial.obey(:start_test(:heron))
+    for is_suspected in said { trial.obey(:set_suspected(:heron, :gas, is_suspected)) }
+    for _ in 0..24 { trial.pass_hour() }
+    review(8, trial.history)
+  })
+
+  expect reviews[1] == reviews[0]
+  expect costs(reviews[2])[0] != costs(reviews[0])[0]
+    and reviews[2].misjudged != reviews[0].misjudged
 }

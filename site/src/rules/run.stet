@@ -24,10 +24,11 @@ pub type Order =
 
 pub Order is Json
 
-// `believed` and `in_tank` are as they stood when the hour began.
+// `believed`, `suspected` and `in_tank` are as they stood when the hour began.
 pub data Hour {
   truth: List<Mix>,
   believed: List<Mix>,
+  suspected: List<List<Suspect>> = [],
   valves: List<Opening>,
   in_tank: Test?,
   limits: Limits,
@@ -66,6 +67,7 @@ spec fn Hour.is_true_to(self, before: Run) -> Bool {
   @truth == before.field.potentials(before.hour())
     and @limits == before.field.limits(before.hour())
     and @believed == before.desk.potentials()
+    and @suspected == before.desk.estimates.map(it => it.suspected)
     and @valves == before.desk.manifold.valves
     and @in_tank == before.desk.manifold.test
     and @measured == fluids.combined_flow(fluids.streams(@truth, @valves))
@@ -302,6 +304,7 @@ pub fn Run.pass_hour(edit self) {
   @history.push(Hour {
     truth,
     believed: @desk.potentials(),
+    suspected: @desk.estimates.map(it => it.suspected),
     valves: @desk.manifold.valves,
     in_tank: @desk.manifold.test,
     limits: @desk.limits,
