@@ -3,8 +3,8 @@
 .well.testing { border-color: var(--advice); box-shadow: 0 0 1rem #4fe0b022; }
 h3, p, dl, dd { margin: 0; }
 h3 { font-size: 1rem; line-height: 1.3; }
-.age, .advised { color: var(--muted-foreground); font-size: 0.72rem; white-space: nowrap; }
-.age.stale { color: #f3c98b; }
+.age, .advised, .suspicions p { color: var(--muted-foreground); font-size: 0.72rem; white-space: nowrap; }
+.age.stale, .suspicions p.any { color: #f3c98b; }
 
 dl { display: grid; gap: 0.3rem; }
 .rate { display: grid; grid-template-columns: minmax(0, 1fr) auto; align-items: baseline; font-size: 0.8rem; }
@@ -21,6 +21,11 @@ dt small { margin-left: 0.2rem; color: var(--fluid); font-size: 0.64rem; }
 .valve input, .advised { grid-column: 1 / -1; }
 .valve input { width: 100%; min-width: 0; margin: 0; }
 .advised.differs { color: var(--advice); font-weight: 600; }
+
+.suspicions { display: grid; grid-template-columns: auto auto; gap: 0.2rem; padding-top: 0.4rem; border-top: 1px solid var(--border); }
+.suspicions p { grid-column: 1 / -1; }
+.suspicions button { height: 1.75rem; min-height: 0; padding-inline: 0.2rem; color: var(--muted-foreground); font-size: 0.75rem; }
+.suspicions button[aria-pressed="true"] { background: var(--fluid); color: var(--background); }
 
 .test, .settling { height: 2rem; min-height: 0; padding-inline: 0.3rem; white-space: nowrap; }
 

@@ -2,7 +2,7 @@
 import icons { Icon }
 import ../rules/calendar
 import ../rules/desk { Desk }
-import ../rules/estimates { Estimate }
+import ../rules/estimates { Estimate, Suspect, suspicion_days }
 import ../rules/fluids { Fluid, Mix, Opening }
 import ../rules/manifold { least_test_opening }
 import ../rules/wells { Well }
@@ -46,6 +46,7 @@ view WellCard(well: Well) {
       for fluid in Fluid.all { <Rate estimate={@estimate} fluid={fluid}/> }
     </dl>
     <Valve well={well}/>
+    <Suspicions well={well}/>
     <TestButton well={well}/>
   </article>
 }
@@ -119,6 +120,32 @@ view Valve(well: Well) {
         "As advised"
       }
     </p>
+  </div>
+}
+
+view Suspicions(well: Well) {
+  live suspected = Suspect.all.filter(it => session.desk.suspects(well, it))
+
+  <div class="suspicions">
+    <p class.any={not @suspected.is_empty()}>
+      match @suspected {
+        [] => "Suspect its…"
+        [only] => "{only.fluid.label} suspected"
+        else => "Both suspected"
+      }
+    </p>
+    for suspect in Suspect.all {
+      <button
+        class="small {suspect.name}"
+        aria-label="Suspect {suspect.name} in {well.label}"
+        aria-pressed={@suspected.has(suspect)}
+        data-tip="The console doubts a suspected fluid, and the oil, as if the last test were {suspicion_days} days older."
+        disabled={session.run.is_over()}
+        on.click={session.give(:set_suspected(well, suspect, not @suspected.has(suspect)))}
+      >
+        {suspect.fluid.label}
+      </button>
+    }
   </div>
 }
 

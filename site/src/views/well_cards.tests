@@ -1,4 +1,4 @@
-import test_tabs { css, open_tab, role, wait }
+import test_tabs { BrowserTab, css, open_tab, role, wait }
 
 with test_tabs
 
@@ -121,4 +121,58 @@ test "a locked valve shuts again as its test counts, and is credited with the te
   tab.click("Tests")
   row = tab.texts(css("tbody td"))
   expect row[..3] == ["Day 1, 12:00", "Heron", "30"] and row[6].starts_with("Counted")
+}
+
+fn ranking(tab: BrowserTab) -> List<Text> {
+  tab.texts(css("#test-advice .name, #test-advice .worth"))
+}
+
+fn suspected(tab: BrowserTab, name: Str) -> Text {
+  tab.texts(css("#well-{name} .suspicions p")).join("")
+}
+
+test "a suspicion changes the ranking at once, and no rate, date or advice" {
+  tab = open_tab("/")
+  figures = css(".rate, .age, .valve, #valve-advice")
+  (ranked, shown) = (ranking(tab), tab.texts(figures))
+  expect ranked[0] == "Heron"
+
+  tab.click("Suspect water in Eider")
+  expect ranking(tab)[..2] == ["Eider", "+69 bbl/h"]
+    and suspected(tab, "eider") == "Water suspected"
+  expect tab.texts(css(`.suspicions [aria-pressed="true"]`)) == ["Water"]
+  tab.click("Suspect gas in Eider")
+  expect ranking(tab)[..2] == ["Eider", "+76 bbl/h"] and suspected(tab, "eider") == "Both suspected"
+  expect tab.texts(figures) == shown and tab.texts(css("#well-eider .age")) == ["Tested 4 d ago"]
+
+  tab.click("Suspect water in Eider")
+  expect suspected(tab, "eider") == "Gas suspected"
+  tab.click("Suspect gas in Eider")
+  expect ranking(tab) == ranked and suspected(tab, "eider") == "Suspect its…"
+}
+
+test "a suspected well takes more of the blame at the next reading" {
+  (is_suspected, brant, heron) = each((true, "809", "660"), (false, "818", "593"))
+  tab = open_tab("/")
+  tab.click("Automatic valves")
+  tab.click("Test Heron")
+  if is_suspected { tab.click("Suspect gas in Heron") }
+  tab.click("Run one hour")
+  expect tab.texts(css(":is(#well-brant, #well-heron) .gas > dd:not(.bar)")) == [brant, heron]
+}
+
+test "a suspicion outlasts a stopped test, and ends as one counts" {
+  tab = open_tab("/")
+  for name in ["Automatic valves", "Test Heron", "Suspect gas in Heron", "Run one hour"] {
+    tab.click(name)
+  }
+
+  tab.click("Stop Heron's test")
+  tab.click("Test Heron")
+  for _ in 0..12 {
+    expect suspected(tab, "heron") == "Gas suspected"
+    tab.click("Run one hour")
+  }
+
+  expect tab.is_visible("Day 1, 13:00") and suspected(tab, "heron") == "Suspect its…"
 }
