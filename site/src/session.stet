@@ -6,7 +6,7 @@ import ./rules/calendar { week_hours }
 import ./rules/field { FieldNumber }
 import ./rules/hindsight
 import ./rules/journal { Entry, Journal }
-import ./rules/news
+import ./rules/news { Item }
 import ./rules/rivals { Rival }
 import ./rules/run { Order, Run }
 import ./rules/wells { Well }
@@ -84,6 +84,14 @@ pub action start_test(well: Well) {
   }
 
   give(:start_test(well))
+}
+
+pub fn heed(report: Item) {
+  // Another tab may have had that well tested, or started a new run.
+  catch_up()
+  if not (@news_items.has(report) and report.is_open_lead(@run)) { return }
+  (well, suspect) = report.points_at else panic("an open lead points at a well")
+  give(:set_suspected(well, suspect, true))
 }
 
 pub fn set_speed(chosen: Speed) { @speed = chosen }

@@ -1,12 +1,15 @@
 // What has happened in a run that the engineer would want to be told, in words.
 import ./desk { TestRecord }
+import ./estimates { Suspect }
 import ./fluids { Fluid, Mix }
 import ./run { Hour, Run }
 import ./upsets { Change }
+import ./wells { Well }
 
 pub type Topic = result | lost_test | overload | maintenance | deck_report
 
-pub data Item { hour: Int, topic: Topic, text: Text }
+// A report from the deck `points_at` a well's gas or water.
+pub data Item { hour: Int, topic: Topic, text: Text, points_at: (Well, Suspect)? = none }
 
 // An overload is announced at this many percent, and a test is a surprise at this many.
 const overload_percent = 3
@@ -45,6 +48,15 @@ pub fn Item.needs_engineer(self, current: Run) -> Bool {
     :deck_report => true
     :lost_test => false
   }
+}
+
+// Whether this points at something that isn't suspected yet, and that no later test has looked
+// into.
+pub fn Item.is_open_lead(self, current: Run) -> Bool {
+  (well, suspect) = @points_at else return false
+  not current.is_over()
+    and not current.desk.suspects(well, suspect)
+    and current.desk.estimates[Int(well)].tested_at <= @hour
 }
 
 fn about_test(record: TestRecord) -> Item {
@@ -165,11 +177,17 @@ table sign_of(change: Change) -> Str {
   :gas_eased   => "wellhead pressure is down, which often means less gas"
 }
 
+table suspect_in(change: Change) -> Suspect {
+  :water_in or :water_eased => :water
+  :gas_in or :gas_eased     => :gas
+}
+
 fn deck_reports(current: Run) -> List<Item> {
   current.field.reports.map(report => Item {
     hour: report.hour,
     topic: :deck_report,
     text: "From the deck: {report.well.label}'s {sign_of(report.change)}.",
+    points_at: (report.well, suspect_in(report.change)),
   })
 }
 

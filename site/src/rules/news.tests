@@ -99,3 +99,23 @@ test "a result needs the engineer, unless both kinds of advice are on Auto" {
   trial.obey(:auto_tests(tests))
   expect Item { hour: 0, topic: :result, text: "" }.needs_engineer(trial) == is_needed
 }
+
+test "each deck report points at the well and the fluid that it names" (number: FieldNumber) {
+  for item in deck_reports(Run(number)) {
+    (well, suspect) = item.points_at else panic("{item.text} points at nothing")
+    expect item.text.contains(" {well.label}'s ") and item.text.ends_with(" {suspect.name}.")
+  }
+}
+
+test "a report is closed by a test that counts later than it, but not by one in the same hour" {
+  var trial = Run(8)
+  trial.obey(:start_test(:curlew))
+  for _ in 0..8 { trial.pass_hour() }
+  report = Item { hour: 8, topic: :deck_report, text: "", points_at: (Well.curlew, Suspect.gas) }
+  expect report.is_open_lead(trial) and not Item { ..report, hour: 7 }.is_open_lead(trial)
+
+  trial.obey(:set_suspected(:curlew, :water, true))
+  expect report.is_open_lead(trial)
+  trial.obey(:set_suspected(:curlew, :gas, true))
+  expect not report.is_open_lead(trial)
+}

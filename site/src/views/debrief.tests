@@ -169,3 +169,30 @@ test "the chart by well is the same whether the valves were left alone or put on
   (names, barrels) = charts[0]
   expect (names[0], barrels[0]) == ("Brant", 21_907)
 }
+
+test "a run that heeds every report beats the console, and none of that is put down to its valves" {
+  set_time_limit(120s)
+  is_heeding = each(true, false)
+  tab = without_stops(is_automatic: true)
+  tab.click("Pause for news")
+  button = css("#log .fresh button:not([disabled])")
+  while not tab.is_visible("Run complete") {
+    if tab.count(css("dialog")) > 0 { tab.press("escape") }
+    if is_heeding and tab.count(button) > 0 { tab.click(button) }
+    finish_week(tab)
+  }
+
+  for _ in 0..2 {
+    if tab.count(css("dialog")) > 0 { tab.press("escape") }
+    tab.click("Hindsight")
+    expect numbers(tab, "#hindsight .breakdown dd")[4..]
+      == [0, if is_heeding { 984_787 } else { 978_452 }]
+    expect tab.texts(css("#standings dt"))[..2] == ["You", "Testing what the console picks"]
+    short = numbers(tab, "#standings .barrels")
+    expect short[1] - short[0] == if is_heeding { 6335 } else { 0 }
+    tab.reload()
+  }
+
+  expect tab.count(css("#log button")) == tab.count(css("#log .deck_report")) > 0
+  expect tab.count(css(":is(#log, .wells) button:not([disabled])")) == 0
+}

@@ -5,6 +5,7 @@ section { display: flex; flex: 1; flex-direction: column; gap: 0.5rem; min-heigh
 
 .item { display: grid; grid-template-columns: auto 1fr; gap: 0 0.55rem; padding: 0.35rem 0.4rem; border-radius: 0.4rem; }
 .item :global(svg) { grid-row: span 2; margin-top: 0.15rem; color: var(--tone); }
+.item button { grid-column: 2; justify-self: start; margin-top: 0.25rem; }
 .item.fresh { background: color-mix(in srgb, var(--tone) 16%, transparent); }
 .result { --tone: var(--advice); }
 .lost_test, .maintenance { --tone: var(--muted-foreground); }

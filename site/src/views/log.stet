@@ -25,6 +25,15 @@ pub view ShiftLog() {
           <TopicIcon topic={item.topic}/>
           <p>{item.text}</p>
           <small>{calendar.stamp(item.hour)}</small>
+          if item.points_at is some((well, suspect)) {
+            <button
+              class="small"
+              disabled={not item.is_open_lead(session.run)}
+              on.click={session.heed(item)}
+            >
+              "Suspect {well.label}'s {suspect.name}"
+            </button>
+          }
         </div>
       }
     </div>

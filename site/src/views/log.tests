@@ -159,3 +159,46 @@ test "with only the tests on Auto, a result stops the clock, to make room for th
   expect log(tab)[0].starts_with("Heron's test found")
   expect tab.texts(css(".testing h3")) == ["Fulmar"]
 }
+
+fn at_first_report() -> BrowserTab {
+  tab = open_tab("/")
+  tab.click("Automatic valves")
+  tab.click("Automatic tests")
+  expect run_until_paused(tab) == "Day 4, 04:00"
+  tab
+}
+
+const curlews_gas = "#well-curlew .gas > dd:not(.bar)"
+
+test "a report's button suspects what it names, until a test of that well counts" {
+  tab = at_first_report()
+  tab.click("Suspect Curlew's gas")
+  expect tab.is_disabled("Suspect Curlew's gas") and tab.is_visible("Gas suspected")
+  for _ in 0..6 { tab.click("Run one hour") }
+  expect tab.texts(css(curlews_gas)) == ["681"] and tab.texts(css(".testing h3")) == ["Curlew"]
+
+  for _ in 0..8 { tab.click("Run one hour") }
+  expect tab.is_visible("Day 4, 18:00") and log(tab)[0].starts_with("Curlew's test found")
+  expect not tab.is_visible("Gas suspected") and tab.is_disabled("Suspect Curlew's gas")
+}
+
+test "a report does nothing by itself, and its button comes back if the suspicion is withdrawn" {
+  tab = at_first_report()
+  tab.click("Suspect gas in Curlew")
+  expect tab.is_disabled("Suspect Curlew's gas")
+  tab.click("Suspect gas in Curlew")
+  for _ in 0..6 { tab.click("Run one hour") }
+  expect tab.texts(css(curlews_gas)) == ["621"] and not tab.is_disabled("Suspect Curlew's gas")
+}
+
+test "a report's button does nothing if another tab has had that well tested, or started over" {
+  newer = each(
+    `{"field":8,"hour":90,"entries":[{"hour":80,"order":{"start_test":"curlew"}}]}`,
+    `{"field":9}`,
+  )
+
+  tab = at_first_report()
+  tab.store(:local, "run", newer, is_heard: false)
+  tab.click("Suspect Curlew's gas")
+  expect tab.texts(css(".time")) != ["Day 4, 04:00"] and not tab.is_visible("Gas suspected")
+}
