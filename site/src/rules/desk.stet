@@ -15,6 +15,9 @@ pub type Outcome = counted(found: Mix, expected: Mix) | spoiled | stopped
 
 pub data TestRecord { test: Test, ended: Size, outcome: Outcome }
 
+// A queued test that ran out of time before its turn came.
+pub data Dropped { well: Well, hour: Size }
+
 pub spec fn TestRecord.is_source_of(self, well: Well, estimate: Estimate) -> Bool {
   @test.well == well
     and @ended == estimate.tested_at
@@ -23,7 +26,8 @@ pub spec fn TestRecord.is_source_of(self, well: Well, estimate: Estimate) -> Boo
 }
 
 // `meters` is the latest hour's reading, and `ledger` is the sum of all the run's readings. If the
-// running test opened a locked valve, `goes_back_to` is where that valve stood before.
+// running test opened a locked valve, `goes_back_to` is where that valve stood before. `queue` has
+// the wells that the engineer wants tested next, in order.
 pub type Desk {
   pub readonly manifold: Manifold,
   pub readonly estimates: List<Estimate>,
@@ -33,6 +37,8 @@ pub type Desk {
   pub readonly ledger: Allocation,
   pub readonly tests: List<TestRecord>,
   pub readonly goes_back_to: Opening?,
+  pub readonly queue: List<Well>,
+  pub readonly dropped: List<Dropped>,
 }
   claim @estimates.size == well_count
   claim @meters.shares.size == well_count and @ledger.shares.size == well_count
@@ -121,6 +127,8 @@ pub fn Desk.new(handed_over: [Estimate], valves: [Opening], limits: Limits, meas
     ledger: Allocation.empty(well_count),
     tests: [],
     goes_back_to: none,
+    queue: [],
+    dropped: [],
   }
 
   desk.read_meters(measured, valves)
@@ -278,8 +286,24 @@ fn Desk.held_to_test(self, well: Well) -> List<Opening> {
 // A test mustn't open a locked valve, or hold one that the locked ones leave no room for.
 fn Desk.locks_allow_test(self, well: Well) -> Bool {
   if @locked.has(well) { return @manifold.opening(well) >= least_test_opening }
+  @fits_beside_locks(well)
+}
+
+fn Desk.fits_beside_locks(self, well: Well) -> Bool {
+  claim result == @has_room_to_test(well)
+
   flow = fluids.combined_flow(fluids.streams(@potentials(), @held_to_test(well)))
   flow.gas <= @limits.gas and flow.water <= @limits.water
+}
+
+// A well that's locked wide enough to be tested never waits, since its test would hold nothing new.
+pub fn Desk.has_to_wait(self, well: Well) -> Bool {
+  is_held_open = @locked.has(well) and @manifold.opening(well) >= least_test_opening
+  not is_held_open and not @fits_beside_locks(well)
+}
+
+pub fn Desk.can_queue(self, well: Well) -> Bool {
+  not @queue.has(well) and not @manifold.is_testing(well) and @has_time_to_test(well)
 }
 
 // The tests that could come next, best first.
@@ -329,6 +353,14 @@ pub fn Desk.set_suspected(edit self, well: Well, suspect: Suspect, is_suspected:
   @estimates[Int(well)].set_suspected(suspect, is_suspected)
 }
 
+pub fn Desk.set_queued(edit self, well: Well, is_queued: Bool) {
+  if not is_queued {
+    @queue.retain(it => it != well)
+  } else if @can_queue(well) {
+    @queue.push(well)
+  }
+}
+
 // A held valve only moves if the advice has had to cut it back, and `moves_held` allows that.
 pub fn Desk.apply_advice(edit self, moves_held: Bool) {
   claim every well: Well {
@@ -374,7 +406,7 @@ pub fn Desk.apply_advice(edit self, moves_held: Bool) {
   }
 }
 
-// This takes the tank from any other well that's in it.
+// This takes the tank from any other well that's in it, and takes this one off the queue.
 pub fn Desk.start_test(edit self, well: Well) {
   spec opening = max((old @manifold).opening(well), least_test_opening)
   claim @manifold.opening(well) == opening and @locked == old @locked
@@ -393,6 +425,7 @@ pub fn Desk.start_test(edit self, well: Well) {
 
   if @manifold.is_testing(well) { return }
   @stop_test()
+  @queue.retain(it => it != well)
   @goes_back_to = @would_go_back_to(well)
   _ = @manifold.start_test(well)
 }
@@ -459,6 +492,13 @@ pub fn Desk.pass_hour(edit self, measured: Mix, next_limits: Limits, read_tank: 
   @read_meters(measured, valves)
   @ledger = @ledger.plus(@meters)
   @limits = next_limits
+  @drop_late_tests()
+}
+
+fn Desk.drop_late_tests(edit self) {
+  late = @queue.filter(it => not @has_time_to_test(it))
+  @dropped.append(late.map(well => Dropped { well, hour: @hour() }))
+  @queue.retain(it => not late.has(it))
 }
 
 fn Desk.read_meters(edit self, measured: Mix, valves: [Opening]) {

@@ -21,6 +21,7 @@ pub type Order =
   | auto_valves(Bool)
   | auto_tests(Bool)
   | set_suspected(Well, Suspect, Bool)
+  | set_queued(Well, Bool)
 
 pub Order is Json
 
@@ -238,14 +239,16 @@ pub fn Run.obey(edit self, order: Order) {
     }
     :stop_test => @desk.stop_test()
     :auto_valves(is_on) => @has_auto_valves = is_on
-    :auto_tests(is_on) => {
-      @has_auto_tests = is_on
-      @keep_tank_busy()
-    }
+    :auto_tests(is_on) => @has_auto_tests = is_on
     :set_suspected(well, suspect, is_suspected) => @desk.set_suspected(well, suspect, is_suspected)
+    :set_queued(well, is_queued) => @desk.set_queued(well, is_queued)
   }
 
   @follow_advice()
+
+  // A test that began while a slider was being dragged could be spoiled by its next move.
+  if order is not (:set_valve(_, _) | :apply_advice) { @start_queued_test() }
+  if order is :auto_tests(_) { @keep_tank_busy() }
 }
 
 pub fn Run.pass_hour(edit self) {
@@ -321,11 +324,19 @@ pub fn Run.pass_hour(edit self) {
 
   // A test holds its valve for hours, so the valve is put right before the test begins.
   @follow_advice()
+  @start_queued_test()
   @keep_tank_busy()
 }
 
 fn Run.follow_advice(edit self) {
   if @has_auto_valves { @desk.apply_advice(moves_held: false) }
+}
+
+fn Run.start_queued_test(edit self) {
+  if @desk.manifold.test is not none { return }
+  well = @desk.queue.first_where(it => not @desk.has_to_wait(it)) else return
+  @desk.start_test(well)
+  @follow_advice()
 }
 
 fn Run.keep_tank_busy(edit self) {

@@ -295,3 +295,138 @@ test "a suspicion ends as its well's test counts, before that hour's reading is 
   suspicious.pass_hour()
   expect suspicious.desk == plain.desk
 }
+
+fn after(orders: [Order]) -> Run {
+  var trial = Run(8)
+  for order in orders { trial.obey(order) }
+  trial
+}
+
+fn Run.run_to(edit self, hour: Int) {
+  while @hour() < hour { @pass_hour() }
+}
+
+fn queueing(wells: [Well]) -> List<Order> { wells.map(it => Order.set_queued(it, true)) }
+
+fn locking(wells: [Well]) -> List<Order> { wells.map(it => Order.set_locked(it, true)) }
+
+test "a well isn't queued twice, or while it's in the tank, and testing it takes it off the queue" {
+  var trial = after(queueing([:curlew, :auk, :eider, :curlew, :auk]))
+  expect trial.desk.manifold.is_testing(:curlew) and trial.desk.queue == [Well.auk, Well.eider]
+  trial.obey(:start_test(:eider))
+  expect trial.desk.manifold.is_testing(:eider) and trial.desk.queue == [Well.auk]
+  expect trial.desk.tests.map(it => it.test.well) == [Well.curlew]
+}
+
+// Heron is locked shut and queued, and Curlew has been in the tank for three hours.
+fn heron_behind_curlew() -> Run {
+  var trial = after([
+    :set_locked(:heron, true), :auto_valves(true), :start_test(:curlew), :set_queued(:heron, true),
+  ])
+  trial.run_to(3)
+  trial
+}
+
+test "a queued well goes in as a test is stopped, and its locked valve goes back afterward" {
+  var trial = heron_behind_curlew()
+  trial.obey(:stop_test)
+  expect trial.desk.manifold.test == Test { well: :heron, started: 3, opening: 30 }
+  trial.run_to(14)
+  expect trial.desk.manifold.opening(:heron) == 30
+  trial.pass_hour()
+  expect trial.desk.manifold.opening(:heron) == 0
+}
+
+test "after a spoiled test, neither a slider nor the advice starts a queued one, but a reading does" {
+  var trial = heron_behind_curlew()
+  for order in [Order.set_valve(:curlew, 50), Order.set_valve(:curlew, 40), Order.apply_advice] {
+    trial.obey(order)
+    expect trial.desk.manifold.test is none and trial.desk.tests[0].outcome == :spoiled
+  }
+
+  trial.pass_hour()
+  expect trial.desk.manifold.test == Test { well: :heron, started: 4, opening: 30 }
+}
+
+test "a well stays queued while another is tested instead" {
+  var trial = heron_behind_curlew()
+  trial.obey(:start_test(:auk))
+  trial.run_to(12)
+  expect trial.desk.queue == [Well.heron]
+  trial.pass_hour()
+  expect trial.desk.queue.is_empty() and trial.desk.manifold.is_testing(:heron)
+}
+
+test "the queue comes before Auto's pick, unless it's waiting for room" {
+  var trial = heron_behind_curlew()
+  trial.obey(:set_valve(:curlew, 50))
+  trial.obey(:auto_tests(true))
+  expect trial.desk.manifold.is_testing(:heron)
+
+  trial = after(locking([:brant, :curlew, :dunlin, :eider, :gannet]) + queueing([:fulmar]))
+  trial.obey(:auto_tests(true))
+  expect trial.desk.queue == [Well.fulmar] and trial.desk.manifold.test is not none
+}
+
+test "if the locked valves break a limit, only a well that's locked at 30% or more can go" {
+  var trial = after([Order.set_valve(:auk, 29), Order.set_valve(:heron, 30)] + locking(Well.all))
+  for order in queueing([:auk, :heron]) { trial.obey(order) }
+  expect trial.desk.has_to_cut_back()
+  expect trial.desk.manifold.is_testing(:heron) and trial.desk.queue == [Well.auk]
+}
+
+test "on automatic, a queued well's valve is put right before its test holds it" {
+  var trial = after([:auto_valves(true), :start_test(:fulmar), :set_queued(:eider, true)])
+  expect trial.desk.manifold.opening(:eider) == 56
+  trial.obey(:stop_test)
+  expect trial.desk.manifold.test == Test { well: :eider, started: 0, opening: 100 }
+}
+
+// The model is an engineer who keeps the list on paper, and orders each test by hand.
+test "a queue does just what ordering its tests by hand would" (
+  number: FieldNumber,
+  is_near_the_end: Bool,
+  locks: [Bool; 8],
+  moves: List<(Order, Well, u8)>,
+) {
+  var played = Run(number), list = List<Well>()
+  if is_near_the_end { played.run_to(630) }
+  for well in Well.all { played.obey(:set_locked(well, locks[Int(well)])) }
+
+  var by_hand = copy played
+  for (drawn, wanted, hours) in moves[..min(moves.size, 12)] {
+    for order in [Order.set_queued(wanted, true), drawn] {
+      if order is :auto_tests(_) { continue }
+      played.obey(order)
+      if order is :set_queued(well, false) | :start_test(well) { list.retain(it => it != well) }
+      if order is :set_queued(well, true) and not list.has(well) {
+        if by_hand.desk.manifold.test?.well != well { list.push(well) }
+      }
+
+      if order is not :set_queued(_, _) { by_hand.obey(order) }
+      if order is not (:set_valve(_, _) | :apply_advice) { work_through(edit list, edit by_hand) }
+      expect played.desk.queue == list and played.desk.manifold == by_hand.desk.manifold
+    }
+
+    for _ in 0..hours % 12 {
+      played.pass_hour()
+      by_hand.pass_hour()
+      work_through(edit list, edit by_hand)
+      expect played.desk.queue == list and played.desk.manifold == by_hand.desk.manifold
+    }
+  }
+}
+
+fn work_through(edit list: List<Well>, edit by_hand: Run) {
+  list.retain(it => by_hand.hour() + it.settling_hours <= 27 * 24 + 23)
+  if by_hand.desk.manifold.test is not none { return }
+  next = list.first_where(well => {
+    if by_hand.desk.locked.has(well) and by_hand.desk.manifold.opening(well) >= 30 { return true }
+    var tried = copy by_hand
+    tried.obey(:start_test(well))
+    not tried.desk.has_to_cut_back()
+  }) else return
+
+  by_hand.obey(:start_test(next))
+  list.retain(it => it != next)
+}
