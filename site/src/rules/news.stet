@@ -1,5 +1,5 @@
 // What has happened in a run that the engineer would want to be told, in words.
-import ./desk { TestRecord }
+import ./desk { Dropped, TestRecord }
 import ./estimates { Suspect }
 import ./fluids { Fluid, Mix }
 import ./run { Hour, Run }
@@ -26,6 +26,7 @@ pub fn so_far(current: Run) -> List<Item> {
   items = overloads(current.history, :gas)
     + overloads(current.history, :water)
     + current.desk.tests.map(about_test)
+    + current.desk.dropped.map(about_dropped)
     + maintenance(current)
     + deck_reports(current)
   listed = items.filter(it => it.hour <= current.hour()).sorted_by(it => it.hour).reversed()
@@ -42,8 +43,10 @@ pub fn so_far(current: Run) -> List<Item> {
 // Whether this is something that the automatic controls won't see to. They can't hear the deck,
 // or move a held valve.
 pub fn Item.needs_engineer(self, current: Run) -> Bool {
+  // With the tests off Auto, only the queue refills the tank as a result comes.
+  is_tank_seen_to = current.has_auto_tests or current.desk.manifold.test?.started == @hour
   match @topic {
-    :result => not (current.has_auto_tests and current.has_auto_valves)
+    :result => not (is_tank_seen_to and current.has_auto_valves)
     :overload | :maintenance => not current.has_auto_valves or current.desk.has_to_cut_back()
     :deck_report => true
     :lost_test => false
@@ -68,6 +71,14 @@ fn about_test(record: TestRecord) -> Item {
   }
 
   Item { hour: record.ended, topic, text }
+}
+
+fn about_dropped(dropped: Dropped) -> Item {
+  Item {
+    hour: dropped.hour,
+    topic: :lost_test,
+    text: "{dropped.well.label}'s queued test was dropped, because it's too late to help.",
+  }
 }
 
 // Names the fluid that was furthest from its estimate.

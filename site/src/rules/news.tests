@@ -91,7 +91,7 @@ test "whatever the engineer does, a long overload is told just when it's due, wi
   }
 }
 
-test "a result needs the engineer, unless both kinds of advice are on Auto" {
+test "with nothing queued, a result needs the engineer, unless both kinds of advice are on Auto" {
   (valves, tests, is_needed) =
     each((false, false, true), (false, true, true), (true, false, true), (true, true, false))
   var trial = Run(8)
@@ -118,4 +118,39 @@ test "a report is closed by a test that counts later than it, but not by one in 
   expect report.is_open_lead(trial)
   trial.obey(:set_suspected(:curlew, :gas, true))
   expect not report.is_open_lead(trial)
+}
+
+test "nor does a result need them if the valves are on Auto and a queued test has just gone in" {
+  (valves, has_room, is_needed) =
+    each((true, true, false), (false, true, true), (true, false, true))
+  var trial = Run(8)
+  if not has_room {
+    for well in [Well.brant, Well.curlew, Well.dunlin, Well.eider, Well.gannet] {
+      trial.obey(:set_locked(well, true))
+    }
+  }
+
+  trial.obey(:auto_valves(valves))
+  trial.obey(:start_test(:curlew))
+  trial.obey(:set_queued(:fulmar, true))
+  for _ in 0..8 { trial.pass_hour() }
+  expect trial.desk.manifold.is_testing(:fulmar) == has_room
+  expect so_far(trial).filter(it => it.topic == :result).map(it => it.needs_engineer(trial))
+    == [is_needed]
+}
+
+test "wells that run out of time together are each dropped with news, which needs nobody" {
+  var trial = Run(8)
+  for _ in 0..653 { trial.pass_hour() }
+  trial.obey(:start_test(:eider))
+  for well in [Well.fulmar, Well.gannet, Well.auk] { trial.obey(:set_queued(well, true)) }
+  while not trial.is_over() { trial.pass_hour() }
+
+  lost = so_far(trial).filter(it => it.topic == :lost_test)
+  expect lost.map(it => (it.hour, it.text)) == [
+    (662, "Auk's queued test was dropped, because it's too late to help."),
+    (662, "Fulmar's queued test was dropped, because it's too late to help."),
+    (656, "Gannet's queued test was dropped, because it's too late to help."),
+  ]
+  expect not lost.any(it => it.needs_engineer(trial))
 }
