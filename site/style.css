@@ -67,6 +67,9 @@ main {
   display: grid;
   grid-template-areas: "meters aside" "field aside" "records records";
   grid-template-columns: minmax(0, 1fr) clamp(19rem, 23vw, 22rem);
+
+  /* A long queue adds height below the cards, and doesn't move them. */
+  grid-template-rows: auto 1fr;
   gap: var(--gutter);
 }
 

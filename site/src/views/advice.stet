@@ -6,6 +6,7 @@ import ../rules/plan
 import ../rules/plant
 import ../rules/wells { Well }
 import ../session
+import ./test_queue { TestQueue }
 
 pub view ValveAdvice() {
   live as_set = session.desk.forecast()
@@ -89,7 +90,8 @@ pub view TestAdvice() {
       }
     </ol>
     if session.desk.manifold.test is some(test) {
-      <button on.click={session.give(:stop_test)}>
+      // With a key, a double click doesn't also stop the queued test that takes this one's place.
+      <button key={test.well} on.click={session.give(:stop_test)}>
         <Icon name={icons.x}/>"Stop {test.well.label}'s test"
       </button>
     } else if @prospects.first() is some(best) {
@@ -101,6 +103,7 @@ pub view TestAdvice() {
     } else {
       <p class="muted">"It's too late for another test to help."</p>
     }
+    <TestQueue/>
   </section>
 }
 

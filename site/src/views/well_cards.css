@@ -27,6 +27,7 @@ dt small { margin-left: 0.2rem; color: var(--fluid); font-size: 0.64rem; }
 .suspicions button { height: 1.75rem; min-height: 0; padding-inline: 0.2rem; color: var(--muted-foreground); font-size: 0.75rem; }
 .suspicions button[aria-pressed="true"] { background: var(--fluid); color: var(--background); }
 
+.tank { display: grid; grid-template-columns: minmax(0, 1fr); gap: 0.25rem; }
 .test, .settling { height: 2rem; min-height: 0; padding-inline: 0.3rem; white-space: nowrap; }
 
 .settling {

@@ -47,7 +47,10 @@ view WellCard(well: Well) {
     </dl>
     <Valve well={well}/>
     <Suspicions well={well}/>
-    <TestButton well={well}/>
+    <div class="tank">
+      <TestButton well={well}/>
+      <QueueButton well={well}/>
+    </div>
   </article>
 }
 
@@ -177,4 +180,17 @@ view TestButton(well: Well) {
       <Icon name={icons.flask_conical}/>"Test "<span class="muted">"{well.settling_hours} h"</span>
     </button>
   }
+}
+
+view QueueButton(well: Well) {
+  <button
+    class="small test"
+    aria-label="Queue {well.label}"
+    data-tip="This tests the well as soon as the tank is free, and there's room for it."
+    disabled={not session.desk.can_queue(well)}
+    on.click={session.give(:set_queued(well, true))}
+  >
+    <Icon name={icons.list_plus}/>
+    if session.desk.queue.has(well) { "Queued" } else { "Queue" }
+  </button>
 }
