@@ -2,6 +2,8 @@
 import widgets/dialog
 import widgets/shortcuts
 import ../commands
+import ../rules/calendar { run_hours }
+import ../rules/estimates { suspicion_days }
 import ../rules/manifold { least_test_opening }
 import ../rules/plant { spoilage }
 
@@ -19,7 +21,13 @@ pub view Help(on.close) {
         "It takes one well at a time, at least {least_test_opening}% open. The test counts only if that well's valve stays still until it has settled. The console suggests the test that's likeliest to change its advice for the better."
       </Topic>
       <Topic title="You know things that it doesn't">
-        "The console can't hear the deck crew, who are usually right, and it doesn't plan for maintenance. To beat it, switch both kinds of advice to Auto, and step in with a test or a locked valve when you know better."
+        "The console can't hear the deck crew, who are usually right, and it doesn't plan for maintenance. To beat it, switch both kinds of advice to Auto, and step in with a suspicion, a test or a locked valve when you know better."
+      </Topic>
+      <Topic title="Say which wells to doubt">
+        "Suspect a well's gas or water on its card, or from a deck report in the log. The console then doubts that fluid and the oil as if the last test were {suspicion_days} days older. The ranking changes at once, and the estimates from the next reading. It lasts until a test of that well counts, or you withdraw it on the card."
+      </Topic>
+      <Topic title="Leave it a list of tests">
+        "Queue wells from their cards, and they take the tank in order whenever it's empty, ahead of Auto's pick. One waits, and lets others by, while the locked valves leave it no room. A test that could no longer count by {calendar.stamp(run_hours - 1)} is dropped. With the valves on Auto, a result doesn't stop the clock if a queued test follows it."
       </Topic>
     </div>
     <shortcuts.Sheet commands={commands.all}/>
