@@ -69,6 +69,34 @@ test "the keyboard can reach every tip, on every screen" {
   }
 }
 
+test "the keyboard can suspect a well, heed a report, and queue and remove tests" {
+  tab = open_tab("/")
+  tab.store(
+    :local,
+    "run",
+    `{"field":8,"hour":76,"entries":[{"hour":76,"order":{"start_test":"eider"}}]}`,
+  )
+  tab.reload()
+
+  // After its slider, a card has Gas, Water, Test and Queue.
+  tab.focus("Auk's valve")
+  for key in ["tab", "tab", "space", "tab", "tab", "enter"] { tab.press(key) }
+  tab.press_in("Queue Brant", "enter")
+  expect tab.texts(css(".suspicions .any, #queue b")) == ["Water suspected", "Auk", "Brant"]
+
+  // The focus stays in the queue as an entry goes.
+  tab.focus("Stop Eider's test")
+  for key in ["tab", "enter"] { tab.press(key) }
+  expect tab.texts(css("#queue b")) == ["Brant"] and tab.is_focused(css("#queue"))
+  tab.press("tab")
+  expect tab.is_focused("Remove Brant from the queue")
+
+  // The shortcuts still work once a press has turned its own button off.
+  tab.press_in("Suspect Curlew's gas", "enter")
+  tab.press("h")
+  expect tab.is_visible("Gas suspected") and tab.texts(css(".time")) == ["Day 4, 05:00"]
+}
+
 test "nothing that's clicked or typed at random breaks the page" {
   set_time_limit(120s)
   open_tab("/").run_random_steps(150)

@@ -4,7 +4,7 @@ import test_tabs { BrowserTab, css, open_blank_tab, open_tab, wait }
 with test_tabs
 
 fn readings(tab: BrowserTab) -> List<Text> {
-  tab.texts(css(".controls p, .meter, .well, #log .item"))
+  tab.texts(css(".controls p, .meter, .well, #queue, #log .item"))
 }
 
 test "a reload brings the run back as it was, with the clock stopped" {
@@ -76,6 +76,30 @@ test "a second tab follows the first, and stops it by taking over" {
   expect readings(first) == readings(second) and first.is_visible("18 h to settle")
 }
 
+test "two tabs share the suspicions and the queue, which a reload keeps and a new run clears" {
+  (first, second) = (open_tab("/"), open_tab("/"))
+
+  // Neither tab has time to take up what the other has just done.
+  first.click("Queue Curlew")
+  second.click("Queue Eider")
+  first.click("Suspect gas in Brant")
+  second.click("Suspect water in Brant")
+  first.click("Queue Auk")
+  second.click("Queue Auk")
+  wait(1s)
+
+  said = css(".testing h3, #queue b, .suspicions .any")
+  expect first.texts(said) == ["Both suspected", "Curlew", "Eider", "Auk"]
+  expect readings(second) == readings(first)
+  second.reload()
+  expect readings(second) == readings(first)
+
+  second.click("New run")
+  second.click("Start")
+  wait(1s)
+  expect first.texts(said) == []
+}
+
 test "a tab that slept through another's weeks doesn't save over them" {
   tab = open_tab("/")
   tab.store(:local, "run", `{"field":21,"hour":400}`, is_heard: false)
@@ -84,7 +108,17 @@ test "a tab that slept through another's weeks doesn't save over them" {
   expect tab.has_text(css("hgroup"), "Field 21 ") and tab.is_visible("Day 17, 17:00")
 }
 
-type Act = move_valve | lock | send_to_tank | send_best | apply | switch_auto | step | run
+type Act =
+  | move_valve
+  | lock
+  | send_to_tank
+  | send_best
+  | apply
+  | switch_auto
+  | step
+  | run
+  | suspect
+  | queue
 
 fn perform(tab: BrowserTab, act: Act) {
   match act {
@@ -96,6 +130,8 @@ fn perform(tab: BrowserTab, act: Act) {
     :switch_auto => tab.click("Automatic valves")
     :step => tab.click("Run one hour")
     :run => tab.click("Run")
+    :suspect => tab.click("Suspect gas in Auk")
+    :queue => tab.click("Queue Eider")
   }
 
   wait(600ms)

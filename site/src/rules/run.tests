@@ -430,3 +430,14 @@ fn work_through(edit list: List<Well>, edit by_hand: Run) {
   by_hand.obey(:start_test(next))
   list.retain(it => it != next)
 }
+
+test "a suspicion that's left at the end of a run is frozen, and nothing can be queued" {
+  var trial = after([:set_suspected(:auk, :gas, true)])
+  trial.run_to(672)
+  finished = copy trial
+  for order in [Order.set_suspected(:auk, :gas, false), Order.set_queued(:curlew, true)] {
+    trial.obey(order)
+  }
+
+  expect trial == finished and trial.desk.suspects(:auk, :gas)
+}
