@@ -57,6 +57,13 @@ pub type Desk {
   claim if @goes_back_to is some(earlier) {
     @manifold.test is some(test) and @locked.has(test.well) and earlier < test.opening
   }
+  // A well is never queued twice, while it's in the tank, or once its test would be too late.
+  claim every well: Well { @queue.count(it => it == well) <= 1 }
+  claim if @manifold.test is some(test) { not @queue.has(test.well) }
+  claim every well in @queue { is_in_time(well, @manifold.past.size) }
+  claim every it in @dropped { it.hour <= @manifold.past.size }
+  claim every pub method except [pass_hour, set_queued, start_test] { @queue == old @queue }
+  claim every pub method except [pass_hour] { @dropped == old @dropped }
   // What the console knows changes only as an hour passes.
   claim every pub method except [pass_hour] { @knows_the_same_as(old self) }
   claim every pub method except [pass_hour, set_suspected] { @estimates == old @estimates }
@@ -110,6 +117,12 @@ pub spec fn Desk.has_counted(self, before: Desk, test: Test, in_tank: Mix) -> Bo
       before,
       :counted(estimate.tested, before.estimates[Int(test.well)].potential),
     )
+}
+
+// Just the queued tests that are now too late have been added to the list of dropped ones.
+pub spec fn Desk.has_listed_late_tests(self, before: Desk) -> Bool {
+  late = before.queue.filter(it => not is_in_time(it, @hour()))
+  @dropped == before.dropped + late.map(well => Dropped { well, hour: @hour() })
 }
 
 // Takes over from the last shift, with their tests, their valves and their last meter reading.
@@ -257,19 +270,42 @@ pub fn Desk.forecast(self) -> Mix {
   fluids.combined_flow(fluids.streams(@potentials(), @manifold.valves))
 }
 
-pub fn Desk.has_time_to_test(self, well: Well) -> Bool { @hour() + well.settling_hours < run_hours }
+pub fn Desk.has_time_to_test(self, well: Well) -> Bool { is_in_time(well, @hour()) }
+
+// Whether a test that started in this hour would count by Day 28, 23:00.
+pub fn is_in_time(well: Well, hour: Size) -> Bool {
+  claim result == (hour + well.settling_hours <= 27 * 24 + 23)
+
+  hour + well.settling_hours < run_hours
+}
 
 // Whether the locked valves would be within the limits, with this well in the tank beside them.
 pub spec fn Desk.has_room_to_test(self, well: Well) -> Bool {
   plan.is_within(fluids.streams(@potentials(), @held_to_test(well)), @limits)
 }
 
+// Whether a test of this well could start, by the queue's rule.
+pub spec fn Desk.could_go(self, well: Well) -> Bool {
+  @locked.has(well) and @manifold.opening(well) >= least_test_opening or @has_room_to_test(well)
+}
+
+// The tank isn't empty while a queued well could go.
+pub spec fn Desk.keeps_nobody_waiting(self) -> Bool {
+  @manifold.test is not none or every well in @queue { not @could_go(well) }
+}
+
+// The well in the tank, if it's one of these.
+pub spec fn Desk.taken_from(self, queued: [Well]) -> Well? {
+  test = @manifold.test else return none
+  if queued.has(test.well) { test.well } else { none }
+}
+
 // The valves that would be held if this well were in the tank, with the rest shut.
 fn Desk.held_to_test(self, well: Well) -> List<Opening> {
   claim result.size == well_count
-  claim result[Int(well)] >= max(@manifold.opening(well), least_test_opening)
+  claim result[Int(well)] == max(@manifold.opening(well), least_test_opening)
   claim every it: Well {
-    if @locked.has(it) { result[Int(it)] >= @opening_after_test(it) }
+    it == well or result[Int(it)] == if @locked.has(it) { @opening_after_test(it) } else { 0 }
   }
 
   Well.all.map(it => {
@@ -298,8 +334,19 @@ fn Desk.fits_beside_locks(self, well: Well) -> Bool {
 
 // A well that's locked wide enough to be tested never waits, since its test would hold nothing new.
 pub fn Desk.has_to_wait(self, well: Well) -> Bool {
+  claim result == not @could_go(well)
+
   is_held_open = @locked.has(well) and @manifold.opening(well) >= least_test_opening
   not is_held_open and not @fits_beside_locks(well)
+}
+
+pub fn Desk.next_in_queue(self) -> Well? {
+  claim if result is some(well) { @queue.has(well) and @could_go(well) }
+  claim every place, well in @queue {
+    not @could_go(well) or result is some(next) and @queue[..place + 1].has(next)
+  }
+
+  @queue.first_where(it => not @has_to_wait(it))
 }
 
 pub fn Desk.can_queue(self, well: Well) -> Bool {
@@ -350,10 +397,24 @@ pub fn Desk.set_locked(edit self, well: Well, is_locked: Bool) {
 }
 
 pub fn Desk.set_suspected(edit self, well: Well, suspect: Suspect, is_suspected: Bool) {
+  claim identical(self, Desk { ..old self, estimates: @estimates })
+  claim every other: Well {
+    every it: Suspect {
+      @suspects(other, it)
+        == if other == well and it == suspect {
+          is_suspected
+        } else {
+          (old self).suspects(other, it)
+        }
+    }
+  }
+
   @estimates[Int(well)].set_suspected(suspect, is_suspected)
 }
 
 pub fn Desk.set_queued(edit self, well: Well, is_queued: Bool) {
+  claim identical(self, Desk { ..old self, queue: @queue })
+
   if not is_queued {
     @queue.retain(it => it != well)
   } else if @can_queue(well) {
@@ -421,6 +482,7 @@ pub fn Desk.start_test(edit self, well: Well) {
       }
   }
 
+  claim @queue == (old @queue).filter(it => it != well)
   claim if (old self).has_room_to_test(well) { @held_valves_fit() }
 
   if @manifold.is_testing(well) { return }
@@ -479,9 +541,30 @@ pub fn Desk.pass_hour(edit self, measured: Mix, next_limits: Limits, read_tank: 
       or @estimates[Int(well)].has_same_test((old @estimates)[Int(well)])
   }
 
+  // A suspicion ends as its well's test counts, and the hour neither ends nor starts any other.
+  claim every well: Well {
+    if (old @manifold).is_testing(well) and (old @manifold).test?.due() == @hour() {
+      @estimates[Int(well)].suspected.is_empty()
+    } else {
+      @estimates[Int(well)].suspected == (old @estimates)[Int(well)].suspected
+    }
+  }
+
+  claim @queue == (old @queue).filter(it => is_in_time(it, @hour()))
+  claim @has_listed_late_tests(old self)
+  claim every well in old @queue {
+    @queue.has(well) or @dropped.has(Dropped { well, hour: @hour() })
+  }
+
   // The meters read the hour's flow, so they go by the valves as they were before one went back.
   valves = @manifold.valves
-  if @manifold.pass_hour() is some(settled) {
+  finished = @manifold.pass_hour()
+  hour = @manifold.hour()
+  late = @queue.filter(it => not is_in_time(it, hour))
+  @dropped.append(late.map(well => Dropped { well, hour }))
+  @queue.retain(it => is_in_time(it, hour))
+
+  if finished is some(settled) {
     if @goes_back_to.take() is some(earlier) { _ = @manifold.set_valve(settled.test.well, earlier) }
     well = Int(settled.test.well)
     fresh = Estimate.from_test(settled, read_tank(settled.test))
@@ -492,13 +575,6 @@ pub fn Desk.pass_hour(edit self, measured: Mix, next_limits: Limits, read_tank: 
   @read_meters(measured, valves)
   @ledger = @ledger.plus(@meters)
   @limits = next_limits
-  @drop_late_tests()
-}
-
-fn Desk.drop_late_tests(edit self) {
-  late = @queue.filter(it => not @has_time_to_test(it))
-  @dropped.append(late.map(well => Dropped { well, hour: @hour() }))
-  @queue.retain(it => not late.has(it))
 }
 
 fn Desk.read_meters(edit self, measured: Mix, valves: [Opening]) {

@@ -49,6 +49,11 @@ pub fn Estimate.from_test(settled: Settled, in_tank: Mix) -> Estimate {
 pub fn Estimate.age(self, hour: Int) -> Int { hour - @tested_at }
 
 pub fn Estimate.set_suspected(edit self, suspect: Suspect, is_suspected: Bool) {
+  claim @has_same_test(old self) and @potential == old @potential
+  claim every it: Suspect {
+    @suspected.has(it) == if it == suspect { is_suspected } else { (old @suspected).has(it) }
+  }
+
   @suspected.retain(it => it != suspect)
   if is_suspected { @suspected.push(suspect) }
 }

@@ -22,6 +22,7 @@ const reminder_hours = 6
 pub fn so_far(current: Run) -> List<Item> {
   claim has_no_silent_overload(result, current.history, :gas)
   claim has_no_silent_overload(result, current.history, :water)
+  claim every it in current.desk.dropped { result.has(about_dropped(it)) }
 
   items = overloads(current.history, :gas)
     + overloads(current.history, :water)
@@ -74,6 +75,8 @@ fn about_test(record: TestRecord) -> Item {
 }
 
 fn about_dropped(dropped: Dropped) -> Item {
+  claim result.hour == dropped.hour and result.text.starts_with(dropped.well.label)
+
   Item {
     hour: dropped.hour,
     topic: :lost_test,

@@ -1,7 +1,7 @@
 // A run of four weeks. It feeds the desk from the field an hour at a time, and records both sides.
 import json { Json }
 import ./calendar { run_hours }
-import ./desk { Desk }
+import ./desk { Desk, Dropped, is_in_time }
 import ./estimates { Estimate, Suspect }
 import ./field { Field, FieldNumber }
 import ./fluids { Mix, Opening }
@@ -109,18 +109,32 @@ spec fn Order.moves_tested_valve(self, desk: Desk) -> Bool {
   }
 }
 
-// What an order does to the tank and the list of tests. Nothing that Auto does can end a test.
+// The queue as an order leaves it, before any well goes from there into the tank.
+spec fn Order.leaves_queue(self, before: Desk) -> [Well] {
+  match self {
+    :set_queued(well, true) if before.can_queue(well) => before.queue + [well]
+    :set_queued(well, false) | :start_test(well) => before.queue.filter(it => it != well)
+    else => before.queue
+  }
+}
+
+// What an order does to the tank and the list of tests. Neither Auto nor the queue can end a test.
 spec fn Order.has_done_to_tank(self, before: Desk, after: Desk) -> Bool {
   if @moves_tested_valve(before) {
     return after.manifold.test is none and after.has_listed_test(before, :spoiled)
   }
 
+  is_empty_but_for_queue = after.manifold.test is none
+    or after.taken_from(@leaves_queue(before)) is not none
+      and after.manifold.test?.started == after.hour()
   match self {
-    :stop_test => after.manifold.test is none and after.has_listed_test(before, :stopped)
+    :set_valve(_, _) | :apply_advice => after.has_kept_test(before)
+    :stop_test => is_empty_but_for_queue and after.has_listed_test(before, :stopped)
     :start_test(well) if not before.manifold.is_testing(well) => after.manifold.is_testing(well)
       and after.manifold.test?.started == after.hour()
       and after.has_listed_test(before, :stopped)
     :auto_tests(true) if before.manifold.test is none => after.tests == before.tests
+    _ if before.manifold.test is none => is_empty_but_for_queue and after.tests == before.tests
     else => after.has_kept_test(before)
   }
 }
@@ -140,6 +154,12 @@ spec fn Order.leaves_valve_at(self, before: Desk, well: Well) -> Opening {
     :start_test(named) if not before.manifold.is_testing(named) => before.opening_after_test(well)
     else => before.manifold.opening(well)
   }
+}
+
+// This well's new test has left the held valves within the limits, or else just as they were.
+spec fn Run.had_room_for(self, well: Well, before: Desk) -> Bool {
+  @desk.held_valves_fit()
+    or @desk.locked.has(well) and @desk.manifold.opening(well) == before.manifold.opening(well)
 }
 
 // Auto never moves a locked valve. With just the tests on Auto, it only opens the one that it
@@ -188,18 +208,37 @@ pub fn Run.obey(edit self, order: Order) {
     @desk.had_room_for_new_test()
   }
 
+  // A well leaves the queue only when the engineer says so, or for the tank. The rest keep their
+  // order.
+  spec queued = order.leaves_queue(old @desk)
+  claim @is_over() or @desk.queue == queued.filter(it => not @desk.manifold.is_testing(it))
+  claim @desk.dropped == old @desk.dropped
+  claim @is_over() or order is :set_valve(_, _) | :apply_advice or @desk.keeps_nobody_waiting()
+
+  // A queued test is never what makes the held valves break a limit, and never starts too late.
+  claim if not @is_over() and @desk.taken_from(queued) is some(well) {
+    @had_room_for(well, old @desk) and is_in_time(well, @hour())
+  }
+
   claim if not @is_over() {
     every well: Well {
       order.may_move(well)
         or @lets_auto_move(well)
-        or @desk.manifold.opening(well) == order.leaves_valve_at(old @desk, well)
+        or @desk.manifold.opening(well) == max(
+          order.leaves_valve_at(old @desk, well),
+          if @desk.taken_from(queued) == well { least_test_opening } else { 0 },
+        )
     }
   }
 
-  // A valve is to go back only to where it stood before a test that the engineer ordered, and only
-  // if it was locked then, and has been ever since.
+  // A valve is to go back only to where it stood before a test that the engineer ordered or
+  // queued, and only if it was locked then, and has been ever since.
   claim if not @is_over() and @desk.manifold.test is some(test) {
     @desk.goes_back_to == match order {
+      _ if @desk.taken_from(queued) is some(well) => {
+        earlier = (old @desk).manifold.opening(well)
+        if @desk.locked.has(well) and earlier < least_test_opening { some(earlier) } else { none }
+      }
       :start_test(well) if not (old @desk).manifold.is_testing(well) =>
         (old @desk).would_go_back_to(well)
       :set_locked(well, false) if well == test.well => none
@@ -217,6 +256,18 @@ pub fn Run.obey(edit self, order: Order) {
         :set_locked(named, is_locked) if named == well => is_locked
         :set_valve(named, _) if named == well and @has_auto_valves => true
         else => (old @desk).locked.has(well)
+      }
+    }
+  }
+
+  // Only the engineer suspects a well, or withdraws that.
+  claim if not @is_over() {
+    every well: Well {
+      every suspect: Suspect {
+        @desk.suspects(well, suspect) == match order {
+          :set_suspected(named, it, is_suspected) if named == well and it == suspect => is_suspected
+          else => (old @desk).suspects(well, suspect)
+        }
       }
     }
   }
@@ -247,8 +298,8 @@ pub fn Run.obey(edit self, order: Order) {
   @follow_advice()
 
   // A test that began while a slider was being dragged could be spoiled by its next move.
-  if order is not (:set_valve(_, _) | :apply_advice) { @start_queued_test() }
-  if order is :auto_tests(_) { @keep_tank_busy() }
+  if order is :set_valve(_, _) | :apply_advice { return }
+  @keep_tank_busy(may_pick: order is :auto_tests(true))
 }
 
 pub fn Run.pass_hour(edit self) {
@@ -284,17 +335,53 @@ pub fn Run.pass_hour(edit self) {
 
   // A locked valve that was opened for its test goes back as that test counts, and not before.
   spec has_counted = not old @is_over() and (old @desk).manifold.test?.due() == (old @hour()) + 1
+  spec queued = old @desk.queue
   claim every well: Well {
     @lets_auto_move(well)
       or @desk.manifold.opening(well)
-        == if has_counted {
+        == if @desk.taken_from(queued) == well {
+          max((old @desk).manifold.opening(well), least_test_opening)
+        } else if has_counted {
           (old @desk).opening_after_test(well)
         } else {
           (old @desk).manifold.opening(well)
         }
   }
 
-  claim @desk.goes_back_to == if has_counted { none } else { old @desk.goes_back_to }
+  claim @desk.goes_back_to
+    == if @desk.taken_from(queued) is some(well) {
+      (old @desk).would_go_back_to(well)
+    } else if has_counted {
+      none
+    } else {
+      old @desk.goes_back_to
+    }
+
+  // A well leaves the queue only for the tank, or because it's too late, and then that's recorded.
+  claim @desk.queue
+    == queued.filter(it => is_in_time(it, @hour())).filter(it => not @desk.manifold.is_testing(it))
+  claim @desk.has_listed_late_tests(old @desk)
+  claim every well in queued {
+    @desk.queue.has(well)
+      or @desk.manifold.is_testing(well)
+      or @desk.dropped.has(Dropped { well, hour: @hour() })
+  }
+
+  // The tank isn't left empty while a queued well could go, and none goes without room or time.
+  claim @desk.keeps_nobody_waiting()
+  claim if @desk.taken_from(queued) is some(well) {
+    @had_room_for(well, old @desk) and is_in_time(well, @hour())
+  }
+
+  // A suspicion ends as its well's test counts. The console never starts one, whatever the deck
+  // says.
+  claim every well: Well {
+    if has_counted and (old @desk).manifold.is_testing(well) {
+      @desk.estimates[Int(well)].suspected.is_empty()
+    } else {
+      @desk.estimates[Int(well)].suspected == (old @desk).estimates[Int(well)].suspected
+    }
+  }
 
   claim @desk.locked == old @desk.locked
   claim @has_auto_valves == old @has_auto_valves and @has_auto_tests == old @has_auto_tests
@@ -320,30 +407,75 @@ pub fn Run.pass_hour(edit self) {
     @field.limits(hour + 1),
     it => @field.tank_reading(it.well, it.opening, hour),
   )
+  prove @desk.queue == queued.filter(it => is_in_time(it, @hour()))
   if @is_over() { return }
 
   // A test holds its valve for hours, so the valve is put right before the test begins.
   @follow_advice()
-  @start_queued_test()
-  @keep_tank_busy()
+  @keep_tank_busy(may_pick: @has_auto_tests)
+}
+
+// Between the two, nothing has happened but that valves have moved, or a test has begun.
+spec fn Run.has_same_record(self, before: Run) -> Bool {
+  identical(self, Run { ..before, desk: @desk })
+    and @desk.knows_the_same_as(before.desk)
+    and @desk.estimates == before.desk.estimates
+    and @desk.tests == before.desk.tests
+    and @desk.locked == before.desk.locked
+    and @desk.dropped == before.desk.dropped
+}
+
+spec fn Run.has_followed_advice(self) -> Bool {
+  not @has_auto_valves
+    or @desk.has_free_valves_as_advised() and (@desk.valves_fit() or not @desk.held_valves_fit())
 }
 
 fn Run.follow_advice(edit self) {
+  spec before = old @desk
+  claim @has_same_record(old self) and @has_followed_advice()
+  claim @desk.manifold.test == before.manifold.test and @desk.goes_back_to == before.goes_back_to
+  claim @desk.queue == before.queue and @desk.held_valves_fit() == before.held_valves_fit()
+  claim every well: Well {
+    @has_auto_valves and not before.is_held(well)
+      or @desk.manifold.opening(well) == before.manifold.opening(well)
+  }
+
   if @has_auto_valves { @desk.apply_advice(moves_held: false) }
 }
 
-fn Run.start_queued_test(edit self) {
-  if @desk.manifold.test is not none { return }
-  well = @desk.queue.first_where(it => not @desk.has_to_wait(it)) else return
-  @desk.start_test(well)
-  @follow_advice()
+// This well has gone into the empty tank, and Auto has worked around it.
+spec fn Run.has_sent(self, before: Run, well: Well) -> Bool {
+  opening = max(before.desk.manifold.opening(well), least_test_opening)
+  @desk.manifold.test == Test { well, started: @desk.hour(), opening }
+    and @desk.goes_back_to == before.desk.would_go_back_to(well)
+    and @had_room_for(well, before.desk)
+    and is_in_time(well, @hour())
+    and every it: Well {
+      it == well
+        or @has_auto_valves and not @desk.locked.has(it)
+        or @desk.manifold.opening(it) == before.desk.manifold.opening(it)
+    }
 }
 
-fn Run.keep_tank_busy(edit self) {
-  claim if old @desk.manifold.test is none { @desk.had_room_for_new_test() }
+// An empty tank takes the first queued well that can go, or else Auto's pick, if `may_pick`.
+fn Run.keep_tank_busy(edit self, may_pick: Bool) {
+  spec before = old @desk
+  proved require @has_followed_advice()
+  claim @has_same_record(old self) and @has_followed_advice() and @desk.keeps_nobody_waiting()
+  claim @desk.queue == before.queue.filter(it => not @desk.manifold.is_testing(it))
+  claim if before.manifold.test is none and @desk.manifold.test is some(test) {
+    @has_sent(old self, test.well) and match before.next_in_queue() {
+      some(next) => test.well == next and before.queue.has(next)
+      none => may_pick and not before.queue.has(test.well) and @desk.goes_back_to is none
+    }
+  } else {
+    identical(self, old self)
+  }
 
-  if not @has_auto_tests or @desk.manifold.test is not none { return }
-  best = @desk.prospects().first() else return
-  @desk.start_test(best.well)
+  if @desk.manifold.test is not none { return }
+  var next = @desk.next_in_queue()
+  if next is none and may_pick { next = @desk.prospects().first()?.well }
+  well = next else return
+  @desk.start_test(well)
   @follow_advice()
 }
