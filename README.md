@@ -69,7 +69,13 @@ Two limits are there on purpose:
 3. **Press Run.** The clock stops when there's news for you, unless you tell it not to.
 
 Either kind of advice can be put on Auto. The deck crew's reports are usually right, and the console
-can't hear them, so they're your way to beat it.
+can't hear them, so they're your way to beat it. You can tell it two things:
+
+- **Which wells to doubt.** Press Gas or Water on a card to suspect that fluid, and again to withdraw
+  it, or press a report's button in the log. That well then takes more of the blame for what the meters
+  read, and its test is worth more.
+- **Which to test next.** Press Queue on a card. The queue is under the ranking, where an entry can be
+  removed, and says if it's waiting for room.
 
 Each week ends with what the outdated estimates cost. At the end you see what every well really did,
 and how three other ways of testing would have done. A field's number decides all that its wells
@@ -100,9 +106,11 @@ below is proved of those, for every field and any orders. The files are in site/
   newest advice, as they do after every order and hour until the run is over. So on Auto the valves
   are within the limits, by the estimates, whenever the held ones are.
 - Auto never moves a locked or tested valve, and only you lock or unlock one. With Auto off, a valve
-  moves only when you set it, test its well or apply the advice, or when it goes back after a test.
-- A valve goes back if, and only if, it was locked when your test opened it, has been locked ever
-  since, and that test counts, is stopped or gives way. It goes at once, to just where it stood before.
+  moves only when you set it or apply the advice, when a test that you ordered or queued opens it, or
+  when it goes back after a test.
+- A valve goes back if, and only if, it was locked when your test, queued or not, opened it, has been
+  locked ever since, and that test counts, is stopped or gives way. It goes at once, to just where it
+  stood before.
 - A test that the console suggests never opens a locked valve, and never holds one that the locked
   ones leave no room for. So a test that Auto starts is never what makes the held valves break a
   limit. With the valves off Auto, it can still overload the platform until you apply the advice.
@@ -117,6 +125,23 @@ below is proved of those, for every field and any orders. The files are in site/
 - A test that's left alone is always taken, in the hour when it's due. The tank's reading of that
   well, scaled up to a fully open valve, becomes its last test, with that date. Nothing else changes a
   last test's rates or its date.
+
+**The queue loses no well, and waits for room** (`desk.stet`, `run.stet`, `news.stet`).
+
+- A well joins it only at the end, and only on your order. It's refused just when it's queued already,
+  in the tank, or too late to count by Day 28, 23:00.
+- It leaves only by going into the tank, by your removing it, or by being dropped with news that names
+  it, in the hour when it becomes too late. The others keep their order.
+- After a reading, and after any order but setting a valve or applying the advice, the tank is never
+  empty while a queued well could go. Those two orders never start a test, and the queue never ends one.
+- When a queued test starts, the held valves are within the limits by the estimates, or else its valve
+  was locked and hasn't moved. With the valves off Auto, it can still overload the platform until you
+  apply the advice, as any test of yours can.
+
+**A suspicion is yours alone** (`estimates.stet`, `desk.stet`, `run.stet`). It starts only on your
+order, and ends just when you withdraw it or a test of that well counts. Giving or withdrawing one
+changes no estimate's rates, and no last test or its date. All the other rules here hold whatever is
+suspected.
 
 **Neither gas nor water is ever over its limit for six readings running with no news of it**
 (`news.stet`). One of those six hours has overload news that names that fluid. The readings are the
@@ -141,11 +166,15 @@ that.
   and real fields, allowing for the rounding to whole percents and units;
 - that free valves leave that 1% spare, and that Auto keeps them shut while held ones break a limit;
 - reconciling the estimates, and so which open well is credited with what;
+- how much a suspicion adds to the doubt, that it ends before that hour's reading is reconciled, and
+  when a report's button is available;
+- that the first queued well that can go is the one that does, ahead of Auto's pick. That's proved of
+  the step that fills the tank, and tested of whole runs, against an engineer who works from a list;
 - that any test is suggested at all, and the ranking. Summed over many fields it beats testing in
   turn, but it loses on about three fields in ten;
 - that on Auto a valve is put right before its test holds it;
 - the simulated field, how much an overload spoils, the size of each cost in hindsight, and that its
-  chart by well ignores your valves;
+  chart by well and the estimates' cost go by your suspicions and ignore your valves;
 - the rest of the news: its words and figures, that it comes no oftener than it should, and when it
   stops the clock;
 - saving and replaying a run, sharing it between tabs, the controls, and all that the page draws. One
@@ -162,14 +191,19 @@ that.
 - If locked or tested valves alone break a limit, the advice says that it has to cut one back. Only
   you can apply that: Auto never moves them, so news of an overload or of maintenance then stops the
   clock even on Auto. On Auto, a valve that you move is locked.
-- **The cost of outdated estimates** comes from running the field again with your tests and with the
-  advice followed. It's how far that run falls short of the best settings, less what the console
-  knowingly gave up to hold valves for tests, and what the advice would keep spare even if it knew
-  every well. So exact estimates cost nothing, and an hour when wrong ones were lucky counts as
+- **The cost of outdated estimates** comes from running the field again with your tests and suspicions,
+  and with the advice followed. It's how far that run falls short of the best settings, less what the
+  console knowingly gave up to hold valves for tests, and what the advice would keep spare even if it
+  knew every well. So exact estimates cost nothing, and an hour when wrong ones were lucky counts as
   nothing too. The difference between that run and yours is "Your own settings", and may be a gain.
 - An overload is news at once at 3% over a limit, and again whenever moving the valves fails to end it.
 - While a locked valve is open for its test, the next tests are suggested for the room that it will
-  leave when it goes back.
+  leave when it goes back. "Waiting for room" goes by that too, and shows even while the tank is in use.
+- A queued well is dropped in the hour when its test couldn't count even if it started at once, and no
+  sooner, however long the wells ahead of it will take.
+- A report of less gas or water has a button too, which suspects that same fluid.
+- Auto still makes its pick only after a reading, or as you switch it on. So if you stop a test and no
+  queued well can go, the tank is empty until the next hour.
 - Two tabs share one run. Each takes up what the other has saved before it acts.
 
 ## The code
@@ -180,4 +214,6 @@ page's state and its clock, and site/src/views/ draws it.
 
 The page uses Stet's look, data tables, tabs, dialogs, toasts, tooltips, shortcuts and icons. The
 wells' cards aren't a data table, since each has to stand under its own riser in the picture. The
-charts are drawn by hand, because this toolchain has no part for them.
+queue is a plain list, and not extra/sortable or a MultiSelect, since it can't be reordered and its
+wells are added from their cards. The charts are drawn by hand, because this toolchain has no part for
+them.
