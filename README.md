@@ -38,10 +38,10 @@ wells are a toy model, and no guide to running real ones.
 - **A deck report has a button** that suspects that fluid. It's unavailable while that's suspected, and
   once a test of the well has counted later than the report. The console never acts on a report by
   itself.
-- **An empty tank takes the first queued well that can go,** ahead of Auto's pick, on Auto or not. That's
-  checked after each reading and each order, except setting a valve or applying the advice. It's like
-  any test that you order. A well can't be queued twice, or while it's in the tank, and its Test button
-  still takes the tank at once, and takes it off the queue.
+- **An empty tank takes the first queued well that can go,** ahead of Auto's pick, on Auto or not.
+  That's checked after each reading and each order, except setting a valve or applying the advice. It's
+  like any test that you order. A well can't be queued twice, or while it's in the tank. Its Test
+  button still takes the tank at once, and takes it off the queue.
 - **A queued well waits for room,** keeping its place, if the locked valves and its own, as the test
   would hold it, would break a limit by the estimates. The wells behind it, and then Auto's pick, may
   go first. One that's locked at 30% or more never waits.
