@@ -49,10 +49,19 @@ wells are a toy model, and no guide to running real ones.
   with news that doesn't stop the clock.
 - **A test's result stops the clock,** unless the valves are on Auto, and either the tests are too or a
   queued test has just taken the tank.
+- **With "Steps of 5%" on, each free valve's advice is a multiple of 5%,** as near as it can be to the
+  advice without them. That's the advice everywhere, on Auto too. A locked or tested valve is still
+  advised to the whole percent, and the sliders still move by 1%.
+- **The limits come before the nearest step.** If the step above would break a limit by the estimates,
+  the valve gets the one below, so 63% is then 60%.
+- **The steps' switch is off in a new run,** and a run that never has it on is untouched by it. Valves
+  on Auto follow it at once. It moves no others, and doesn't change the ranking.
+- **Hindsight's second run and the three rivals use whole percents,** so what the steps cost or gain is
+  under "Your own settings".
 - **The cost of outdated estimates and hindsight's chart by well** depend on the field, your tests and
   your suspicions, and never on your valves. The three rival runs suspect nothing.
-- **A saved run** includes its suspicions and its queue, which are frozen when it's over. It's replayed
-  under today's rules, even if it was played under older ones.
+- **A saved run** includes its suspicions, its queue and the steps' switch, which are frozen when it's
+  over. It's replayed under today's rules, even if it was played under older ones.
 
 Two limits are there on purpose:
 
@@ -204,7 +213,15 @@ that.
 - A report of less gas or water has a button too, which suspects that same fluid.
 - Auto still makes its pick only after a reading, or as you switch it on. So if you stop a test and no
   queued well can go, the tank is empty until the next hour.
-- Two tabs share one run. Each takes up what the other has saved before it acts.
+- A double click on Stop doesn't also stop the queued test that takes the tank.
+- A step up may use the spare 1%, though never more. Otherwise most valves couldn't go to their nearest
+  step, since the advice without steps already takes all but that 1%.
+- If two valves are nearest to the step above and there's room for only one, the nearer one gets it,
+  or in a tie the one with more oil.
+- Switching the steps is an order, so the queue is checked after it. If a slider has just spoiled a
+  test, a queued well then takes the empty tank, and its test may open its valve, even with Auto off.
+- Two tabs share one run. Each takes up what the other has saved before it acts. So a report's button
+  does nothing if another tab has since had that well tested, or started another field.
 
 ## The code
 
