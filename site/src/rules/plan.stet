@@ -5,6 +5,9 @@ import ./optimum { Limits }
 // The advice aims this far below each limit, in percent, since the wells drift between readings.
 const headroom_percent = 1
 
+// A valve that's turned by hand has a mark this often, in percent.
+pub const step_percent = 5
+
 // Whether these wells, at these openings, make no more gas or water than the platform can handle.
 pub spec fn is_within(flowing: [Stream], limits: Limits) -> Bool {
   flowing.sum(it => it.potential.gas * it.opening) <= limits.gas * 100
@@ -89,6 +92,31 @@ pub fn recommend(estimated: [Mix], limits: Limits, held: [Opening?], tested: Siz
   prove only_held(plan.streams, held) == cut
   plan
 }
+
+// The same plan, with each free valve on its nearest step. A step up may use the headroom, but a
+// valve gets the step below if the one above would break a limit.
+pub fn Plan.in_steps(self, held: [Opening?]) -> Plan {
+  require held.size == @streams.size
+
+  var stepped: List<Stream> = @streams
+  for well, hold in held {
+    if hold is none { stepped[well].opening -= @past_step(well) }
+  }
+
+  // There may not be room for all that are nearer to the step above, so the nearest go first.
+  rising = List
+    .filled_by(held.size, well => well)
+    .filter(well => held[well] is none and @past_step(well) * 2 > step_percent)
+    .sorted_by(well => (-@past_step(well), -@streams[well].potential.oil))
+  for well in rising {
+    stepped[well].opening += step_percent
+    if not fits(stepped, @limits) { stepped[well].opening -= step_percent }
+  }
+
+  Plan { streams: stepped, limits: @limits }
+}
+
+fn Plan.past_step(self, well: Int) -> Int { @streams[well].opening % step_percent }
 
 // Closes valves only if they break a limit, and then those that lose the least oil. The tested one
 // is spared if it can be.

@@ -209,3 +209,82 @@ test "a free valve never takes the last 1% of a limit" (
     expect stream.potential.water == 0 or plan.flow().water * 100 <= plan.limits.water * 99
   }
 }
+
+// The steps for a plan that has these wells free at these openings, with only water to limit them.
+fn stepped(wells: [Mix], valves: [Opening], water: Size) -> List<Opening> {
+  exact = Plan { streams: fluids.streams(wells, valves), limits: Limits { gas: 9000, water } }
+  exact.in_steps(wells.map(_ => none)).valves()
+}
+
+test "a free valve goes to its nearest step" {
+  openings: List<Opening> = [0, 2, 3, 60, 61, 62, 63, 64, 97, 98, 100]
+  expect openings.flat_map(it => stepped([wet], [it], 9000))
+    == [0, 0, 5, 60, 60, 60, 65, 65, 95, 100, 100]
+}
+
+test "a step up may use the spare 1%, and reach a limit, but not pass it" {
+  expect recommend([clean, wet], limits, [none, none]).in_steps([none, none]).valves() == [100, 50]
+  expect stepped([wet], [63], 650) == [65] and stepped([wet], [64], 649) == [60]
+
+  exact = recommend([gassy], Limits { gas: 649, water: 0 }, [none])
+  expect exact.valves() == [64] and exact.in_steps([none]).valves() == [60]
+}
+
+test "a step down makes room for a step up, wherever the two are in the list" {
+  expect stepped([wet, wet], [63, 22], 850) == [65, 20]
+  expect stepped([wet, wet], [22, 63], 850) == [20, 65]
+}
+
+test "with room for one step up, the nearer valve gets it, or else the one with more oil" {
+  richer = Mix { ..wet, oil: 301 }
+  expect stepped([richer, wet], [63, 24], 899) == [60, 25]
+  expect stepped([wet, richer], [63, 23], 899) == [60, 25]
+  expect stepped([richer, wet], [63, 23], 899) == [65, 20]
+}
+
+test "the steps leave a held valve to the whole percent, even if it's cut back" {
+  held: List<Opening?> = [none, 53]
+  expect recommend([clean, wet], limits, held).valves() == [64, 53]
+  expect recommend([clean, wet], limits, held).in_steps(held).valves() == [65, 53]
+  expect recommend([wet, clean], limits, [100, 40]).in_steps([100, 40]).valves() == [56, 40]
+}
+
+// The least that the valves could move in all, to put the free ones on steps within the limits.
+// This tries the step below and the step above for each.
+fn least_movement(exact: Plan, held: [Opening?]) -> Int {
+  var least = Int.max_value()
+  for choice in 0..1 << held.size {
+    var moved = 0, gas = 0, water = 0
+    for i, stream in exact.streams {
+      step = min((stream.opening / 5 + (choice >> i) % 2) * 5, 100)
+      opening = if held[i] is none { step } else { stream.opening }
+      moved += (opening - stream.opening).abs()
+      gas += stream.potential.gas * opening
+      water += stream.potential.water * opening
+    }
+
+    if gas <= exact.limits.gas * 100 and water <= exact.limits.water * 100 {
+      least = min(least, moved)
+    }
+  }
+
+  least
+}
+
+test "on a real field, no steps within the limits are nearer to the advice" (
+  number: FieldNumber,
+  held_well: Well?,
+  opening: Opening,
+) {
+  site = Field(number)
+  held = Well.all.map(well => if well == held_well { some(opening) } else { none })
+  for day in 0..28 {
+    exact = recommend(site.potentials(day * 24), site.limits(day * 24), held)
+    (before, after) = (exact.valves(), exact.in_steps(held).valves())
+    for i, hold in held {
+      expect if hold is none { after[i] % 5 == 0 } else { after[i] == before[i] }
+    }
+
+    expect List.filled_by(8, i => (after[i] - before[i]).abs()).sum() == least_movement(exact, held)
+  }
+}
