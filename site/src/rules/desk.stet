@@ -39,6 +39,7 @@ pub type Desk {
   pub readonly goes_back_to: Opening?,
   pub readonly queue: List<Well>,
   pub readonly dropped: List<Dropped>,
+  pub readonly advises_in_steps: Bool,
 }
   claim @estimates.size == well_count
   claim @meters.shares.size == well_count and @ledger.shares.size == well_count
@@ -142,6 +143,7 @@ pub fn Desk.new(handed_over: [Estimate], valves: [Opening], limits: Limits, meas
     goes_back_to: none,
     queue: [],
     dropped: [],
+    advises_in_steps: false,
   }
 
   desk.read_meters(measured, valves)
@@ -249,6 +251,11 @@ pub fn Desk.advice(self) -> Plan {
     }
   }
 
+  if @advises_in_steps { @fine_advice().in_steps(@holds()) } else { @fine_advice() }
+}
+
+// The advice to the whole percent.
+fn Desk.fine_advice(self) -> Plan {
   plan.recommend(@potentials(), @limits, @holds(), tested: @manifold.test.map(it => Int(it.well)))
 }
 
@@ -422,6 +429,8 @@ pub fn Desk.set_queued(edit self, well: Well, is_queued: Bool) {
   }
 }
 
+pub fn Desk.set_steps(edit self, is_on: Bool) { @advises_in_steps = is_on }
+
 // A held valve only moves if the advice has had to cut it back, and `moves_held` allows that.
 pub fn Desk.apply_advice(edit self, moves_held: Bool) {
   claim every well: Well {
@@ -457,7 +466,7 @@ pub fn Desk.apply_advice(edit self, moves_held: Bool) {
     if moves_held or not @is_held(well) { @set_valve(well, advised[Int(well)]) }
   }
 
-  // The advice depends only on the estimates, the limits and the held valves.
+  // The advice depends only on the estimates, the limits, the held valves and the steps.
   prove if not moves_held { @holds() == (old self).holds() }
   prove @potentials() == (old self).potentials()
   prove if not moves_held { @advice() == (old self).advice() }

@@ -137,14 +137,17 @@ test "whatever the engineer does, hindsight has the oil that was sold, and that'
   }
 }
 
-test "an engineer who leaves the valves to Auto is never blamed for them, whatever is tested or suspected" (
+test "an engineer who leaves the valves to Auto, without steps, is never blamed for them, whatever is tested or suspected" (
   number: FieldNumber,
   moves: List<(Order, u8)>,
 ) {
   var trial = Run(number)
   trial.obey(:auto_valves(true))
   for (order, hours) in moves[..min(moves.size, 25)] {
-    if order is not (:set_valve(_, _) | :set_locked(_, _) | :auto_valves(_)) { trial.obey(order) }
+    if order is not (:set_valve(_, _) | :set_locked(_, _) | :auto_valves(_) | :set_steps(true)) {
+      trial.obey(order)
+    }
+
     for _ in 0..hours % 6 { trial.pass_hour() }
   }
 
@@ -187,4 +190,18 @@ test "a suspicion changes what the estimates cost, but not one that's withdrawn 
   expect reviews[1] == reviews[0]
   expect costs(reviews[2])[0] != costs(reviews[0])[0]
     and reviews[2].misjudged != reviews[0].misjudged
+}
+
+test "all that the steps cost or gain is put down to the engineer" (number: FieldNumber) {
+  [fine, stepped] = [false, true].map(has_steps => {
+    var trial = Run(number)
+    trial.obey(:set_steps(has_steps))
+    trial.obey(:auto_valves(true))
+    trial.obey(:start_test(:heron))
+    for _ in 0..24 { trial.pass_hour() }
+    review(number, trial.history)
+  }) else panic("there are two runs")
+
+  expect stepped.misjudged == fine.misjudged
+  expect costs(stepped) == costs(fine)[..3] + [total(fine.days).sold - total(stepped.days).sold]
 }

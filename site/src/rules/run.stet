@@ -22,6 +22,7 @@ pub type Order =
   | auto_tests(Bool)
   | set_suspected(Well, Suspect, Bool)
   | set_queued(Well, Bool)
+  | set_steps(Bool)
 
 pub Order is Json
 
@@ -293,6 +294,7 @@ pub fn Run.obey(edit self, order: Order) {
     :auto_tests(is_on) => @has_auto_tests = is_on
     :set_suspected(well, suspect, is_suspected) => @desk.set_suspected(well, suspect, is_suspected)
     :set_queued(well, is_queued) => @desk.set_queued(well, is_queued)
+    :set_steps(is_on) => @desk.set_steps(is_on)
   }
 
   @follow_advice()

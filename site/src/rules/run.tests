@@ -123,9 +123,10 @@ test "whatever the engineer does, the advice is the planner's for just the locke
   number: FieldNumber,
   moves: List<(Order, u8)>,
 ) {
-  var trial = Run(number)
+  var trial = Run(number), has_steps = false
   for (order, hours) in moves[..min(moves.size, 12)] {
     trial.obey(order)
+    if order is :set_steps(is_on) { has_steps = is_on }
     for _ in 0..hours % 12 { trial.pass_hour() }
 
     var held = List<Opening?>.filled(well_count, none)
@@ -133,8 +134,8 @@ test "whatever the engineer does, the advice is the planner's for just the locke
     if trial.desk.manifold.test is some(test) { held[Int(test.well)] = test.opening }
     estimated = trial.desk.estimates.map(it => it.potential)
     tested: Size? = trial.desk.manifold.test.map(it => Int(it.well))
-    expect trial.desk.advice()
-      == plan.recommend(estimated, trial.field.limits(trial.hour()), held, tested: tested)
+    fine = plan.recommend(estimated, trial.field.limits(trial.hour()), held, tested: tested)
+    expect trial.desk.advice() == if has_steps { fine.in_steps(held) } else { fine }
   }
 }
 
@@ -440,4 +441,63 @@ test "a suspicion that's left at the end of a run is frozen, and nothing can be 
   }
 
   expect trial == finished and trial.desk.suspects(:auk, :gas)
+}
+
+test "on automatic in steps, the valves are on steps and within the limits in every hour of a run" {
+  var trial = Run(each(1, 5, 10))
+  for order in [Order.set_steps(true), Order.auto_valves(true), Order.auto_tests(true)] {
+    trial.obey(order)
+  }
+
+  trial.run_to(672)
+  for hour in trial.history {
+    flow = fluids.combined_flow(fluids.streams(hour.believed, hour.valves))
+    expect flow.gas <= hour.limits.gas and flow.water <= hour.limits.water
+    expect hour.valves.all(it => it % 5 == 0)
+  }
+}
+
+test "the steps' switch changes no ranking, and moves only the valves that are on Auto" (
+  number: FieldNumber,
+  moves: List<(Order, u8)>,
+) {
+  var trial = Run(number)
+  for (order, hours) in moves[..min(moves.size, 12)] {
+    trial.obey(order)
+    for _ in 0..=hours % 12 { trial.pass_hour() }
+
+    var switched = copy trial
+    switched.obey(:set_steps(not trial.desk.advises_in_steps))
+    expect switched.desk.prospects() == trial.desk.prospects()
+    expect switched.desk.manifold.test == trial.desk.manifold.test
+    for well in Well.all {
+      is_automatic = trial.has_auto_valves and not trial.desk.is_held(well)
+      wanted = if is_automatic {
+        switched.desk.advice().valves()
+      } else {
+        trial.desk.manifold.valves
+      }
+
+      expect switched.desk.manifold.opening(well) == wanted[Int(well)]
+    }
+
+    switched.obey(:set_steps(trial.desk.advises_in_steps))
+    expect switched == trial
+  }
+}
+
+test "the queue is checked after the steps' switch, but Auto doesn't pick" {
+  var trial = after([:start_test(:curlew), :set_queued(:heron, true), :set_valve(:curlew, 50)])
+  trial.obey(:set_steps(true))
+  expect trial.desk.manifold.test == Test { well: :heron, started: 0, opening: 30 }
+
+  expect after([:auto_tests(true), :stop_test, :set_steps(true)]).desk.manifold.test is none
+}
+
+test "the steps' switch is frozen when the run is over" {
+  is_on = each(false, true)
+  var trial = after([:set_steps(is_on)])
+  trial.run_to(672)
+  trial.obey(:set_steps(not is_on))
+  expect trial.desk.advises_in_steps == is_on
 }
