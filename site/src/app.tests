@@ -97,6 +97,15 @@ test "the keyboard can suspect a well, heed a report, and queue and remove tests
   expect tab.is_visible("Gas suspected") and tab.texts(css(".time")) == ["Day 4, 05:00"]
 }
 
+test "the keyboard can switch the steps, and the shortcuts work from there" {
+  tab = open_tab("/")
+  tab.focus("Apply the advice")
+  for key in ["tab", "space", "h"] { tab.press(key) }
+  expect tab.is_checked("Steps of 5%") and tab.is_visible("Day 1, 01:00")
+  tab.press("space")
+  expect not tab.is_checked("Steps of 5%")
+}
+
 test "nothing that's clicked or typed at random breaks the page" {
   set_time_limit(120s)
   open_tab("/").run_random_steps(150)

@@ -100,6 +100,25 @@ test "two tabs share the suspicions and the queue, which a reload keeps and a ne
   expect first.texts(said) == []
 }
 
+test "two tabs share the steps' switch, which a reload keeps and a new run turns off" {
+  (first, second) = (open_tab("/"), open_tab("/"))
+  first.store(:local, "run", `{"field":3}`)
+  first.reload()
+  first.click("Steps of 5%")
+  first.reload()
+  wait(1s)
+  for tab in [first, second] {
+    expect tab.is_checked("Steps of 5%")
+    expect tab.texts(css("#well-curlew .advised")) == ["Advice: 15%"]
+  }
+
+  second.click("New run")
+  second.type("Field number", "8")
+  second.click("Start")
+  wait(1s)
+  expect not first.is_checked("Steps of 5%") and not second.is_checked("Steps of 5%")
+}
+
 test "a tab that slept through another's weeks doesn't save over them" {
   tab = open_tab("/")
   tab.store(:local, "run", `{"field":21,"hour":400}`, is_heard: false)
@@ -119,6 +138,7 @@ type Act =
   | run
   | suspect
   | queue
+  | switch_steps
 
 fn perform(tab: BrowserTab, act: Act) {
   match act {
@@ -132,6 +152,7 @@ fn perform(tab: BrowserTab, act: Act) {
     :run => tab.click("Run")
     :suspect => tab.click("Suspect gas in Auk")
     :queue => tab.click("Queue Eider")
+    :switch_steps => tab.click("Steps of 5%")
   }
 
   wait(600ms)

@@ -6,6 +6,8 @@ p { margin: 0; }
 .forecast { display: contents; }
 .forecast span:not(.muted) { color: var(--fluid); text-align: right; }
 .alarm, .forecast span.alarm { color: var(--alarm); font-weight: 600; }
+.actions { display: flex; flex-wrap: wrap; justify-content: end; gap: 0.5rem; }
+.actions button { flex: 1; padding-inline: 0.5rem; }
 .suggested:enabled { background: #4fe0b01f; box-shadow: inset 0 0 0 1px #4fe0b088; color: var(--advice); }
 .suggested:enabled:hover { background: #4fe0b038; }
 

@@ -2,7 +2,7 @@
 import icons { Icon }
 import ../rules/fluids { Mix }
 import ../rules/next_test { Prospect }
-import ../rules/plan
+import ../rules/plan { step_percent }
 import ../rules/plant
 import ../rules/wells { Well }
 import ../session
@@ -19,7 +19,8 @@ pub view ValveAdvice() {
   <section class="panel" id="valve-advice">
     <header>
       <h2>"Valve advice"</h2>
-      <Automatic
+      <Switch
+        text="Auto"
         label="Automatic valves"
         is_on={session.run.has_auto_valves}
         on.switch={session.give(:auto_valves(value))}
@@ -47,9 +48,20 @@ pub view ValveAdvice() {
       <Forecast label="As set" flow={@as_set}/>
       <Forecast label="Advised" flow={@advised}/>
     </div>
-    <button class="suggested" disabled={@moving.is_empty()} on.click={session.give(:apply_advice)}>
-      <Icon name={icons.sliders_horizontal}/>"Apply the advice"
-    </button>
+    <div class="actions">
+      <button
+        class="suggested"
+        disabled={@moving.is_empty()}
+        on.click={session.give(:apply_advice)}
+      >
+        <Icon name={icons.sliders_horizontal}/>"Apply the advice"
+      </button>
+      <Switch
+        text="Steps of {step_percent}%"
+        is_on={session.desk.advises_in_steps}
+        on.switch={session.give(:set_steps(value))}
+      />
+    </div>
   </section>
 }
 
@@ -75,7 +87,8 @@ pub view TestAdvice() {
   <section class="panel" id="test-advice">
     <header>
       <h2>"Most useful next test"</h2>
-      <Automatic
+      <Switch
+        text="Auto"
         label="Automatic tests"
         is_on={session.run.has_auto_tests}
         on.switch={session.give(:auto_tests(value))}
@@ -117,9 +130,9 @@ view Ranked(prospect: Prospect, most: F64) {
   </li>
 }
 
-view Automatic(label: Str, is_on: Bool, on.switch: Bool) {
+view Switch(text: Str, is_on: Bool, on.switch: Bool, label: Str? = none) {
   <label class="switch">
-    "Auto"
+    {text}
     <input
       type="checkbox"
       role="switch"

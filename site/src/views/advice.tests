@@ -192,3 +192,93 @@ test "no test is suggested that would still be settling when the run ends" {
   expect tab.count(css("#test-advice .name")) == 0
   expect tab.is_visible("It's too late for another test to help.")
 }
+
+fn open_run(saved: Str) -> BrowserTab {
+  tab = open_tab("/")
+  tab.store(:local, "run", saved)
+  tab.reload()
+  tab
+}
+
+fn changes(tab: BrowserTab) -> List<Text> { tab.texts(css(".advised.differs")) }
+
+test "the steps change the advice and its figures, but no valve and no ranking" {
+  tab = open_run(`{"field":3}`)
+  (panel, unmoved) = (css("#valve-advice p"), css(".valve b, #test-advice li"))
+  (said, before) = (tab.texts(panel), tab.texts(unmoved))
+  expect not tab.is_checked("Steps of 5%")
+  expect changes(tab) == ["Advice: 17%", "Advice: 100%", "Advice: 94%"]
+  expect tab.texts(css(".forecast .oil")) == ["1,648 bbl/h", "1,675 bbl/h"]
+
+  tab.click("Steps of 5%")
+  expect tab.texts(css(":is(#well-curlew, #well-eider) .advised")) == ["Advice: 15%", "Advice: 95%"]
+  expect tab.texts(css(".forecast .oil")) == ["1,648 bbl/h", "1,672 bbl/h"]
+  expect headline(tab) == "Move 3 valves to sell 24 bbl/h more." and tab.texts(unmoved) == before
+  expect tab.texts(css("#test-advice :is(.name, .worth)"))[..2] == ["Eider", "+62 bbl/h"]
+
+  tab.click("Steps of 5%")
+  expect changes(tab) == ["Advice: 17%", "Advice: 100%", "Advice: 94%"] and tab.texts(panel) == said
+}
+
+test "applying the advice in steps shuts a valve that would be barely open" {
+  tab = open_run(`{"field":61}`)
+  expect tab.texts(css(":is(#well-brant, #well-heron) .advised")) == ["Advice: 1%", "Advice: 24%"]
+  tab.click("Steps of 5%")
+  tab.click("Apply the advice")
+  expect valves(tab) == "100% Shut Shut 100% 100% 100% 100% 25%"
+  expect headline(tab) == "The valves are as advised."
+}
+
+test "on Auto a free valve takes its step at once, and the tested one stays" {
+  tab = open_run(
+    `{"field":8,"hour":22,"entries":[{"hour":0,"order":{"auto_valves":true}},{"hour":0,"order":{"auto_tests":true}}]}`
+  )
+  shown = css(":is(#well-eider, #well-fulmar) :is(.valve b, .settling)")
+  expect tab.texts(shown) == ["69%", "18 h to settle", "32%"]
+  tab.click("Steps of 5%")
+  expect tab.texts(shown) == ["69%", "18 h to settle", "30%"]
+}
+
+test "a slider still moves by 1%, and Auto works around it in steps" {
+  tab = open_tab("/")
+  tab.click("Automatic valves")
+  tab.click("Steps of 5%")
+  tab.type("Brant's valve", "62")
+  shown = css(":is(#well-brant, #well-eider, #well-heron) .valve b")
+  expect tab.texts(shown) == ["62%", "75%", "70%"]
+  expect tab.texts(css("#well-brant .advised")) == ["Locked"]
+  tab.click("Steps of 5%")
+  expect tab.texts(shown) == ["62%", "77%", "72%"]
+}
+
+test "a locked valve is cut back to the whole percent, with the steps on or off" {
+  tab = open_run(`{"field":2}`)
+  for well in Well.all { tab.click("Lock {well.label}'s valve") }
+  if each(false, true) { tab.click("Steps of 5%") }
+  expect changes(tab) == ["Advice: 23%"]
+  expect headline(tab) == "The held valves alone break a limit, so Dunlin has to close further."
+}
+
+test "the advice takes the step below when the nearest steps would break a limit" {
+  tab = open_run(
+    `{"field":1,"hour":191,"entries":[{"hour":0,"order":{"auto_valves":true}},{"hour":0,"order":{"auto_tests":true}}]}`
+  )
+  expect valves(tab) == "63% 3% 100% 100% 100% Shut 45% 100%"
+
+  // With 65% and 5%, the gas would be 2,456 and its limit is 2,450. Auk has more oil than Brant.
+  tab.click("Steps of 5%")
+  expect valves(tab) == "65% Shut 100% 100% 100% Shut 45% 100%"
+  expect tab.count(css(".forecast .alarm")) == 0
+}
+
+test "the steps' switch fits a phone, a tablet and a laptop" {
+  set_time_limit(120s)
+  tab = open_tab("/")
+  for width in [320, 360, 800, 1240] {
+    tab.resize(width, 800)
+    expect tab.is_visible("Steps of 5%")
+    for part in ["#valve-advice", "#valve-advice button"] {
+      expect not tab.overflows_horizontally(css(part))
+    }
+  }
+}

@@ -73,6 +73,7 @@ test "a week's report stops the clock, and accounts for every barrel of that wee
 test "a whole run on automatic ties with the console, and then the controls are off" {
   set_time_limit(120s)
   tab = without_stops(is_automatic: true)
+  expect tab.is_visible("Steps of 5%")
   for week in 2..=4 {
     finish_week(tab)
     tab.click("On to week {week}")
@@ -81,7 +82,7 @@ test "a whole run on automatic ties with the console, and then the controls are 
   finish_week(tab)
   [best, estimates, testing, headroom, engineer, sold] =
     numbers(tab, "dialog .breakdown dd") else panic("six figures")
-  expect best == best_possible(0, 672) and engineer == 0
+  expect best == best_possible(0, 672) and engineer == 0 and sold == 978_452
   expect tab.texts(css("#standings dt"))
     == ["You", "Testing what the console picks", "Testing each well in turn", "Never testing"]
   expect numbers(tab, "#standings .barrels")[..2] == [best - sold, best - sold]
@@ -96,6 +97,7 @@ test "a whole run on automatic ties with the console, and then the controls are 
 
   expect tab.is_visible("Run complete")
   expect ["Run", "Run one hour", "Auk's valve", "Test Auk"].all(it => tab.is_disabled(it))
+  expect not tab.is_visible("Steps of 5%")
   tab.click("Hindsight")
   expect numbers(tab, "#misjudged .barrels").sum() == -estimates - testing - headroom
   expect numbers(tab, "#misjudged .barrels").all(it => it >= 0)
@@ -195,4 +197,26 @@ test "a run that heeds every report beats the console, and none of that is put d
 
   expect tab.count(css("#log button")) == tab.count(css("#log .deck_report")) > 0
   expect tab.count(css(":is(#log, .wells) button:not([disabled])")) == 0
+}
+
+test "six hours in steps cost 96 barrels, which are put down to the engineer" {
+  set_time_limit(120s)
+  has_steps = each(true, false)
+  tab = without_stops(is_automatic: false)
+  tab.click("Automatic valves")
+  tab.click("Test Heron")
+  for hour in 0..=8 {
+    if has_steps and hour is 2 | 8 { tab.click("Steps of 5%") }
+    if has_steps and 2 <= hour < 8 {
+      expect tab.texts(css(":is(#well-brant, #well-fulmar) .valve b")) == ["60%", "5%"]
+    }
+
+    tab.click("Run one hour")
+  }
+
+  finish_week(tab)
+  [_, estimates, _, _, engineer, sold] =
+    numbers(tab, "dialog .breakdown dd") else panic("six figures")
+  expect (estimates, engineer, sold)
+    == if has_steps { (-9051, -96, 260_907) } else { (-9051, 0, 261_003) }
 }
