@@ -16,6 +16,13 @@ pub view ValveAdvice() {
     session.advice.streams[Int(well)].opening != session.desk.manifold.opening(well)
   })
 
+  live is_within_limits =
+    @as_set.gas <= session.desk.limits.gas and @as_set.water <= session.desk.limits.water
+
+  // Steps that use the spare 1% mustn't be offered as a way to keep it.
+  live steps_use_headroom =
+    session.desk.advises_in_steps and not plan.leaves_headroom(@advised, session.desk.limits)
+
   <section class="panel" id="valve-advice">
     <header>
       <h2>"Valve advice"</h2>
@@ -38,8 +45,11 @@ pub view ValveAdvice() {
         "Move {@moving.size.with_noun("valve", "valves")} to sell "
         <b>"{@gain.with_commas()} bbl/h"</b>
         " more."
-      } else if plan.leaves_headroom(@as_set, session.desk.limits) {
+      } else if plan.leaves_headroom(@as_set, session.desk.limits)
+          or @steps_use_headroom and @is_within_limits {
         "The valves are as good as advised."
+      } else if @steps_use_headroom {
+        "Ease off, to keep within the limits."
       } else {
         "Ease off, to keep 1% below the limits."
       }

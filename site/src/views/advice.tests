@@ -271,6 +271,29 @@ test "the advice takes the step below when the nearest steps would break a limit
   expect tab.count(css(".forecast .alarm")) == 0
 }
 
+test "the headline only promises 1% spare if the steps leave it" {
+  tab = open_tab("/")
+  for label in ["Automatic valves", "Test Heron", "Run one hour", "Steps of 5%"] {
+    tab.click(label)
+  }
+
+  tab.click("Automatic valves")
+  expect valves(tab) == "Shut 60% 100% 100% 100% 10% 100% 30%"
+  expect tab.texts(css(".forecast .water")) == ["water 100%", "water 100%"]
+
+  tab.type("Brant's valve", "61")
+  expect headline(tab) == "The valves are as good as advised."
+  tab.type("Brant's valve", "64")
+  expect headline(tab) == "Ease off, to keep within the limits."
+  expect tab.count(css(".forecast .alarm")) > 0
+
+  // An hour on, both steps are down.
+  tab.type("Brant's valve", "60")
+  tab.click("Run one hour")
+  expect changes(tab) == ["Advice: 5%"]
+    and headline(tab) == "Ease off, to keep 1% below the limits."
+}
+
 test "the steps' switch fits a phone, a tablet and a laptop" {
   set_time_limit(120s)
   tab = open_tab("/")
