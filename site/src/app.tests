@@ -54,6 +54,15 @@ test "the help stops the clock, and no key starts it behind the help" {
   expect tab.is_visible("Day 1, 00:00") and tab.is_visible("Run")
 }
 
+test "the help explains the steps" {
+  tab = open_tab("/")
+  tab.click("Help")
+  expect tab.has_text(
+    css(".topics"),
+    "“Steps of 5%” on, each free valve is advised to the nearest 5%",
+  )
+}
+
 test "the keyboard can reach every tip, on every screen" {
   set_time_limit(120s)
   mouse_only = css(`[data-tip]:not(button):not([tabindex="0"])`)

@@ -5,6 +5,7 @@ import ../commands
 import ../rules/calendar { run_hours }
 import ../rules/estimates { suspicion_days }
 import ../rules/manifold { least_test_opening }
+import ../rules/plan { step_percent }
 import ../rules/plant { spoilage }
 
 pub view Help(on.close) {
@@ -28,6 +29,9 @@ pub view Help(on.close) {
       </Topic>
       <Topic title="Leave it a list of tests">
         "Queue wells from their cards, and they take the tank in order whenever it's empty, ahead of Auto's pick. One waits, and lets others by, while the locked valves leave it no room. A test that could no longer count by {calendar.stamp(run_hours - 1)} is dropped. With the valves on Auto, a result doesn't stop the clock if a queued test follows it."
+      </Topic>
+      <Topic title="Ask for round figures">
+        "With “Steps of {step_percent}%” on, each free valve is advised to the nearest {step_percent}%, on Auto too, so there are fewer moves to make. A step up may use the 1% that's kept spare, but if it would break a limit, the valve gets the step below. A locked or tested valve is still advised to the whole percent. Hindsight puts what the steps cost or gain under “Your own settings”."
       </Topic>
     </div>
     <shortcuts.Sheet commands={commands.all}/>
