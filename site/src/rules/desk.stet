@@ -65,6 +65,7 @@ pub type Desk {
   claim every it in @dropped { it.hour <= @manifold.past.size }
   claim every pub method except [pass_hour, set_queued, start_test] { @queue == old @queue }
   claim every pub method except [pass_hour] { @dropped == old @dropped }
+  claim every pub method except [set_steps] { @advises_in_steps == old @advises_in_steps }
   // What the console knows changes only as an hour passes.
   claim every pub method except [pass_hour] { @knows_the_same_as(old self) }
   claim every pub method except [pass_hour, set_suspected] { @estimates == old @estimates }
@@ -131,6 +132,7 @@ pub fn Desk.new(handed_over: [Estimate], valves: [Opening], limits: Limits, meas
   require handed_over.size == well_count and valves.size == well_count
   proved require every it in handed_over { it.tested_at <= 0 }
   claim result.hour() == 0 and result.ledger.measured == Mix {} and result.limits == limits
+  claim not result.advises_in_steps
 
   var desk = Desk {
     manifold: Manifold(valves),
@@ -248,6 +250,18 @@ pub fn Desk.advice(self) -> Plan {
   claim every well: Well {
     if @is_held(well) and result.streams[Int(well)].opening < @manifold.opening(well) {
       plan.has_no_room(held_alone, @limits, @estimates[Int(well)].potential)
+    }
+  }
+
+  // The steps change only the free valves' advice, and only while they're on.
+  spec fine = @fine_advice()
+  claim @advises_in_steps or result == fine
+  claim every well: Well {
+    stream = result.streams[Int(well)]
+    if @advises_in_steps and not @is_held(well) {
+      plan.is_on_best_step(result.streams, @limits, stream, fine.streams[Int(well)].opening)
+    } else {
+      stream == fine.streams[Int(well)]
     }
   }
 
@@ -429,7 +443,11 @@ pub fn Desk.set_queued(edit self, well: Well, is_queued: Bool) {
   }
 }
 
-pub fn Desk.set_steps(edit self, is_on: Bool) { @advises_in_steps = is_on }
+pub fn Desk.set_steps(edit self, is_on: Bool) {
+  claim identical(self, Desk { ..old self, advises_in_steps: is_on })
+
+  @advises_in_steps = is_on
+}
 
 // A held valve only moves if the advice has had to cut it back, and `moves_held` allows that.
 pub fn Desk.apply_advice(edit self, moves_held: Bool) {

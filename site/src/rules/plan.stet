@@ -29,6 +29,16 @@ pub spec fn fits_alone(well: Mix, opening: Opening, limits: Limits) -> Bool {
   well.gas * opening <= limits.gas * 100 and well.water * opening <= limits.water * 100
 }
 
+// Whether this well is on the multiple of 5% that's nearest to `wanted`, or else on the one just
+// below, because the nearest would break a limit.
+pub spec fn is_on_best_step(flowing: [Stream], limits: Limits, well: Stream, wanted: Int) -> Bool {
+  gas = flowing.sum(it => it.potential.gas * it.opening) + 5 * well.potential.gas
+  water = flowing.sum(it => it.potential.water * it.opening) + 5 * well.potential.water
+  well.opening % 5 == 0
+    and wanted - 4 <= well.opening <= wanted + 2
+    and (well.opening >= wanted - 2 or gas > limits.gas * 100 or water > limits.water * 100)
+}
+
 pub spec fn only_held(flowing: [Stream], held: [Opening?]) -> [Stream] {
   require flowing.size == held.size
 
@@ -97,26 +107,69 @@ pub fn recommend(estimated: [Mix], limits: Limits, held: [Opening?], tested: Siz
 // valve gets the step below if the one above would break a limit.
 pub fn Plan.in_steps(self, held: [Opening?]) -> Plan {
   require held.size == @streams.size
+  claim result.limits == @limits and result.streams.size == @streams.size
+  claim every i, it in result.streams { it.potential == @streams[i].potential }
+  claim every i, it in result.streams {
+    if held[i] is none {
+      is_on_best_step(result.streams, @limits, it, @streams[i].opening)
+    } else {
+      it == @streams[i]
+    }
+  }
+
+  claim only_held(result.streams, held) == only_held(@streams, held)
 
   var stepped: List<Stream> = @streams
   for well, hold in held {
+    invariant is_within(stepped, @limits) and stepped.size == held.size
+    invariant every i, it in stepped {
+      it.potential == @streams[i].potential
+        and it.opening
+          == @streams[i].opening - if i < well and held[i] is none { @past_step(i) } else { 0 }
+    }
+
     if hold is none { stepped[well].opening -= @past_step(well) }
   }
 
   // There may not be room for all that are nearer to the step above, so the nearest go first.
-  rising = List
+  var plan = Plan { streams: stepped, limits: @limits }
+  spec below = plan.streams
+  nearest_first = List
     .filled_by(held.size, well => well)
-    .filter(well => held[well] is none and @past_step(well) * 2 > step_percent)
     .sorted_by(well => (-@past_step(well), -@streams[well].potential.oil))
-  for well in rising {
-    stepped[well].opening += step_percent
-    if not fits(stepped, @limits) { stepped[well].opening -= step_percent }
+  prove every i in 0..held.size { nearest_first.has(i) }
+  for done, well in nearest_first {
+    invariant plan.limits == @limits and plan.streams.size == held.size
+    invariant every i, it in plan.streams {
+      it.potential == @streams[i].potential
+        and (it.opening == below[i].opening
+          or held[i] is none and @past_step(i) >= 3 and it.opening == below[i].opening + 5)
+    }
+
+    // Room only shrinks, so a valve that had none for its step still has none.
+    invariant every i in nearest_first[..done] {
+      held[i] is not none
+        or is_on_best_step(plan.streams, @limits, plan.streams[i], @streams[i].opening)
+    }
+
+    short_by = @streams[well].opening - plan.streams[well].opening
+    if short_by * 2 > step_percent { plan.step_up(well) }
   }
 
-  Plan { streams: stepped, limits: @limits }
+  plan
 }
 
 fn Plan.past_step(self, well: Int) -> Int { @streams[well].opening % step_percent }
+
+// Opens a valve by a whole step, if the limits allow that.
+fn Plan.step_up(edit self, well: Int) {
+  stream = @streams[well]
+  room = @room()
+  if stream.potential.gas * step_percent <= room.gas
+      and stream.potential.water * step_percent <= room.water {
+    @streams[well].opening += step_percent
+  }
+}
 
 // Closes valves only if they break a limit, and then those that lose the least oil. The tested one
 // is spared if it can be.

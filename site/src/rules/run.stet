@@ -78,6 +78,8 @@ spec fn Hour.is_true_to(self, before: Run) -> Bool {
 
 // The last shift set the valves by their old tests alone, without looking at the meters.
 pub fn Run.new(number: FieldNumber) -> Run {
+  claim not result.desk.advises_in_steps
+
   site = Field(number)
   handed_over = List.filled_by(well_count, i => {
     age = site.handover_ages[i]
@@ -249,6 +251,12 @@ pub fn Run.obey(edit self, order: Order) {
 
   claim @has_auto_valves == old @has_auto_valves or order == :auto_valves(@has_auto_valves)
   claim @has_auto_tests == old @has_auto_tests or order == :auto_tests(@has_auto_tests)
+  claim @desk.advises_in_steps
+    == if not @is_over() and order is :set_steps(is_on) {
+      is_on
+    } else {
+      old @desk.advises_in_steps
+    }
 
   // Only the engineer locks or unlocks a valve. On Auto, moving one locks it.
   claim if not @is_over() {
@@ -385,7 +393,7 @@ pub fn Run.pass_hour(edit self) {
     }
   }
 
-  claim @desk.locked == old @desk.locked
+  claim @desk.locked == old @desk.locked and @desk.advises_in_steps == old @desk.advises_in_steps
   claim @has_auto_valves == old @has_auto_valves and @has_auto_tests == old @has_auto_tests
 
   if @is_over() { return }
@@ -425,6 +433,7 @@ spec fn Run.has_same_record(self, before: Run) -> Bool {
     and @desk.tests == before.desk.tests
     and @desk.locked == before.desk.locked
     and @desk.dropped == before.desk.dropped
+    and @desk.advises_in_steps == before.desk.advises_in_steps
 }
 
 spec fn Run.has_followed_advice(self) -> Bool {
