@@ -74,7 +74,7 @@ Two limits are there on purpose:
 
 1. **Send a well to the tank.** The console ranks the tests by the oil that each should gain.
 2. **Apply the advice,** or move the valves yourself. The advice makes room for the test, and works
-   around a valve that you lock.
+   around a valve that you lock. For round figures and fewer moves, switch on "Steps of 5%".
 3. **Press Run.** The clock stops when there's news for you, unless you tell it not to.
 
 Either kind of advice can be put on Auto. The deck crew's reports are usually right, and the console
@@ -124,6 +124,14 @@ below is proved of those, for every field and any orders. The files are in site/
   ones leave no room for. So a test that Auto starts is never what makes the held valves break a
   limit. With the valves off Auto, it can still overload the platform until you apply the advice.
 
+**While the steps are on, every free valve's advice is a multiple of 5%** (`plan.stet`, `desk.stet`,
+`run.stet`).
+
+- It's the nearest one to the advice without steps, or else the one just below, and then only if one
+  more step would break a limit, with the other valves as advised. All the rules above hold in steps too.
+- A held valve's advice is the same with the steps as without. While they're off, so is every valve's.
+- They're off in a new run, and only your order switches them, until the run is over.
+
 **A test counts only if the well's valve stayed unchanged through its settling time**
 (`manifold.stet`, `desk.stet`, `run.stet`).
 
@@ -168,12 +176,16 @@ that.
 
 **These are only tested:**
 
-- that the advice gives nearly the most oil *that the held valves allow*. They come first, so a lock
-  can cost any amount. If they fit, the others share what's left of 99% of each limit. If they don't,
-  they share the whole limits among themselves, the tested one first if it fits, and none is cut to
-  make room for a better free well. Each case is checked against an upper bound, on generated wells
-  and real fields, allowing for the rounding to whole percents and units;
-- that free valves leave that 1% spare, and that Auto keeps them shut while held ones break a limit;
+- that the advice without steps gives nearly the most oil *that the held valves allow*. They come
+  first, so a lock can cost any amount. If they fit, the others share what's left of 99% of each limit.
+  If they don't, they share the whole limits among themselves, the tested one first if it fits, and none
+  is cut to make room for a better free well. Each case is checked against an upper bound, on generated
+  wells and real fields, allowing for the rounding to whole percents and units;
+- that without steps free valves leave that 1% spare, and that Auto keeps them shut while held ones
+  break a limit;
+- which valve gets a step up when there's room for only one, that the steps leave the ranking alone, and
+  that hindsight puts their cost down to you. That a run without them plays as it did before they were
+  added is tested by the figures of known runs;
 - reconciling the estimates, and so which open well is credited with what;
 - how much a suspicion adds to the doubt, that it ends before that hour's reading is reconciled, and
   when a report's button is available;
@@ -214,8 +226,8 @@ that.
 - Auto still makes its pick only after a reading, or as you switch it on. So if you stop a test and no
   queued well can go, the tank is empty until the next hour.
 - A double click on Stop doesn't also stop the queued test that takes the tank.
-- A step up may use the spare 1%, though never more. Otherwise most valves couldn't go to their nearest
-  step, since the advice without steps already takes all but that 1%.
+- A step up may use the spare 1%. Otherwise most steps up would be refused, since the advice without
+  steps already takes all but that 1%. The headline then doesn't offer to keep it spare.
 - If two valves are nearest to the step above and there's room for only one, the nearer one gets it,
   or in a tie the one with more oil.
 - Switching the steps is an order, so the queue is checked after it. If a slider has just spoiled a
