@@ -92,8 +92,9 @@ will do, so two people can compare runs. Your run is kept in the browser.
 
 ## The rules that it keeps
 
-The page changes a run in just two ways, by `Run.obey` for an order and by `Run.pass_hour`. What's
-below is proved of those, for every field and any orders. The files are in site/src/rules/.
+A run changes in just two ways: you give an *order* by using a control (`Run.obey`), or an hour passes
+(`Run.pass_hour`). What's below is proved of those, for every field and any orders, except where it
+says otherwise. The files are in site/src/rules/.
 
 **The amounts attributed to wells add up to the measured totals** (`allocation.stet`, `desk.stet`,
 `run.stet`).
@@ -106,54 +107,55 @@ below is proved of those, for every field and any orders. The files are in site/
 **Recommended settings stay within the gas and water limits, under the current estimates**
 (`plan.stet`, `desk.stet`, `run.stet`).
 
-- That holds for any estimates and held valves, and the limits are those of the coming hour.
-- A locked or tested valve is *held*. The advice never opens one, and only cuts one back if the held
-  valves alone break a limit. Even with the free valves shut, it couldn't then be 1% wider.
+- The limits are those of the coming hour. Wherever these rules say that valves are within them, or
+  have room, that's by the estimates. The real flow can still be over.
+- A locked or tested valve is *held*, and the others are *free*. The advice never opens a held valve
+  further. It cuts one back only if the held valves alone break a limit, and no more than it must:
+  1% wider wouldn't fit, even with the free valves shut.
 - The advice leaves a tested valve where it is if that valve fits by itself, and applying it then
   never spoils the test.
-- Applying the advice sets every valve as advised. On Auto, those that aren't held then follow the
-  newest advice, as they do after every order and hour until the run is over. So on Auto the valves
-  are within the limits, by the estimates, whenever the held ones are.
-- Auto never moves a locked or tested valve, and only you lock or unlock one. With Auto off, a valve
+- Applying the advice sets every valve as advised. With the valves on Auto, the free ones follow the
+  newest advice after every order and hour, until the run is over. So the valves are then within the
+  limits whenever the held ones are.
+- Auto never moves a held valve, and only you lock or unlock one. With both Auto switches off, a valve
   moves only when you set it or apply the advice, when a test that you ordered or queued opens it, or
   when it goes back after a test.
-- A valve goes back if, and only if, it was locked when your test, queued or not, opened it, has been
-  locked ever since, and that test counts, is stopped or gives way. It goes at once, to just where it
-  stood before.
-- A test that the console suggests never opens a locked valve, and never holds one that the locked
-  ones leave no room for. So a test that Auto starts is never what makes the held valves break a
-  limit. With the valves off Auto, it can still overload the platform until you apply the advice.
+- If your test, queued or not, opens a locked valve and you leave it locked, it goes back to just where
+  it stood as soon as the test counts, is stopped or gives way to another. No other valve goes back.
+- The console never suggests a test that would open a locked valve, or a test of a free well that the
+  locked valves leave no room for.
+- As Auto or the queue starts a test, the held valves are within the limits, unless the tested valve was
+  already locked and hasn't moved. That leaves out the free valves. If they're off Auto, any test can
+  overload the platform until you apply the advice.
 
 **While the steps are on, every free valve's advice is a multiple of 5%** (`plan.stet`, `desk.stet`,
 `run.stet`).
 
-- It's the nearest one to the advice without steps, or else the one just below, and then only if one
-  more step would break a limit, with the other valves as advised. All the rules above hold in steps too.
-- A held valve's advice is the same with the steps as without. While they're off, so is every valve's.
+- It's the step that's nearest to the advice without steps. If that one would break a limit, with the
+  other valves as advised, it's the step below. All the rules above hold in steps too.
+- The steps never change a held valve's advice, and change nothing in the advice while they're off.
 - They're off in a new run, and only your order switches them, until the run is over.
 
 **A test counts only if the well's valve stayed unchanged through its settling time**
 (`manifold.stet`, `desk.stet`, `run.stet`).
 
-- Every test that's listed as counted had one opening in all the recorded hours of that time. A well's
-  last test is one of those, unless it's from before the run.
+- If a test is listed as counted, its valve had the same opening in every hour of that time. A well's
+  last test is always one that counted, unless it's from before the run.
 - An order that moves the tested valve ends the test at once and lists it as spoiled, so moving it
   back doesn't help. Only that, stopping it or testing another well ends a test early.
-- A test that's left alone is always taken, in the hour when it's due. The tank's reading of that
-  well, scaled up to a fully open valve, becomes its last test, with that date. Nothing else changes a
-  last test's rates or its date.
+- A test that's left alone counts in the hour when it's due, unless the run ends first. A card's Test
+  button can start one that late.
+- When a test counts, the tank's reading, scaled up to a fully open valve, becomes that well's last
+  test, with that date. Nothing else changes a last test's rates or its date.
 
 **The queue loses no well, and waits for room** (`desk.stet`, `run.stet`, `news.stet`).
 
-- A well joins it only at the end, and only on your order. It's refused just when it's queued already,
-  in the tank, or too late to count by Day 28, 23:00.
+- A well joins it only at the end, and only on your order. It's refused if it's queued already, in the
+  tank, or too late to count by Day 28, 23:00. That any other well is accepted is only tested.
 - It leaves only by going into the tank, by your removing it, or by being dropped with news that names
   it, in the hour when it becomes too late. The others keep their order.
 - After a reading, and after any order but setting a valve or applying the advice, the tank is never
   empty while a queued well could go. Those two orders never start a test, and the queue never ends one.
-- When a queued test starts, the held valves are within the limits by the estimates, or else its valve
-  was locked and hasn't moved. With the valves off Auto, it can still overload the platform until you
-  apply the advice, as any test of yours can.
 
 **A suspicion is yours alone** (`estimates.stet`, `desk.stet`, `run.stet`). It starts only on your
 order, and ends just when you withdraw it or a test of that well counts. Giving or withdrawing one
@@ -161,15 +163,18 @@ changes no estimate's rates, and no last test or its date. All the other rules h
 suspected.
 
 **Neither gas nor water is ever over its limit for six readings running with no news of it**
-(`news.stet`). One of those six hours has overload news that names that fluid. The readings are the
-run's own, so the one that you're handed at the start isn't counted.
+(`news.stet`). One of those six hours has overload news that names that fluid. The reading that you're
+handed at the start isn't counted. That the news compares each fluid with the right limit is only
+tested.
 
 It's also proved that a suggested test settles before the run ends, that no estimate falls below 35% of
-its last test, and that no oil is spoiled within the limits. The oil sold and hindsight's four costs
-add up to its figure for the best possible, which says nothing of whether any of them is right.
+its last test, and that no oil is spoiled while the real flow is within the limits. The oil sold and
+hindsight's four costs add up to its figure for the best possible, which says nothing of whether any of
+them is right.
 
 **Where the proofs stop.** They're about calls that return: that the code never panics or hangs is only
-tested. They take the simulated field's rates, limits and tank readings as they come. And they stop at
+tested. They take the simulated field's rates, limits and tank readings as they come. They say what
+happens while each Auto is on or off, but not that it goes on or off when you say so. And they stop at
 the `Run` and its news, so they don't cover which order a control gives, or which figure is drawn.
 Some indexes and ranges are checked at run time, and would panic, but none of these rules is left to
 that.
@@ -184,8 +189,9 @@ that.
 - that without steps free valves leave that 1% spare, and that Auto keeps them shut while held ones
   break a limit;
 - which valve gets a step up when there's room for only one, that the steps leave the ranking alone, and
-  that hindsight puts their cost down to you. That a run without them plays as it did before they were
-  added is tested by the figures of known runs;
+  that hindsight puts their cost down to you. If the steps lead Auto to other tests, what those cost or
+  gain isn't put down to you. That a run without steps plays as it did before they were added is tested
+  by the figures of known runs;
 - reconciling the estimates, and so which open well is credited with what;
 - how much a suspicion adds to the doubt, that it ends before that hour's reading is reconciled, and
   when a report's button is available;
