@@ -47,3 +47,59 @@ Each of these was seen on the page. Each follows from a rule or a stated gap, bu
 6. **"Stop Eider's test" stops whichever test is in the tank,** in a tab that hasn't yet taken up
    another's work, which takes 0.3 s. On field 8, test Eider. Then test Gannet in one tab, and at once
    press that button in the other. Gannet's test is stopped.
+
+## 2027-01-09, a second look, of 2d58d0e
+
+The code is the same as above, so those findings stand.
+
+**Tried.** Mostly the released page in Chromium, with mouse, key and emulated touch events: swipes and
+taps on screens from 320 px wide, two windows while the clock runs, Back and reload, held keys, keys
+behind a dialog, a drag on Auto, and blocked storage. A whole run at 9× took 20 s, and sold the ticket's
+978,452 barrels. No real phone was tried.
+
+On the rules: 1,000 runs of random orders, checked every hour for what README.md calls only tested. Free
+valves left 1% spare without steps, and stayed shut on Auto while held ones broke a limit. The steps left
+the ranking alone, the estimates agreed with the meters, and applying the advice once was enough. On
+fields 1 to 300, the steps always meant fewer moves, and the ranking lost to testing in turn on 91, which
+is the stated three in ten.
+
+### Bugs
+
+1. **On a phone, scrolling the page can move a valve and spoil a test.**
+   - *Input.* On a touch screen of 390 × 800, start field 8, test Eider, and run 17 hours. Swipe straight
+     up to scroll, with the finger landing on the middle of Eider's slider.
+   - *Right answer.* The page scrolls, and the test counts in the next hour. README.md says that a valve
+     moves when you set it, and a phone has to scroll through four rows of sliders to reach the records.
+   - *What it did.* The page scrolled, and Eider also went from 100% to 50%. Its test was spoiled with 1 h
+     of 18 left, which can't be undone.
+   - *With another well, there's no warning.* On field 8, both on Auto, the same swipe from near the left
+     end of Curlew's slider took it from 100% to 6% and locked it there. The oil fell from 1,714 to 1,594
+     bbl/h, with no toast, and the advice then works around that lock.
+2. **An order given in one window is sometimes lost, if the clock is running in another.**
+   - *Input.* Open field 8 in two windows, both on Auto, at Day 22, 06:00. In the first, switch off "Pause
+     for news" and press Run. About a second later, lock Auk's valve in the second.
+   - *Right answer.* Auk is locked in both, and the clock stops. README.md says that two tabs share one
+     run, and that each takes up what the other has saved before it acts.
+   - *What it did.* In 3 of 100 tries at 1×, and 1 of 50 at 9×, the lock was gone from the page and the
+     saved run, and the clock ran on. In the one that was traced, the lock was shown and saved, and then
+     undone with no message. At 9×, the other 49 tries put the first window's clock back, by up to 9 hours.
+
+### For the owner to decide
+
+Each of these was seen on the page.
+
+1. **It matters which Auto you switch on first, and hindsight blames you for it.** On field 16, switch on
+   the tests and then the valves, and touch nothing more. Dunlin is tested at the last shift's 100% and
+   not at 30%, and "Your own settings" costs 6,628 barrels. The other way round, it costs 0. Following the
+   welcome's first steps (test, then apply the advice) before going on Auto also costs 6,628. The order
+   changes the oil sold on 234 of fields 1 to 300, in either direction, by up to 21,198 barrels.
+2. **Once the log has been scrolled, the clock stops for news that's out of sight.** On field 8, both on
+   Auto at Day 9, 08:00, scroll the log down one notch and press Run. It stops at 11:00 for a report about
+   Gannet, but the log still shows Day 8 and earlier, with no sign of anything new.
+3. **Auto's tests can cost more than they gain,** since the ranking leaves out the oil lost to a test. On
+   field 50, both on Auto, the run sells 11,369 fewer barrels than "Never testing", and "Valves held for
+   tests" costs 15,967. Never testing wins on 13 of fields 1 to 300.
+4. **Tips don't show by touch,** on a tap or a long press. So a phone isn't told that Test will open a
+   shut valve to 30%, or that a locked one will go back, though README.md says that the tip tells you.
+5. **On a short screen, a week's report opens scrolled past its headline.** At 360 × 640, its title and
+   "Outdated estimates cost 2,640 barrels" are above the top. At 375 × 667 the figure is mostly cut off.
