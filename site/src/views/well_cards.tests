@@ -1,4 +1,7 @@
-import test_tabs { BrowserTab, css, open_tab, role, wait }
+import json
+import test_tabs { BrowserTab, css, open_blank_tab, open_tab, role, wait }
+import ../rules/journal { Entry, Journal }
+import ../rules/run { Order }
 
 with test_tabs
 
@@ -175,4 +178,61 @@ test "a suspicion outlasts a stopped test, and ends as one counts" {
   }
 
   expect tab.is_visible("Day 1, 13:00") and suspected(tab, "heron") == "Suspect its…"
+}
+
+// Field 8 on a phone, with these orders given at the start.
+fn on_phone(hour: Int, orders: [Order]) -> BrowserTab {
+  tab = open_blank_tab()
+  tab.add_touch_screen()
+  tab.resize(390, 800)
+  kept = Journal { field: 8, hour, entries: orders.map(order => Entry { hour: 0, order }) }
+  tab.store(:local, "run", json.encode(kept))
+  tab.visit("/")
+  tab
+}
+
+// A finger lands `x` pixels along the target, and goes through each of these offsets from there.
+// This returns how far the page scrolled.
+fn swipe(tab: BrowserTab, target: Str, x: F64, path: [(F64, F64)]) -> F64 {
+  y = tab.bounding_box(target).height / 2.0
+  tab.finger_down(target, x, y)
+  start = tab.bounding_box(target)
+  for (right, down) in path {
+    scrolled = start.y - tab.bounding_box(target).y
+    tab.finger_move(target, x + right, y + down + scrolled)
+  }
+
+  tab.finger_up()
+  wait(500ms)
+  start.y - tab.bounding_box(target).y
+}
+
+const straight_up = [(0.0, -150.0)]
+
+test "a swipe up from a tested well's slider scrolls the page, and its test still counts" {
+  set_time_limit(120s)
+  tab = on_phone(17, [:start_test(:eider)])
+  width = tab.bounding_box("Eider's valve").width
+
+  // The second is just off the center of the knob.
+  for x in [width / 2.0, width - 14.0] {
+    expect swipe(tab, "Eider's valve", x, straight_up) > 100.0
+    expect tab.value("Eider's valve") == "100" and tab.is_visible("1 h to settle")
+  }
+
+  tab.click("Run one hour")
+  expect tab.texts(css("#well-eider .age")) == ["Just tested"]
+}
+
+test "on Auto, a swipe up from a slider locks nothing, but dragging its knob sideways does" {
+  set_time_limit(120s)
+  tab = on_phone(0, [:auto_valves(true), :auto_tests(true)])
+  curlew = css("#well-curlew .valve b, #well-curlew .advised")
+  expect swipe(tab, "Curlew's valve", 16.0, straight_up) > 100.0
+  expect tab.texts(curlew) == ["100%", "As advised"] and tab.value("Curlew's valve") == "100"
+  expect tab.texts(css(".forecast .oil"))[0] == "1,714 bbl/h"
+
+  width = tab.bounding_box("Curlew's valve").width
+  expect swipe(tab, "Curlew's valve", width - 8.0, [(8.0 - width / 2.0, 0.0)]) == 0.0
+  expect tab.texts(curlew) == ["50%", "Locked"]
 }
