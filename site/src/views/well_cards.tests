@@ -1,7 +1,9 @@
 import json
+import random
 import test_tabs { BrowserTab, css, open_blank_tab, open_tab, role, wait }
 import ../rules/journal { Entry, Journal }
 import ../rules/run { Order }
+import ../rules/wells { Well }
 
 with test_tabs
 
@@ -194,6 +196,8 @@ fn on_phone(hour: Int, orders: [Order]) -> BrowserTab {
 // A finger lands `x` pixels along the target, and goes through each of these offsets from there.
 // This returns how far the page scrolled.
 fn swipe(tab: BrowserTab, target: Str, x: F64, path: [(F64, F64)]) -> F64 {
+  // The finger needs room above and below.
+  tab.scroll_by(css("main"), 0.0, tab.bounding_box(target).y - 400.0)
   y = tab.bounding_box(target).height / 2.0
   tab.finger_down(target, x, y)
   start = tab.bounding_box(target)
@@ -235,4 +239,30 @@ test "on Auto, a swipe up from a slider locks nothing, but dragging its knob sid
   width = tab.bounding_box("Curlew's valve").width
   expect swipe(tab, "Curlew's valve", width - 8.0, [(8.0 - width / 2.0, 0.0)]) == 0.0
   expect tab.texts(curlew) == ["50%", "Locked"]
+}
+
+test "a swipe that scrolls changes nothing, whatever it starts on and however it wanders" {
+  set_time_limit(120s)
+  var rng = random.new(each(1, 2))
+  tab = on_phone(76, [:auto_valves(true), :auto_tests(true)])
+  tab.click("Queue Eider")
+  shown = css(".time, .well, aside")
+  before = (tab.stored(:local, "run"), tab.texts(shown))
+  others: List<Text> = [
+    "Lock Auk's valve", "Suspect gas in Auk", "Test Dunlin", "Queue Dunlin", "Automatic valves",
+    "Steps of 5%", css("#test-advice > button"), "Remove Eider from the queue",
+  ]
+
+  for target in Well.all.map(it => "{it.label}'s valve") + others {
+    // It may waver sideways first, and then slants, and may end up going sideways.
+    (waver, slant) = (F64(rng.between(-9, 9)), F64(rng.between(-70, 70)))
+    down = if rng.chance(0.5) { 100.0 } else { -100.0 }
+    path = [(waver, 0.0), (slant, down), (slant * 2.0, down)]
+    x = tab.bounding_box(target).width * (0.05 + 0.9 * rng.float())
+    expect swipe(tab, target, x, path) != 0.0
+    tab.scroll_by(target, 0.0, -down)
+    expect (tab.stored(:local, "run"), tab.texts(shown)) == before
+    expect Well.all.map(it => "{tab.value("{it.label}'s valve")}%")
+      == tab.texts(css(".valve b")).map(it => it.replace("Shut", "0%"))
+  }
 }
