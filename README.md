@@ -62,6 +62,8 @@ wells are a toy model, and no guide to running real ones.
   your suspicions, and never on your valves. The three rival runs suspect nothing.
 - **A saved run** includes its suspicions, its queue and the steps' switch, which are frozen when it's
   over. It's replayed under today's rules, even if it was played under older ones.
+- **Scrolling never changes the run.** A swipe that scrolls gives no order, wherever it begins, and nor
+  does a touch that catches the moving page. A finger moves a slider by a tap or a sideways drag.
 
 Two limits are there on purpose:
 

@@ -18,8 +18,8 @@ dt small { margin-left: 0.2rem; color: var(--fluid); font-size: 0.64rem; }
 .valve b { font-size: 1.15rem; font-weight: 600; }
 .valve button { color: var(--muted-foreground); }
 .valve button[aria-pressed="true"] { color: var(--oil); }
-.valve input, .advised { grid-column: 1 / -1; }
-.valve input { width: 100%; min-width: 0; margin: 0; }
+.valve :global(input), .advised { grid-column: 1 / -1; }
+.valve :global(input) { width: 100%; min-width: 0; margin: 0; }
 .advised.differs { color: var(--advice); font-weight: 600; }
 
 .suspicions { display: grid; grid-template-columns: auto auto; gap: 0.2rem; padding-top: 0.4rem; border-top: 1px solid var(--border); }

@@ -8,6 +8,7 @@ import ../rules/manifold { least_test_opening }
 import ../rules/wells { Well }
 import ../session
 import ./chart
+import ./slider { Slider }
 
 const stale_hours = 120
 const notable_drift_percent = 8
@@ -101,14 +102,11 @@ view Valve(well: Well) {
     >
       <Icon name={if @is_locked { icons.lock } else { icons.lock_open }}/>
     </button>
-    <input
-      type="range"
-      min="0"
-      max="100"
+    <Slider
       aria-label="{well.label}'s valve"
       disabled={session.run.is_over()}
-      value={@opening}
-      on.input={session.give(:set_valve(well, value))}
+      opening={@opening}
+      on.move={session.give(:set_valve(well, value))}
     />
     <p class="advised" class.differs={@differs}>
       if session.run.is_over() {

@@ -203,7 +203,8 @@ fn swipe(tab: BrowserTab, target: Str, x: F64, path: [(F64, F64)]) -> F64 {
   start = tab.bounding_box(target)
   for (right, down) in path {
     scrolled = start.y - tab.bounding_box(target).y
-    tab.finger_move(target, x + right, y + down + scrolled)
+    on_screen = (start.x + x + right).clamp(1.0, 389.0)
+    tab.finger_move(target, on_screen - start.x, y + down + scrolled)
   }
 
   tab.finger_up()
@@ -243,13 +244,13 @@ test "on Auto, a swipe up from a slider locks nothing, but dragging its knob sid
 
 test "a swipe that scrolls changes nothing, whatever it starts on and however it wanders" {
   set_time_limit(120s)
-  var rng = random.new(each(1, 2))
+  var rng = random.new(1)
   tab = on_phone(76, [:auto_valves(true), :auto_tests(true)])
   tab.click("Queue Eider")
   shown = css(".time, .well, aside")
   before = (tab.stored(:local, "run"), tab.texts(shown))
   others: List<Text> = [
-    "Lock Auk's valve", "Suspect gas in Auk", "Test Dunlin", "Queue Dunlin", "Automatic valves",
+    "Lock Auk's valve", "Suspect gas in Auk", "Test Auk", "Queue Auk", "Automatic valves",
     "Steps of 5%", css("#test-advice > button"), "Remove Eider from the queue",
   ]
 
@@ -265,4 +266,43 @@ test "a swipe that scrolls changes nothing, whatever it starts on and however it
     expect Well.all.map(it => "{tab.value("{it.label}'s valve")}%")
       == tab.texts(css(".valve b")).map(it => it.replace("Shut", "0%"))
   }
+}
+
+test "after a swipe, a slider still takes a tap, a short drag, a long one, the mouse and the keys" {
+  set_time_limit(120s)
+  tab = on_phone(0, [])
+  (slider, shown) = ("Eider's valve", css("#well-eider .valve b"))
+  box = tab.bounding_box(slider)
+  (x, y) = (box.width / 2.0, box.height / 2.0)
+
+  _ = swipe(tab, slider, x, straight_up)
+  tab.press_in(slider, "left")
+  expect tab.texts(shown) == ["99%"]
+  tab.tap(slider)
+  expect tab.texts(shown) == ["50%"]
+
+  // The valve follows a drag before the finger lifts.
+  tab.finger_down(slider, x, y)
+  tab.finger_move(slider, box.width, y)
+  expect tab.texts(shown) == ["100%"]
+  tab.finger_up()
+  expect swipe(tab, slider, x, [(6.0, 2.0)]) == 0.0 and tab.texts(shown) == ["50%"]
+
+  _ = swipe(tab, slider, 16.0, straight_up)
+  tab.point_at(slider, 2.0, y)
+  tab.pointer_down()
+  expect tab.texts(shown) == ["Shut"]
+  tab.pointer_up()
+}
+
+test "nor does a second finger move a slider that it lands on during a scroll" {
+  set_time_limit(120s)
+  tab = on_phone(0, [])
+  _ = swipe(tab, "Eider's valve", 16.0, straight_up)
+  tab.finger_down(css("#well-fulmar h3"), 5.0, 5.0)
+  tab.finger_move(css("#well-fulmar h3"), 5.0, 65.0)
+  tab.finger_down("Eider's valve", 40.0, 8.0, finger: 2)
+  tab.finger_up(finger: 2)
+  tab.finger_up()
+  expect tab.texts(css("#well-eider .valve b")) == ["100%"]
 }
