@@ -202,3 +202,64 @@ test "a report's button does nothing if another tab has had that well tested, or
   tab.click("Suspect Curlew's gas")
   expect tab.texts(css(".time")) != ["Day 4, 04:00"] and not tab.is_visible("Gas suspected")
 }
+
+fn opening(name: Str, fluid: Str, percent: Int) -> Text {
+  "Opening {name} for its test puts {fluid} at {percent}% of its limit."
+}
+
+fn on_field_1859(names: [Str]) -> BrowserTab {
+  tab = open_tab("/")
+  tab.store(:local, "run", `{"field":1859}`)
+  tab.reload()
+  for name in names { tab.click(name) }
+  tab
+}
+
+test "a test that Auto opens a valve for tells of its overload at once, and the line stays" {
+  tab = on_field_1859(["Apply the advice", "Automatic tests"])
+  lines = css("#log .item p, #log .item small")
+  expect tab.texts(css(".forecast:first-child :is(.gas, .water)")) == ["gas 120%", "water 102%"]
+  expect tab.texts(lines) == [opening("Curlew", "gas", 120), "Day 1, 00:00"]
+
+  tab.click("Apply the advice")
+  tab.click("Run one hour")
+  tab.reload()
+  expect tab.texts(css(".sold")) == ["1,265 bbl sold"]
+  expect tab.texts(lines).reversed()[..2] == ["Day 1, 00:00", opening("Curlew", "gas", 120)]
+}
+
+test "with the valves on Auto, there's no such news" {
+  expect log(on_field_1859(["Automatic valves", "Automatic tests"])) == []
+}
+
+test "it stops the clock, before the hour that it would spoil" {
+  tab = on_field_1859(["Apply the advice", "Test Auk", "Automatic tests", "Stop Auk's test"])
+  expect run_until_paused(tab) == "Day 1, 01:00"
+  expect log(tab)[0] == opening("Curlew", "gas", 121)
+}
+
+test "a queued test brings it too, but not a direct one, or one that opens no valve" {
+  (name, expected): (Str, List<Text>) = each(
+    ("Queue Heron", [opening("Heron", "water", 110)]),
+    ("Test Heron", []),
+    ("Queue Curlew", []),
+  )
+
+  tab = open_tab("/")
+  tab.click(name)
+  expect log(tab) == expected and tab.count(css(".settling")) == 1
+}
+
+test "an order that brings it stops the clock, if it pauses for news, and a later order doesn't" {
+  pauses = each(true, false)
+  tab = open_tab("/")
+  if not pauses { tab.click("Pause for news") }
+  tab.click("Run")
+  tab.click("Queue Heron")
+  expect tab.texts(css(".play")) == [if pauses { "Run" } else { "Pause" }]
+  expect log(tab) == [opening("Heron", "water", 110)]
+
+  if pauses { tab.click("Run") }
+  tab.click("Queue Auk")
+  expect tab.is_visible("Pause") and tab.is_visible("Day 1, 00:00")
+}
