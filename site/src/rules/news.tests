@@ -154,3 +154,42 @@ test "wells that run out of time together are each dropped with news, which need
   ]
   expect not lost.any(it => it.needs_engineer(trial))
 }
+
+// The news that's due between two states of a run, if the engineer didn't start a test directly.
+fn openings_due(before: Run, after: Run) -> List<(Int, Text)> {
+  well = after.desk.manifold.test?.well else return []
+  if after.has_auto_valves { return [] }
+  if after.desk.manifold.opening(well) <= before.desk.manifold.opening(well) { return [] }
+
+  (flow, limits) = (after.desk.forecast(), after.desk.limits)
+  [("gas", flow.gas, limits.gas), ("water", flow.water, limits.water)].filter_map(it => {
+    (name, load, limit) = it
+    if load * 100 <= limit * 102 { return none }
+    shown = (load * 100 + limit - 1) / limit
+    (after.hour(), "Opening {well.label} for its test puts {name} at {shown}% of its limit.")
+  })
+}
+
+test "whatever the engineer does, a valve that's opened for them is told if it overloads, and only then" (
+  number: FieldNumber,
+  has_auto_tests: Bool,
+  moves: List<(Order, Well, u8)>,
+) {
+  var trial = Run(number), due = List<(Int, Text)>()
+  for (drawn, wanted, hours) in moves[..min(moves.size, 8)] {
+    for order in [Order.auto_tests(has_auto_tests), Order.set_queued(wanted, true), drawn] {
+      before = copy trial
+      trial.obey(order)
+      if order is not :start_test(_) { due.append(openings_due(before, trial)) }
+    }
+
+    for _ in 0..hours % 24 {
+      before = copy trial
+      trial.pass_hour()
+      due.append(openings_due(before, trial))
+    }
+  }
+
+  told = so_far(trial).filter(it => it.text.starts_with("Opening")).reversed()
+  expect told.map(it => (it.hour, it.text)) == due and told.all(it => it.needs_engineer(trial))
+}
