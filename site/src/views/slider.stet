@@ -51,7 +51,9 @@ pub view Slider(opening: Opening, on.move: Opening, ...input) {
         let_through()
       }
     }
-    on.pointerup={if travel(event) is some((_, upright)) and upright <= scroll_slop { let_through() }}
+    on.pointerup={
+      if travel(event) is some((_, upright)) and upright <= scroll_slop { let_through() }
+    }
     on.touchend={forget_touch()}
     on.touchcancel={forget_touch()}
     ...

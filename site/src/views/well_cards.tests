@@ -196,8 +196,8 @@ fn on_phone(hour: Int, orders: [Order]) -> BrowserTab {
 // A finger lands `x` pixels along the target, and goes through each of these offsets from there.
 // This returns how far the page scrolled.
 fn swipe(tab: BrowserTab, target: Str, x: F64, path: [(F64, F64)]) -> F64 {
-  // The finger needs room above and below.
-  tab.scroll_by(css("main"), 0.0, tab.bounding_box(target).y - 400.0)
+  // The finger and the page both need room to go up or down.
+  tab.scroll_by(css("main"), 0.0, tab.bounding_box(target).y - 250.0)
   y = tab.bounding_box(target).height / 2.0
   tab.finger_down(target, x, y)
   start = tab.bounding_box(target)
@@ -260,7 +260,7 @@ test "a swipe that scrolls changes nothing, whatever it starts on and however it
     down = if rng.chance(0.5) { 100.0 } else { -100.0 }
     path = [(waver, 0.0), (slant, down), (slant * 2.0, down)]
     x = tab.bounding_box(target).width * (0.05 + 0.9 * rng.float())
-    expect swipe(tab, target, x, path) != 0.0
+    expect swipe(tab, target, x, path).abs() > 50.0
     tab.scroll_by(target, 0.0, -down)
     expect (tab.stored(:local, "run"), tab.texts(shown)) == before
     expect Well.all.map(it => "{tab.value("{it.label}'s valve")}%")
