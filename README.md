@@ -27,6 +27,10 @@ wells are a toy model, and no guide to running real ones.
 - **A long overload is news, however mild.** When gas or water has been over its limit in six readings
   running, and none of them brought overload news for that fluid, the sixth does. It gives the length
   of the whole stretch, so it repeats every six hours. It stops the clock as other overload news does.
+- **You're told first when a valve that's opened for you overloads.** When Auto or the queue opens a
+  valve for a test, with the valves off Auto, each fluid that "As set" then shows at 103% or more gets
+  news at once. It stops the clock, even when an order brought it, and keeps its figure. A test that
+  opens no valve, or that you start directly, brings none. It doesn't put off any other news.
 - **The past is kept.** The log lists all of the run's news, newest first, and the dialog for a new run
   warns before it replaces a finished one.
 - **A suspected fluid is doubted** as if the well's last test were 28 days older, in reconciling and in
@@ -68,7 +72,7 @@ wells are a toy model, and no guide to running real ones.
 Two limits are there on purpose:
 
 - With the tests on Auto and the valves off it, a test that Auto starts can overload the platform, by
-  up to 14%, until you apply the advice. Otherwise it could seldom test a shut well.
+  any amount, until you apply the advice. Otherwise it could seldom test a shut well.
 - The ranking goes by what a test's result would be worth with no valve held, and not by the hours in
   the tank or the oil that's lost to opening a poor well.
 

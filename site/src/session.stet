@@ -49,10 +49,11 @@ pub live metered_limits = @run.history.last()?.limits else @desk.limits
 
 pub fn give(order: Order) {
   catch_up()
-  tests_before = @run.desk.tests.size
+  (tests_before, warnings_before) = (@run.desk.tests.size, @run.warnings.size)
   @run.obey(order)
   @entries.push(Entry { hour: @hour, order })
   save()
+  if @run.warnings.size > warnings_before and @pauses_for_news { pause() }
 
   for record in @run.desk.tests[tests_before..] {
     if record.outcome == :spoiled {

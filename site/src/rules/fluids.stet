@@ -28,6 +28,9 @@ pub fn Mix.plus(self, other: Mix) -> Mix {
 // The change from one amount to another, in whole percent, rounded toward zero.
 pub fn percent_change(from: Size, to: Size) -> Int { (to - from) * 100 / max(from, 1) }
 
+// How much of a limit a load takes, in whole percent, rounded up.
+pub fn percent_of_limit(load: Size, limit: Size) -> Int { (load * 100).ceil_div(limit) }
+
 // How far a valve is open, in percent.
 pub type Opening = Int where 0 <= it <= 100
 

@@ -2,14 +2,21 @@
 import ./desk { Dropped, TestRecord }
 import ./estimates { Suspect }
 import ./fluids { Fluid, Mix }
-import ./run { Hour, Run }
+import ./run { Hour, Run, Warning }
 import ./upsets { Change }
 import ./wells { Well }
 
-pub type Topic = result | lost_test | overload | maintenance | deck_report
+pub type Topic = result | lost_test | overload | warning | maintenance | deck_report
 
-// A report from the deck `points_at` a well's gas or water.
-pub data Item { hour: Int, topic: Topic, text: Text, points_at: (Well, Suspect)? = none }
+// A report from the deck `points_at` a well's gas or water. Within an hour, an item with a higher
+// `turn` is newer.
+pub data Item {
+  hour: Int,
+  topic: Topic,
+  text: Text,
+  points_at: (Well, Suspect)? = none,
+  turn: Int = 0,
+}
 
 // An overload is announced at this many percent, and a test is a surprise at this many.
 const overload_percent = 3
@@ -26,11 +33,13 @@ pub fn so_far(current: Run) -> List<Item> {
 
   items = overloads(current.history, :gas)
     + overloads(current.history, :water)
-    + current.desk.tests.map(about_test)
+    + current.warnings.map(about_warning)
+    + ended_tests(current)
     + current.desk.dropped.map(about_dropped)
     + maintenance(current)
     + deck_reports(current)
-  listed = items.filter(it => it.hour <= current.hour()).sorted_by(it => it.hour).reversed()
+  listed =
+    items.filter(it => it.hour <= current.hour()).sorted_by(it => (it.hour, it.turn)).reversed()
   proof other_news_hides_nothing(overloads(current.history, :gas), listed, current.history, :gas)
   proof other_news_hides_nothing(
     overloads(current.history, :water),
@@ -49,7 +58,7 @@ pub fn Item.needs_engineer(self, current: Run) -> Bool {
   match @topic {
     :result => not (is_tank_seen_to and current.has_auto_valves)
     :overload | :maintenance => not current.has_auto_valves or current.desk.has_to_cut_back()
-    :deck_report => true
+    :warning | :deck_report => true
     :lost_test => false
   }
 }
@@ -61,6 +70,24 @@ pub fn Item.is_open_lead(self, current: Run) -> Bool {
   not current.is_over()
     and not current.desk.suspects(well, suspect)
     and current.desk.estimates[Int(well)].tested_at <= @hour
+}
+
+// A warning comes after the rest of its hour's news, but before the end of its own test.
+fn about_warning(warning: Warning) -> Item {
+  Item {
+    hour: warning.hour,
+    topic: :warning,
+    text: "Opening {warning.well.label} for its test puts {warning.fluid.name} at {warning.percent}% of its limit.",
+    turn: warning.tests_ended + 1,
+  }
+}
+
+fn ended_tests(current: Run) -> List<Item> {
+  List.filled_by(current.desk.tests.size, i => {
+    record = current.desk.tests[i]
+    follows_warning = current.warnings.any(it => it.hour == record.ended and it.tests_ended <= i)
+    Item { ..about_test(record), turn: if follows_warning { i + 1 } else { 0 } }
+  })
 }
 
 fn about_test(record: TestRecord) -> Item {

@@ -4,7 +4,7 @@ import ./calendar { run_hours }
 import ./desk { Desk, Dropped, is_in_time }
 import ./estimates { Estimate, Suspect }
 import ./field { Field, FieldNumber }
-import ./fluids { Mix, Opening }
+import ./fluids { Fluid, Mix, Opening }
 import ./manifold { Test, least_test_opening }
 import ./optimum { Limits }
 import ./plan
@@ -38,10 +38,17 @@ pub data Hour {
   sold: Size,
 }
 
+// Auto or the queue opened this well for a test, which took a fluid to this percent of its limit,
+// by the estimates. `tests_ended` is how many tests had been listed by then.
+pub data Warning { hour: Size, well: Well, fluid: Fluid, percent: Int, tests_ended: Size }
+
+const warning_percent = 103
+
 pub type Run {
   pub readonly field: Field,
   pub readonly desk: Desk,
   pub readonly history: List<Hour> = [],
+  pub readonly warnings: List<Warning> = [],
   pub readonly has_auto_valves: Bool = false,
   pub readonly has_auto_tests: Bool = false,
 }
@@ -427,7 +434,7 @@ pub fn Run.pass_hour(edit self) {
 
 // Between the two, nothing has happened but that valves have moved, or a test has begun.
 spec fn Run.has_same_record(self, before: Run) -> Bool {
-  identical(self, Run { ..before, desk: @desk })
+  identical(self, Run { ..before, desk: @desk, warnings: @warnings })
     and @desk.knows_the_same_as(before.desk)
     and @desk.estimates == before.desk.estimates
     and @desk.tests == before.desk.tests
@@ -487,6 +494,19 @@ fn Run.keep_tank_busy(edit self, may_pick: Bool) {
   var next = @desk.next_in_queue()
   if next is none and may_pick { next = @desk.prospects().first()?.well }
   well = next else return
+  opens_valve = @desk.manifold.opening(well) < least_test_opening
   @desk.start_test(well)
   @follow_advice()
+  if opens_valve and not @has_auto_valves { @warnings.append(warnings_of(@desk, well)) }
+}
+
+// A warning for each fluid that the valves, as they're set, take too far over its limit.
+fn warnings_of(desk: Desk, well: Well) -> List<Warning> {
+  (flow, hour, tests_ended) = (desk.forecast(), desk.hour(), desk.tests.size)
+  gas = fluids.percent_of_limit(flow.gas, desk.limits.gas)
+  water = fluids.percent_of_limit(flow.water, desk.limits.water)
+  [
+    Warning { hour, well, fluid: :gas, percent: gas, tests_ended },
+    Warning { hour, well, fluid: :water, percent: water, tests_ended },
+  ].filter(it => it.percent >= warning_percent)
 }

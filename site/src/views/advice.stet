@@ -83,10 +83,10 @@ view Forecast(label: Str, flow: Mix) {
     <span class="muted">{label}</span>
     <span class="oil">"{plant.saleable_oil(flow, @limits).with_commas()} bbl/h"</span>
     <span class="gas" class.alarm={flow.gas > @limits.gas}>
-      "gas {(flow.gas * 100).ceil_div(@limits.gas)}%"
+      "gas {fluids.percent_of_limit(flow.gas, @limits.gas)}%"
     </span>
     <span class="water" class.alarm={flow.water > @limits.water}>
-      "water {(flow.water * 100).ceil_div(@limits.water)}%"
+      "water {fluids.percent_of_limit(flow.water, @limits.water)}%"
     </span>
   </p>
 }

@@ -54,7 +54,7 @@ view TopicIcon(topic: Topic) {
     name={match topic {
       :result => icons.flask_conical
       :lost_test => icons.flask_conical_off
-      :overload => icons.triangle_alert
+      :overload | :warning => icons.triangle_alert
       :maintenance => icons.wrench
       :deck_report => icons.hard_hat
     }}

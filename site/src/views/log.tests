@@ -153,10 +153,12 @@ test "with only the tests on Auto, a result stops the clock, to make room for th
   tab.click("Automatic tests")
   tab.click("Apply the advice")
   expect run_until_paused(tab) == "Day 1, 01:00"
-  expect log(tab) == ["Gas is over its limit, and oil is being spoiled."]
+  expect log(tab)
+    == ["Gas is over its limit, and oil is being spoiled.", opening("Heron", "water", 110)]
   tab.click("Apply the advice")
   expect run_until_paused(tab) == "Day 1, 12:00"
-  expect log(tab)[0].starts_with("Heron's test found")
+  expect log(tab)[0] == opening("Fulmar", "water", 107)
+  expect log(tab)[1].starts_with("Heron's test found")
   expect tab.texts(css(".testing h3")) == ["Fulmar"]
 }
 
@@ -262,4 +264,20 @@ test "an order that brings it stops the clock, if it pauses for news, and a late
   if pauses { tab.click("Run") }
   tab.click("Queue Auk")
   expect tab.is_visible("Pause") and tab.is_visible("Day 1, 00:00")
+}
+
+test "within an hour, the log has such a line in the order in which things happened" {
+  tab = open_tab("/")
+  tab.store(:local, "run", `{"field":8,"hour":76}`)
+  tab.reload()
+  for name in ["Test Curlew", "Queue Heron", "Stop Curlew's test"] { tab.click(name) }
+  wait(1s)
+  tab.click("Stop Heron's test")
+  expect tab.texts(css("#log .fresh p")) == [
+    "Heron's test was stopped before it settled.",
+    opening("Heron", "water", 108),
+    opening("Heron", "gas", 104),
+    "From the deck: Curlew's valve has begun to whistle, which often means more gas.",
+    "Curlew's test was stopped before it settled.",
+  ]
 }
