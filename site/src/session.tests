@@ -1,3 +1,4 @@
+import json
 import random
 import test_tabs { BrowserTab, css, open_blank_tab, open_tab, wait }
 
@@ -270,6 +271,39 @@ test "a week's report closes when another tab starts over" {
   first.store(:local, "run", `{"field":9}`)
   wait(1s)
   expect not first.is_visible("On to week 2") and first.is_visible("Day 1, 00:00")
+}
+
+fn saved_run(tab: BrowserTab) -> Journal {
+  json.decode<Journal>(tab.stored(:local, "run") else panic("nothing is saved"))
+}
+
+fn notices(tab: BrowserTab) -> List<Text> { tab.texts(css(".toast")) }
+
+fn is_auk_locked(tab: BrowserTab) -> Bool {
+  tab.attribute("Lock Auk's valve", "aria-pressed") == "true"
+}
+
+// Test tabs hear of a save at once, and real windows take some milliseconds. So this test makes the
+// save that the first window's clock would, if it hadn't yet heard of the lock.
+test "an order that's given just as another window's clock passes an hour is kept in both" {
+  set_time_limit(120s)
+  pace = each("1×", "9×")
+  (first, second) = (open_tab("/"), open_tab("/"))
+  orders = `[{"hour":0,"order":{"auto_valves":true}},{"hour":0,"order":{"auto_tests":true}}]`
+  first.store(:local, "run", `{"field":8,"hour":510,"entries":` + orders + `}`)
+  first.reload()
+  for name in ["Pause for news", pace, "Run"] { first.click(name) }
+  wait(1100ms)
+
+  unaware = saved_run(first)
+  second.click("Lock Auk's valve")
+  second.store(:local, "run", json.encode(Journal { ..unaware, hour: unaware.hour + 1 }))
+  wait(1s)
+  for tab in [first, second] {
+    expect is_auk_locked(tab) and tab.is_visible("Run") and notices(tab) == []
+  }
+
+  expect readings(first) == readings(second) and saved_run(first).hour == unaware.hour
 }
 
 // No claim says that a control gives the right order, or that the page shows the right figure. So
