@@ -306,6 +306,54 @@ test "an order that's given just as another window's clock passes an hour is kep
   expect readings(first) == readings(second) and saved_run(first).hour == unaware.hour
 }
 
+// The other window starts from any of the last few saves, runs on, may give an order or start over,
+// and then saves. This tab hears of that at once, late or never.
+test "whatever another window saves, this one keeps each order that it has shown, or says that it hasn't" {
+  set_time_limit(120s)
+  var rng = random.new(each(1, 2, 3))
+  tab = open_tab("/")
+  tab.click("Run one hour")
+  var told = 0, untold = 0
+
+  for _ in 0..20 {
+    var saves: List<Journal> = [saved_run(tab)]
+    for _ in 0..rng.between(1, 3) {
+      tab.click("Suspect gas in {Well.all[rng.below(8)].label}")
+      saves.push(saved_run(tab))
+    }
+
+    shown = saved_run(tab)
+    var other = copy saves[rng.below(saves.size)]
+    other.hour += rng.between(1, 3)
+    match rng.below(6) {
+      0 | 1 => other.entries.push(Entry { hour: other.hour, order: :apply_advice })
+      2 => other = Journal { field: rng.between(8, 9) }
+      else => {}
+    }
+
+    if rng.chance(0.25) { wait(1m) }
+    tab.store(:local, "run", json.encode(other), is_heard: rng.chance(0.7))
+    tab.click("Run one hour")
+    wait(3s)
+
+    now = saved_run(tab)
+    is_kept = now.field == shown.field
+      and shown.entries == now.entries[..min(shown.entries.size, now.entries.size)]
+    expect notices(tab).size == if is_kept { 0 } else { 1 }
+    if is_kept {
+      untold += 1
+    } else {
+      told += 1
+      tab.click("Dismiss")
+    }
+
+    // Nor is the other window's order the price of keeping this one's.
+    expect other.entries.all(it => now.entries.has(it))
+  }
+
+  expect told > 0 and untold > 0
+}
+
 // No claim says that a control gives the right order, or that the page shows the right figure. So
 // the rest of this file follows the rules with a plain model, from what's on the screen alone.
 
