@@ -68,6 +68,14 @@ wells are a toy model, and no guide to running real ones.
   over. It's replayed under today's rules, even if it was played under older ones.
 - **Scrolling never changes the run.** A swipe that scrolls gives no order, wherever it begins, and nor
   does a touch that catches the moving page. A finger moves a slider by a tap or a sideways drag.
+- **An order that a window has shown is never undone without a word.** An order in one window stops
+  the clock in another, and is kept even if that clock passes an hour at the same moment. The clock
+  then goes back to the hour of the order, which at 9× can be several hours.
+
+A browser has no lock on its storage, so an order can't always be kept. It can be lost if two windows
+give orders at the same moment, or if its window is held up for two seconds just as another's clock saves
+over it. The window then says that it was lost, until you dismiss that. It can't if it has been closed
+or reloaded in that moment. It also says when another window replaces its orders with a new run.
 
 Two limits are there on purpose:
 

@@ -23,10 +23,19 @@ pub var run = Run(first_field)
 var entries: List<Entry> = []
 
 live saved =
-  storage.slot("run", Journal { field: first_field }, on.outside_change: follow_other_tab())
+  storage.slot("run", Journal { field: first_field }, on.outside_change: hear_other_tab())
 
 // What was in the browser when this tab last saved or replayed it.
 var last_seen = Journal { field: first_field }
+
+// A browser has no lock on its storage, so a tab whose clock is running may save another hour
+// before it hears of a change here. `replaced` is the run that it would still have, and by
+// `heard_by` it has had ample time.
+data Change { replaced: Journal, heard_by: MonotonicTime }
+
+const time_to_hear = 2s
+
+var last_change: Change? = none
 
 pub var is_running = false
 pub var speed = Speed.slow
@@ -52,7 +61,7 @@ pub fn give(order: Order) {
   (tests_before, warnings_before) = (@run.desk.tests.size, @run.warnings.size)
   @run.obey(order)
   @entries.push(Entry { hour: @hour, order })
-  save()
+  save_change()
   if @run.warnings.size > warnings_before and @pauses_for_news { pause() }
 
   for record in @run.desk.tests[tests_before..] {
@@ -153,6 +162,18 @@ task keep_time {
 
 pub fn start_over(number: FieldNumber) {
   resume(Journal { field: number })
+  save_change()
+}
+
+fn recent_change() -> Change? {
+  change = try @last_change
+  if Clock.monotonic() < change.heard_by { change } else { none }
+}
+
+// Changes that come close together, as a slider's do, count as one.
+fn save_change() {
+  replaced = recent_change()?.replaced else @last_seen
+  @last_change = Change { replaced, heard_by: Clock.monotonic() + time_to_hear }
   save()
 }
 
@@ -165,9 +186,35 @@ fn save() {
 // A tab that was frozen may not have heard of that.
 pub fn catch_up() {
   @saved.read_again()
-  if @saved.value == @last_seen { return }
-  @last_seen = @saved.value
-  resume(@saved.value)
+  newest = @saved.value
+  if newest == @last_seen { return }
+
+  if not newest.keeps_orders_of(@last_seen) {
+    // A change outranks the hours that ran on without it. Saving it again stops that clock.
+    if recent_change() is some(change) and newest.has_only_run_on_from(change.replaced) {
+      save()
+      return
+    }
+
+    if not @entries.is_empty() { tell_of_lost_orders(newest) }
+  }
+
+  @last_change = none
+  @last_seen = newest
+  resume(newest)
+}
+
+// These stay until they're dismissed, since nobody may be looking at this window.
+fn tell_of_lost_orders(newest: Journal) {
+  if newest.field != @run.field.number or newest == (Journal { field: newest.field }) {
+    toasts.show("Another window has replaced this run with a new one.", duration: 0s)
+  } else {
+    toasts.show(
+      "An order was lost, because another window saved over it. Check, and give it again.",
+      kind: :error,
+      duration: 0s,
+    )
+  }
 }
 
 fn resume(kept: Journal) {
@@ -180,11 +227,16 @@ fn resume(kept: Journal) {
 
 task resume_saved_run { catch_up() }
 
+// This tab acts at once if it has been interrupted, or saved over.
+fn hear_other_tab() {
+  can_wait = not @is_running and @saved.value.keeps_orders_of(@last_seen)
+  if can_wait { follow_other_tab() } else { catch_up() }
+}
+
 // A tab that's running saves many times a second, which is too often to replay.
 action follow_other_tab() {
   skip if running
 
-  pause()
   await sleep(300ms)
   catch_up()
 }

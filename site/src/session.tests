@@ -306,6 +306,46 @@ test "an order that's given just as another window's clock passes an hour is kep
   expect readings(first) == readings(second) and saved_run(first).hour == unaware.hour
 }
 
+test "so is a slider's whole drag, and a new run" {
+  starts_over = each(false, true)
+  tab = open_tab("/")
+  tab.click("Run one hour")
+  if starts_over {
+    tab.click("New run")
+    tab.type("Field number", "21")
+    tab.click("Start")
+  } else {
+    for opening in ["10", "20", "30"] { tab.type("Auk's valve", opening) }
+  }
+
+  (shown, wanted) = (readings(tab), saved_run(tab))
+  for hour in 2..=4 {
+    tab.store(:local, "run", json.encode(Journal { field: 8, hour }))
+  }
+
+  wait(1s)
+  expect readings(tab) == shown and saved_run(tab) == wanted and notices(tab) == []
+}
+
+test "an order that can't be kept is said to be lost, until that's dismissed" {
+  lost = "An order was lost, because another window saved over it. Check, and give it again."
+  replaced = "Another window has replaced this run with a new one."
+  (delay, newest, notice) = each(
+    (0s, `{"field":8,"entries":[{"hour":0,"order":"apply_advice"}]}`, lost),
+    (1m, `{"field":8,"hour":100}`, lost),
+    (0s, `{"field":8}`, replaced),
+    (0s, `{"field":9,"hour":1}`, replaced),
+  )
+
+  tab = open_tab("/")
+  tab.click("Lock Auk's valve")
+  wait(delay)
+  tab.store(:local, "run", newest)
+  wait(1m)
+  expect not is_auk_locked(tab) and notices(tab) == ["{notice} ×"]
+  expect tab.stored(:local, "run") == newest
+}
+
 // The other window starts from any of the last few saves, runs on, may give an order or start over,
 // and then saves. This tab hears of that at once, late or never.
 test "whatever another window saves, this one keeps each order that it has shown, or says that it hasn't" {

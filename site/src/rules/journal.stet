@@ -24,6 +24,18 @@ pub fn Journal.replay(self) -> Run {
   replayed
 }
 
+// Whether this is on the same field, and begins with all of the earlier one's orders.
+pub fn Journal.keeps_orders_of(self, earlier: Journal) -> Bool {
+  @field == earlier.field
+    and @entries.size >= earlier.entries.size
+    and @entries[..earlier.entries.size] == earlier.entries
+}
+
+// Whether nothing has happened since the earlier one but that hours have passed.
+pub fn Journal.has_only_run_on_from(self, earlier: Journal) -> Bool {
+  @field == earlier.field and @entries == earlier.entries and @hour > earlier.hour
+}
+
 test "a journal that's saved and read back gives the same run" (
   number: FieldNumber,
   moves: List<(Order, u8)>,
