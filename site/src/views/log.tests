@@ -1,5 +1,7 @@
+import json
 import test_tabs { BrowserTab, css, open_tab, wait }
-import ../rules/run { Run }
+import ../rules/journal { Entry, Journal }
+import ../rules/run { Order, Run }
 import ../rules/wells { Well }
 
 with test_tabs
@@ -280,4 +282,50 @@ test "within an hour, the log has such a line in the order in which things happe
     "From the deck: Curlew's valve has begun to whistle, which often means more gas.",
     "Curlew's test was stopped before it settled.",
   ]
+}
+
+const scroller = css("#log .scroller")
+
+fn with_log_scrolled(hour: Int, orders: [Order]) -> BrowserTab {
+  tab = open_tab("/")
+  kept = Journal { field: 8, hour, entries: orders.map(order => Entry { hour: 0, order }) }
+  tab.store(:local, "run", json.encode(kept))
+  tab.reload()
+  tab.scroll_by(scroller, 0.0, 120.0)
+  expect not is_at_top(tab)
+  tab
+}
+
+fn is_at_top(tab: BrowserTab) -> Bool {
+  tab.bounding_box(css("#log .item:first-child")).y.is_near(tab.bounding_box(scroller).y, 1.0)
+}
+
+// The oldest line only moves on the screen if the log or the page does.
+fn place_in_log(tab: BrowserTab) -> F64 { tab.bounding_box(css("#log .item:last-child")).y }
+
+fn place_in_page(tab: BrowserTab) -> F64 { tab.bounding_box(css("main")).y }
+
+const both_on_auto = [Order.auto_valves(true), Order.auto_tests(true)]
+
+test "a report that stops the clock is in view, though the log had been scrolled" {
+  set_time_limit(120s)
+  tab = with_log_scrolled(200, both_on_auto)
+  page_place = place_in_page(tab)
+  tab.press("r")
+  wait(1100ms)
+  expect tab.is_visible("Day 9, 11:00") and is_at_top(tab) and place_in_page(tab) == page_place
+  expect log(tab)[0].starts_with("From the deck: Gannet's flowline is running hot")
+  (button, frame) = (tab.bounding_box(css("#log .fresh button")), tab.bounding_box(scroller))
+  expect button.y + button.height <= frame.y + frame.height
+}
+
+test "with Pause for news off, the log goes on showing the lines that it showed" {
+  set_time_limit(120s)
+  tab = with_log_scrolled(200, both_on_auto)
+  tab.click("Pause for news")
+  place = place_in_log(tab)
+  tab.press("r")
+  wait(1100ms)
+  expect tab.is_visible("Day 9, 12:00") and log(tab).any(it => it.contains("Gannet's flowline"))
+  expect place_in_log(tab).is_near(place, 1.0)
 }
