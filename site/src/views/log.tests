@@ -329,3 +329,39 @@ test "with Pause for news off, the log goes on showing the lines that it showed"
   expect tab.is_visible("Day 9, 12:00") and log(tab).any(it => it.contains("Gannet's flowline"))
   expect place_in_log(tab).is_near(place, 1.0)
 }
+
+test "whatever the news, the log goes to its top just when the clock stops, and the page stays put" {
+  set_time_limit(120s)
+  tab = with_log_scrolled(200, each(both_on_auto[..], both_on_auto[1..]))
+  var stops = 0, passed_over = 0
+  for _ in 0..10 {
+    if is_at_top(tab) { tab.scroll_by(scroller, 0.0, 120.0) }
+    (place, page_place, lines) = (place_in_log(tab), place_in_page(tab), log(tab).size)
+    tab.press("r")
+    wait(1100ms)
+    if tab.texts(css(".play")) == ["Run"] {
+      stops += 1
+      expect is_at_top(tab)
+    } else {
+      tab.press("r")
+      passed_over += log(tab).size - lines
+      expect place_in_log(tab).is_near(place, 1.0)
+    }
+
+    expect place_in_page(tab) == page_place
+  }
+
+  expect stops > 0 and (passed_over > 0 or not tab.is_checked("Automatic valves"))
+}
+
+test "so it does for news that an order or a single hour brings, while the clock is still" {
+  set_time_limit(120s)
+  (orders, name, words) = each(
+    (both_on_auto[..], "Run one hour", "From the deck"),
+    (both_on_auto[..0], "Queue Heron", "Opening Heron"),
+  )
+
+  tab = with_log_scrolled(202, orders)
+  tab.click(name)
+  expect is_at_top(tab) and log(tab)[0].starts_with(words)
+}
