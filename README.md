@@ -31,6 +31,8 @@ wells are a toy model, and no guide to running real ones.
   valve for a test, with the valves off Auto, each fluid that "As set" then shows at 103% or more gets
   news at once. It stops the clock, even when an order brought it, and keeps its figure. A test that
   opens no valve, or that you start directly, brings none. It doesn't put off any other news.
+- **News that stops the clock brings the log back to its top.** The page doesn't scroll, and other news
+  leaves your place in the log alone.
 - **The past is kept.** The log lists all of the run's news, newest first, and the dialog for a new run
   warns before it replaces a finished one.
 - **A suspected fluid is doubted** as if the well's last test were 28 days older, in reconciling and in
@@ -245,6 +247,8 @@ that.
 - A report of less gas or water has a button too, which suspects that same fluid.
 - Auto still makes its pick only after a reading, or as you switch it on. So if you stop a test and no
   queued well can go, the tank is empty until the next hour.
+- With "Pause for news" on, news that would stop the clock brings the log to its top even if the clock is
+  still, as after "+1 h" or an order.
 - A double click on Stop doesn't also stop the queued test that takes the tank.
 - A step up may use the spare 1%. Otherwise most steps up would be refused, since the advice without
   steps already takes all but that 1%. The headline then doesn't offer to keep it spare.

@@ -41,6 +41,9 @@ pub var is_running = false
 pub var speed = Speed.slow
 pub var pauses_for_news = true
 
+// How many times news has stopped the clock.
+pub var news_stops = 0
+
 // These are slow to work out, so they're only brought up to date at the end of a week.
 pub var review = hindsight.review(first_field, [])
 pub var rival_sales: List<(Rival, Int)> = []
@@ -62,7 +65,7 @@ pub fn give(order: Order) {
   @run.obey(order)
   @entries.push(Entry { hour: @hour, order })
   save_change()
-  if @run.warnings.size > warnings_before and @pauses_for_news { pause() }
+  if @run.warnings.size > warnings_before { stop_for_news() }
 
   for record in @run.desk.tests[tests_before..] {
     if record.outcome == :spoiled {
@@ -116,6 +119,12 @@ pub fn toggle_clock() {
 
 pub fn pause() { @is_running = false }
 
+fn stop_for_news() {
+  if not @pauses_for_news { return }
+  pause()
+  @news_stops += 1
+}
+
 pub fn step() {
   pause()
   catch_up()
@@ -127,8 +136,7 @@ fn pass_hour() {
   @run.pass_hour()
   save()
 
-  has_news = @news_items.any(it => it.hour == @hour and it.needs_engineer(@run))
-  if has_news and @pauses_for_news { pause() }
+  if @news_items.any(it => it.hour == @hour and it.needs_engineer(@run)) { stop_for_news() }
 
   if @hour % week_hours == 0 {
     pause()

@@ -5,6 +5,12 @@ import ../rules/news { Topic }
 import ../session
 
 pub view ShiftLog() {
+  task show_what_stopped_the_clock {
+    restart on session.news_stops
+
+    Window.scroll("log-lines", 0, 0)
+  }
+
   <section class="panel" id="log">
     <header>
       <h2>"Log"</h2>
@@ -18,7 +24,7 @@ pub view ShiftLog() {
         />
       </label>
     </header>
-    <div class="scroller" role="log" tabindex="0" aria-label="Log">
+    <div class="scroller" id="log-lines" role="log" tabindex="0" aria-label="Log">
       if session.news_items.is_empty() { <Welcome/> }
       for i, item in session.news_items key session.news_items.size - i {
         <div class="item {item.topic.name}" class.fresh={item.hour == session.hour}>
