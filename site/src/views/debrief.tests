@@ -220,3 +220,28 @@ test "six hours in steps cost 96 barrels, which are put down to the engineer" {
   expect (estimates, engineer, sold)
     == if has_steps { (-9051, -96, 260_907) } else { (-9051, 0, 261_003) }
 }
+
+fn on_small_screen(size: (Int, Int), hour: Int) -> BrowserTab {
+  tab = open_tab("/")
+  tab.resize(size.0, size.1)
+  entries = [Order.auto_valves(true), Order.auto_tests(true)].map(order => Entry { hour: 0, order })
+  tab.store(:local, "run", json.encode(Journal { field: 8, hour, entries }))
+  tab.reload()
+  tab
+}
+
+fn is_wholly_in_view(tab: BrowserTab, selector: Str) -> Bool {
+  (part, frame) = (tab.bounding_box(css(selector)), tab.bounding_box(css("dialog")))
+  0.0 <= frame.y <= part.y and part.y + part.height <= frame.y + frame.height
+}
+
+test "on a short screen, a week's report opens at its headline, and Enter goes on" {
+  set_time_limit(120s)
+  tab = on_small_screen(each((360, 640), (375, 667)), 167)
+  tab.click("Run one hour")
+  expect tab.texts(css("dialog h2")) == ["Week 1 of 4, in hindsight"]
+  expect numbers(tab, "dialog .cost") == [2640]
+  expect is_wholly_in_view(tab, "dialog h2") and is_wholly_in_view(tab, "dialog .cost")
+  tab.press("enter")
+  expect tab.count(css("dialog")) == 0 and tab.is_visible("Day 8, 00:00")
+}
