@@ -245,3 +245,19 @@ test "on a short screen, a week's report opens at its headline, and Enter goes o
   tab.press("enter")
   expect tab.count(css("dialog")) == 0 and tab.is_visible("Day 8, 00:00")
 }
+
+test "every report and other dialog opens at its top, however short the screen" {
+  set_time_limit(120s)
+  (hour, name) = each(
+    (167, "Run one hour"),
+    (503, "Run one hour"),
+    (671, "Run one hour"),
+    (5, "Help"),
+    (5, "New run"),
+    (5, "Test Auk"),
+  )
+
+  tab = on_small_screen(each((320, 480), (640, 280)), hour)
+  tab.click(name)
+  expect is_wholly_in_view(tab, "dialog h2")
+}
