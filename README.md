@@ -33,6 +33,7 @@ wells are a toy model, and no guide to running real ones.
   opens no valve, or that you start directly, brings none. It doesn't put off any other news.
 - **News that stops the clock brings the log back to its top.** The page doesn't scroll, and other news
   leaves your place in the log alone.
+- **Every report opens at its top,** however short the screen.
 - **The past is kept.** The log lists all of the run's news, newest first, and the dialog for a new run
   warns before it replaces a finished one.
 - **A suspected fluid is doubted** as if the well's last test were 28 days older, in reconciling and in

@@ -12,7 +12,11 @@ pub view WeekReport(week: Int) {
   live first_day = (week - 1) * 7
   live days = session.review.days[@first_day..].map(day => day)
 
+  // The focus starts on the last button, which on a short screen scrolls past the headline.
+  task open_at_top { Window.scroll("week-report", 0, 0) }
+
   <dialog.Dialog
+    id="week-report"
     class="report"
     aria-label="Week {week} in hindsight"
     on.close={session.close_report()}

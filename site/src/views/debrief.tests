@@ -257,7 +257,7 @@ test "every report and other dialog opens at its top, however short the screen" 
     (5, "Test Auk"),
   )
 
-  tab = on_small_screen(each((320, 480), (640, 280)), hour)
+  tab = on_small_screen((320, 280), hour)
   tab.click(name)
   expect is_wholly_in_view(tab, "dialog h2")
 }
