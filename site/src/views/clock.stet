@@ -33,7 +33,7 @@ pub view Controls() {
 pub view Timeline() {
   <div class="timeline">
     <div class="elapsed" style.width="{chart.percent(session.hour, run_hours)}%"></div>
-    for week in 1..=run_weeks { <span class="week">"Week {week}"</span> }
+    for week in 1..=run_weeks { <span class="week"><span>"Week {week}"</span></span> }
     for outage in session.run.field.outages key outage.from {
       <span
         class="outage {outage.fluid.name}"
