@@ -18,6 +18,7 @@
 
 .elapsed { position: absolute; inset: 0 auto 0 0; border-right: 2px solid var(--foreground); background: #ffffff1a; }
 .week { flex: 1; padding-left: 0.5rem; }
+.week span { margin-left: var(--indent); }
 .week + .week { border-left: 2px solid var(--background); }
 
 .outage {
@@ -47,4 +48,5 @@
 
 @media (max-width: 60rem) {
   .outage span { display: none; }
+  .week span { margin-left: 0; }
 }

@@ -1,6 +1,7 @@
 // The time, the controls that move it, and a strip of the four weeks.
 import icons { Icon }
-import ../rules/calendar { run_hours, run_weeks }
+import ../rules/calendar { run_hours, run_weeks, week_hours }
+import ../rules/field { Outage }
 import ../session { Speed }
 import ./chart
 
@@ -30,10 +31,26 @@ pub view Controls() {
   </div>
 }
 
+// A week's label takes up to this much of the strip.
+const label_hours = 48
+
+// How many hours into its week a label has to stand, to be clear of any maintenance.
+fn label_indent(week: Int, outages: [Outage]) -> Int {
+  start = (week - 1) * week_hours
+  in_the_way =
+    outages.first_where(it => it.from < start + label_hours and start < it.until) else return 0
+  in_the_way.until - start
+}
+
 pub view Timeline() {
   <div class="timeline">
     <div class="elapsed" style.width="{chart.percent(session.hour, run_hours)}%"></div>
-    for week in 1..=run_weeks { <span class="week"><span>"Week {week}"</span></span> }
+    for week in 1..=run_weeks {
+      indent = label_indent(week, session.run.field.outages)
+      <span class="week" style.--indent="{chart.percent(indent, week_hours)}%">
+        <span>"Week {week}"</span>
+      </span>
+    }
     for outage in session.run.field.outages key outage.from {
       <span
         class="outage {outage.fluid.name}"
