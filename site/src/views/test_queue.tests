@@ -123,3 +123,15 @@ test "a full queue and every suspicion fit a phone, a tablet and a laptop" {
     }
   }
 }
+
+test "Enter on Stop leaves the focus in its panel, and a second Enter stops nothing" {
+  is_queued = each(true, false)
+  tab = open_tab("/")
+  tab.click("Test Curlew")
+  if is_queued { tab.click("Queue Eider") }
+  tab.press_in("Stop Curlew's test", "enter")
+  expect tab.count(css("#test-advice:focus-within")) == 1
+  wait(1s)
+  tab.press("enter")
+  expect in_tank(tab) == if is_queued { "Eider 100%" } else { "" }
+}
