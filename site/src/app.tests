@@ -106,6 +106,26 @@ test "the keyboard can suspect a well, heed a report, and queue and remove tests
   expect tab.is_visible("Gas suspected") and tab.texts(css(".time")) == ["Day 4, 05:00"]
 }
 
+test "whichever button of a panel goes as it's pressed, the focus stays in that panel" {
+  set_time_limit(120s)
+  (panel, is_tank_busy) = (each("#test-advice", "#valve-advice", "#well-auk"), each(true, false))
+  tab = open_tab("/")
+  buttons = css("{panel} button")
+  orders =
+    `[{"hour":0,"order":{"start_test":"curlew"}},{"hour":0,"order":{"set_queued":["eider",true]}}]`
+  start = `{"field":8,"entries":` + (if is_tank_busy { orders } else { "[]" }) + `}`
+  tab.store(:local, "run", start)
+  tab.reload()
+
+  for text in tab.texts(buttons) {
+    button = css("{panel} button", text: text)
+    tab.press_in(button, "enter")
+    expect tab.count(button) == 1 or tab.count(css("{panel}:focus-within")) == 1
+    tab.store(:local, "run", start)
+    tab.reload()
+  }
+}
+
 test "the keyboard can switch the steps, and the shortcuts work from there" {
   tab = open_tab("/")
   tab.focus("Apply the advice")
