@@ -34,6 +34,7 @@ wells are a toy model, and no guide to running real ones.
 - **News that stops the clock brings the log back to its top.** The page doesn't scroll, and other news
   leaves your place in the log alone.
 - **Every report opens at its top,** however short the screen.
+- **The keyboard's focus stays in its panel** when a button goes, or turns off, as it's pressed.
 - **The past is kept.** The log lists all of the run's news, newest first, and the dialog for a new run
   warns before it replaces a finished one.
 - **A suspected fluid is doubted** as if the well's last test were 28 days older, in reconciling and in

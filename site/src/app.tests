@@ -106,21 +106,20 @@ test "the keyboard can suspect a well, heed a report, and queue and remove tests
   expect tab.is_visible("Gas suspected") and tab.texts(css(".time")) == ["Day 4, 05:00"]
 }
 
-test "whichever button of a panel goes as it's pressed, the focus stays in that panel" {
+test "whichever button of a panel is pressed by key, the focus stays in that panel" {
   set_time_limit(120s)
-  (panel, is_tank_busy) = (each("#test-advice", "#valve-advice", "#well-auk"), each(true, false))
+  (panel, is_tank_busy) =
+    (each("#test-advice", "#valve-advice", "#well-auk", "#log"), each(true, false))
+  orders = `[{"hour":76,"order":{"start_test":"curlew"}},{"hour":76,"order":{"set_queued":["eider",true]}}]`
+  start = `{"field":8,"hour":76,"entries":` + (if is_tank_busy { orders } else { "[]" }) + `}`
   tab = open_tab("/")
-  buttons = css("{panel} button")
-  orders =
-    `[{"hour":0,"order":{"start_test":"curlew"}},{"hour":0,"order":{"set_queued":["eider",true]}}]`
-  start = `{"field":8,"entries":` + (if is_tank_busy { orders } else { "[]" }) + `}`
   tab.store(:local, "run", start)
   tab.reload()
 
-  for text in tab.texts(buttons) {
-    button = css("{panel} button", text: text)
-    tab.press_in(button, "enter")
-    expect tab.count(button) == 1 or tab.count(css("{panel}:focus-within")) == 1
+  expect tab.count(css("{panel} button")) > 0
+  for text in tab.texts(css("{panel} button")) {
+    tab.press_in(css("{panel} button", text: text), "enter")
+    expect tab.count(css("{panel}:focus-within")) == 1
     tab.store(:local, "run", start)
     tab.reload()
   }

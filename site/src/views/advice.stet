@@ -1,5 +1,6 @@
 // What the console suggests: how to set the valves, and which well to test next.
 import icons { Icon }
+import ../commands
 import ../rules/fluids { Mix }
 import ../rules/next_test { Prospect }
 import ../rules/plan { step_percent }
@@ -58,11 +59,14 @@ pub view ValveAdvice() {
       <Forecast label="As set" flow={@as_set}/>
       <Forecast label="Advised" flow={@advised}/>
     </div>
-    <div class="actions">
+    <div class="actions" id="valve-actions" tabindex="-1">
       <button
         class="suggested"
         disabled={@moving.is_empty()}
-        on.click={session.give(:apply_advice)}
+        on.click={
+          session.give(:apply_advice)
+          commands.pass_focus_on(event, "valve-actions")
+        }
       >
         <Icon name={icons.sliders_horizontal}/>"Apply the advice"
       </button>
@@ -94,7 +98,8 @@ view Forecast(label: Str, flow: Mix) {
 pub view TestAdvice() {
   live prospects = session.desk.prospects()
 
-  <section class="panel" id="test-advice">
+  // It takes the focus from a button that goes as it's pressed.
+  <section class="panel" id="test-advice" tabindex="-1">
     <header>
       <h2>"Most useful next test"</h2>
       <Switch

@@ -1,5 +1,6 @@
 // The news of the run, with what has just happened at the top.
 import icons { Icon }
+import ../commands
 import ../rules/calendar
 import ../rules/news { Topic }
 import ../session
@@ -35,7 +36,10 @@ pub view ShiftLog() {
             <button
               class="small"
               disabled={not item.is_open_lead(session.run)}
-              on.click={session.heed(item)}
+              on.click={
+                session.heed(item)
+                commands.pass_focus_on(event, "log-lines")
+              }
             >
               "Suspect {well.label}'s {suspect.name}"
             </button>

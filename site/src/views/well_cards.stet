@@ -1,5 +1,6 @@
 // A card for each well, with its estimate, its valve and its way into the test tank.
 import icons { Icon }
+import ../commands
 import ../rules/calendar
 import ../rules/desk { Desk }
 import ../rules/estimates { Estimate, Suspect, suspicion_days }
@@ -48,7 +49,8 @@ view WellCard(well: Well) {
     </dl>
     <Valve well={well}/>
     <Suspicions well={well}/>
-    <div class="tank">
+    // It takes the focus from its buttons, which go or turn off as they're pressed.
+    <div class="tank" id="tank-{well.name}" tabindex="-1">
       <TestButton well={well}/>
       <QueueButton well={well}/>
     </div>
@@ -186,7 +188,10 @@ view QueueButton(well: Well) {
     aria-label="Queue {well.label}"
     data-tip="This tests the well as soon as the tank is free, and there's room for it."
     disabled={not session.desk.can_queue(well)}
-    on.click={session.give(:set_queued(well, true))}
+    on.click={
+      session.give(:set_queued(well, true))
+      commands.pass_focus_on(event, "tank-{well.name}")
+    }
   >
     <Icon name={icons.list_plus}/>
     if session.desk.queue.has(well) { "Queued" } else { "Queue" }
