@@ -6,7 +6,7 @@ import ./run { Hour, Run, Warning }
 import ./upsets { Change }
 import ./wells { Well }
 
-pub type Topic = result | lost_test | overload | warning | maintenance | deck_report
+pub type Topic = result | lost_test | overload | overload_ahead | maintenance | deck_report
 
 // A report from the deck `points_at` a well's gas or water. Within an hour, an item with a higher
 // `turn` is newer.
@@ -58,7 +58,7 @@ pub fn Item.needs_engineer(self, current: Run) -> Bool {
   match @topic {
     :result => not (is_tank_seen_to and current.has_auto_valves)
     :overload | :maintenance => not current.has_auto_valves or current.desk.has_to_cut_back()
-    :warning | :deck_report => true
+    :overload_ahead | :deck_report => true
     :lost_test => false
   }
 }
@@ -76,7 +76,7 @@ pub fn Item.is_open_lead(self, current: Run) -> Bool {
 fn about_warning(warning: Warning) -> Item {
   Item {
     hour: warning.hour,
-    topic: :warning,
+    topic: :overload_ahead,
     text: "Opening {warning.well.label} for its test puts {warning.fluid.name} at {warning.percent}% of its limit.",
     turn: warning.tests_ended + 1,
   }
