@@ -185,6 +185,12 @@ suspected.
 handed at the start isn't counted. That the news compares each fluid with the right limit is only
 tested.
 
+**You're warned when a valve that's opened for you takes "As set" to 103% or more** (`run.stet`,
+`news.stet`). When Auto or the queue opens a valve for a test, with the valves off Auto, the run records
+a warning for just the fluids that are then over 102% of their limits, by the estimates, with that
+figure rounded up. Nothing else adds a warning or changes one, and each has a line in the news, dated
+that hour. What that line says, and that it stops the clock, are only tested.
+
 It's also proved that a suggested test settles before the run ends, that no estimate falls below 35% of
 its last test, and that no oil is spoiled while the real flow is within the limits. The oil sold and
 hindsight's four costs add up to its figure for the best possible, which says nothing of whether any of
@@ -223,7 +229,10 @@ that.
 - the rest of the news: its words and figures, that it comes no oftener than it should, and when it
   stops the clock;
 - saving and replaying a run, sharing it between tabs, the controls, and all that the page draws. One
-  test makes random gestures, and checks the first three rules from the screen alone.
+  test makes random gestures, and checks the first three rules from the screen alone;
+- that scrolling gives no order, with emulated fingers, and that no order is undone without a word, with
+  drawn saves from another window. Catching a moving page, and two real windows that race, were only
+  tried by hand in Chromium. No real phone has been tried.
 
 ## What the brief left open
 
@@ -251,6 +260,7 @@ that.
   queued well can go, the tank is empty until the next hour.
 - With "Pause for news" on, news that would stop the clock brings the log to its top even if the clock is
   still, as after "+1 h" or an order.
+- A week's label on the timeline moves past any maintenance that would cover it.
 - A double click on Stop doesn't also stop the queued test that takes the tank.
 - A step up may use the spare 1%. Otherwise most steps up would be refused, since the advice without
   steps already takes all but that 1%. The headline then doesn't offer to keep it spare.

@@ -29,7 +29,11 @@ pub fn Mix.plus(self, other: Mix) -> Mix {
 pub fn percent_change(from: Size, to: Size) -> Int { (to - from) * 100 / max(from, 1) }
 
 // How much of a limit a load takes, in whole percent, rounded up.
-pub fn percent_of_limit(load: Size, limit: Size) -> Int { (load * 100).ceil_div(limit) }
+pub fn percent_of_limit(load: Size, limit: Size) -> Int {
+  claim limit > 0 and (result - 1) * limit < load * 100 <= result * limit
+
+  (load * 100).ceil_div(limit)
+}
 
 // How far a valve is open, in percent.
 pub type Opening = Int where 0 <= it <= 100

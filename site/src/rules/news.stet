@@ -29,6 +29,7 @@ const reminder_hours = 6
 pub fn so_far(current: Run) -> List<Item> {
   claim has_no_silent_overload(result, current.history, :gas)
   claim has_no_silent_overload(result, current.history, :water)
+  claim every it in current.warnings { result.has(about_warning(it)) }
   claim every it in current.desk.dropped { result.has(about_dropped(it)) }
 
   items = overloads(current.history, :gas)
@@ -74,6 +75,8 @@ pub fn Item.is_open_lead(self, current: Run) -> Bool {
 
 // A warning comes after the rest of its hour's news, but before the end of its own test.
 fn about_warning(warning: Warning) -> Item {
+  claim result.hour == warning.hour
+
   Item {
     hour: warning.hour,
     topic: :overload_ahead,

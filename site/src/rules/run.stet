@@ -66,6 +66,7 @@ pub type Run {
   claim every i, hour in @history { @desk.manifold.past[i] == hour.valves }
   // The advice goes by the limits of the hour that's about to pass.
   claim @desk.limits == @field.limits(@history.size)
+  claim every it in @warnings { it.hour <= @history.size }
   claim every pub method { identical(@field, old @field) }
   claim every pub method except [pass_hour] {
     @history == old @history and @desk.knows_the_same_as(old @desk)
@@ -179,6 +180,17 @@ spec fn Run.lets_auto_move(self, well: Well) -> Bool {
     and (@has_auto_valves or @has_auto_tests and @desk.manifold.is_testing(well))
 }
 
+// Warnings have been added just if a test has opened its valve since, with the valves off Auto.
+spec fn Run.has_warned_since(self, before: Run) -> Bool {
+  if not @has_auto_valves
+      and @desk.manifold.test is some(test)
+      and before.desk.manifold.opening(test.well) < test.opening {
+    @warnings == before.warnings + warnings_of(@desk, test.well)
+  } else {
+    @warnings == before.warnings
+  }
+}
+
 pub fn Run.obey(edit self, order: Order) {
   claim if old @is_over() {
     identical(self, old self)
@@ -216,6 +228,13 @@ pub fn Run.obey(edit self, order: Order) {
   // A test that Auto starts is never what makes the held valves break a limit.
   claim if order is :auto_tests(_) and old @desk.manifold.test is none {
     @desk.had_room_for_new_test()
+  }
+
+  // The engineer is warned of any test but one that they start directly.
+  claim if order is :start_test(_) {
+    @warnings == old @warnings
+  } else {
+    @has_warned_since(old self)
   }
 
   // A well leaves the queue only when the engineer says so, or for the tank. The rest keep their
@@ -316,6 +335,12 @@ pub fn Run.obey(edit self, order: Order) {
 
   // A test that began while a slider was being dragged could be spoiled by its next move.
   if order is :set_valve(_, _) | :apply_advice { return }
+
+  // A queued well wasn't in the tank, so if it's locked, this order hasn't moved it.
+  prove every well in @desk.queue {
+    not @desk.locked.has(well) or @desk.manifold.opening(well) == (old @desk).manifold.opening(well)
+  }
+
   @keep_tank_busy(may_pick: order is :auto_tests(true))
 }
 
@@ -349,6 +374,7 @@ pub fn Run.pass_hour(edit self) {
   claim if not @is_over() and @has_auto_valves { @desk.has_free_valves_as_advised() }
   claim if not @is_over() and @has_auto_valves and @desk.held_valves_fit() { @desk.valves_fit() }
   claim old @is_over() or @desk.had_room_for_new_test()
+  claim @has_warned_since(old self)
 
   // A locked valve that was opened for its test goes back as that test counts, and not before.
   spec has_counted = not old @is_over() and (old @desk).manifold.test?.due() == (old @hour()) + 1
@@ -432,7 +458,8 @@ pub fn Run.pass_hour(edit self) {
   @keep_tank_busy(may_pick: @has_auto_tests)
 }
 
-// Between the two, nothing has happened but that valves have moved, or a test has begun.
+// Between the two, nothing has happened but that valves have moved, or a test has begun, with any
+// warning of it.
 spec fn Run.has_same_record(self, before: Run) -> Bool {
   identical(self, Run { ..before, desk: @desk, warnings: @warnings })
     and @desk.knows_the_same_as(before.desk)
@@ -450,7 +477,7 @@ spec fn Run.has_followed_advice(self) -> Bool {
 
 fn Run.follow_advice(edit self) {
   spec before = old @desk
-  claim @has_same_record(old self) and @has_followed_advice()
+  claim @has_same_record(old self) and @has_followed_advice() and @warnings == old @warnings
   claim @desk.manifold.test == before.manifold.test and @desk.goes_back_to == before.goes_back_to
   claim @desk.queue == before.queue and @desk.held_valves_fit() == before.held_valves_fit()
   claim every well: Well {
@@ -481,6 +508,7 @@ fn Run.keep_tank_busy(edit self, may_pick: Bool) {
   proved require @has_followed_advice()
   claim @has_same_record(old self) and @has_followed_advice() and @desk.keeps_nobody_waiting()
   claim @desk.queue == before.queue.filter(it => not @desk.manifold.is_testing(it))
+  claim @has_warned_since(old self)
   claim if before.manifold.test is none and @desk.manifold.test is some(test) {
     @has_sent(old self, test.well) and match before.next_in_queue() {
       some(next) => test.well == next and before.queue.has(next)
@@ -502,9 +530,27 @@ fn Run.keep_tank_busy(edit self, may_pick: Bool) {
 
 // A warning for each fluid that the valves, as they're set, take too far over its limit.
 fn warnings_of(desk: Desk, well: Well) -> List<Warning> {
+  spec as_set = fluids.combined_flow(fluids.streams(desk.potentials(), desk.manifold.valves))
+
+  // "As set" rounds up, so it shows 103% or more for anything over 102%.
+  claim every fluid: Fluid {
+    is_over =
+      desk.limits.for_fluid(fluid) is some(limit) and as_set.amount(fluid) * 100 > limit * 102
+    result.count(it => it.fluid == fluid) == if is_over { 1 } else { 0 }
+  }
+
+  claim every it in result {
+    it.hour == desk.hour()
+      and it.well == well
+      and desk.limits.for_fluid(it.fluid) is some(limit)
+      and (it.percent - 1) * limit < as_set.amount(it.fluid) * 100 <= it.percent * limit
+  }
+
   (flow, hour, tests_ended) = (desk.forecast(), desk.hour(), desk.tests.size)
   gas = fluids.percent_of_limit(flow.gas, desk.limits.gas)
   water = fluids.percent_of_limit(flow.water, desk.limits.water)
+  prove (gas >= 103) == (flow.gas * 100 > desk.limits.gas * 102)
+  prove (water >= 103) == (flow.water * 100 > desk.limits.water * 102)
   [
     Warning { hour, well, fluid: :gas, percent: gas, tests_ended },
     Warning { hour, well, fluid: :water, percent: water, tests_ended },
