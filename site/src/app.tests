@@ -1,4 +1,6 @@
 import test_tabs { css, open_tab, wait }
+import ./page_helpers { load_run, open_run, saved_run }
+import ./rules/run { Order }
 
 with test_tabs
 
@@ -66,9 +68,7 @@ test "the help explains the steps" {
 test "the keyboard can reach every tip, on every screen" {
   set_time_limit(120s)
   mouse_only = css(`[data-tip]:not(button):not([tabindex="0"])`)
-  tab = open_tab("/")
-  tab.store(:local, "run", `{"field":8,"hour":167}`)
-  tab.reload()
+  tab = open_run(saved_run(hour: 167))
   tab.click("Run one hour")
   expect tab.count(css("dialog [data-tip]")) > 0 and tab.count(mouse_only) == 0
   tab.click("On to week 2")
@@ -79,13 +79,7 @@ test "the keyboard can reach every tip, on every screen" {
 }
 
 test "the keyboard can suspect a well, heed a report, and queue and remove tests" {
-  tab = open_tab("/")
-  tab.store(
-    :local,
-    "run",
-    `{"field":8,"hour":76,"entries":[{"hour":76,"order":{"start_test":"eider"}}]}`,
-  )
-  tab.reload()
+  tab = open_run(saved_run(hour: 76, orders: [:start_test(:eider)], given_at: 76))
 
   // After its slider, a card has Gas, Water, Test and Queue.
   tab.focus("Auk's valve")
@@ -110,18 +104,20 @@ test "whichever button of a panel is pressed by key, the focus stays in that pan
   set_time_limit(120s)
   (panel, is_tank_busy) =
     (each("#test-advice", "#valve-advice", "#well-auk", "#log"), each(true, false))
-  orders = `[{"hour":76,"order":{"start_test":"curlew"}},{"hour":76,"order":{"set_queued":["eider",true]}}]`
-  start = `{"field":8,"hour":76,"entries":` + (if is_tank_busy { orders } else { "[]" }) + `}`
-  tab = open_tab("/")
-  tab.store(:local, "run", start)
-  tab.reload()
+  orders: List<Order> = if is_tank_busy {
+    [:start_test(:curlew), :set_queued(:eider, true)]
+  } else {
+    []
+  }
+
+  start = saved_run(hour: 76, orders: orders, given_at: 76)
+  tab = open_run(start)
 
   expect tab.count(css("{panel} button")) > 0
   for text in tab.texts(css("{panel} button")) {
     tab.press_in(css("{panel} button", text: text), "enter")
     expect tab.count(css("{panel}:focus-within")) == 1
-    tab.store(:local, "run", start)
-    tab.reload()
+    load_run(tab, start)
   }
 }
 
@@ -141,13 +137,7 @@ test "nothing that's clicked or typed at random breaks the page" {
 
 test "a finished run fits a phone, a tablet and a laptop" {
   set_time_limit(120s)
-  tab = open_tab("/")
-  tab.store(
-    :local,
-    "run",
-    `{"field":8,"hour":672,"entries":[{"hour":0,"order":{"auto_valves":true}}]}`,
-  )
-  tab.reload()
+  tab = open_run(saved_run(hour: 672, orders: [:auto_valves(true)]))
   for width in [360, 800, 1240] {
     tab.resize(width, 800)
     for name in ["Who made what", "Well history", "Tests", "Hindsight"] {
@@ -160,13 +150,7 @@ test "a finished run fits a phone, a tablet and a laptop" {
 }
 
 test "maintenance is marked in advance, and cuts the limit when it comes" {
-  tab = open_tab("/")
-  tab.store(
-    :local,
-    "run",
-    `{"field":8,"hour":215,"entries":[{"hour":0,"order":{"auto_valves":true}}]}`,
-  )
-  tab.reload()
+  tab = open_run(saved_run(hour: 215, orders: [:auto_valves(true)]))
 
   // It runs from hour 216 to hour 264, of 672.
   expect tab.attribute(css(".outage.water"), "style") == "left: 32.1%; width: 7.1%;"

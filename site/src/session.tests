@@ -1,6 +1,9 @@
-import json
 import random
 import test_tabs { BrowserTab, css, open_blank_tab, open_tab, wait }
+import ./page_helpers {
+  both_on_auto, click_all, figures, load_run, open_run, saved_run, step_hours, store_run,
+  stored_run, total_shares,
+}
 
 with test_tabs
 
@@ -50,10 +53,7 @@ test "a run that was saved under older rules opens, and replays under today's" {
 }
 
 test "hindsight comes back too, for just the weeks that are over" {
-  tab = open_blank_tab()
-  tab.visit("/")
-  tab.store(:local, "run", `{"field":8,"hour":200}`)
-  tab.reload()
+  tab = open_run(saved_run(hour: 200))
   tab.click("Hindsight")
   expect tab.is_visible("Day 9, 08:00") and tab.count(css(".day")) == 7
 }
@@ -103,8 +103,7 @@ test "two tabs share the suspicions and the queue, which a reload keeps and a ne
 
 test "two tabs share the steps' switch, which a reload keeps and a new run turns off" {
   (first, second) = (open_tab("/"), open_tab("/"))
-  first.store(:local, "run", `{"field":3}`)
-  first.reload()
+  load_run(first, saved_run(field: 3))
   first.click("Steps of 5%")
   first.reload()
   wait(1s)
@@ -122,7 +121,7 @@ test "two tabs share the steps' switch, which a reload keeps and a new run turns
 
 test "a tab that slept through another's weeks doesn't save over them" {
   tab = open_tab("/")
-  tab.store(:local, "run", `{"field":21,"hour":400}`, is_heard: false)
+  store_run(tab, saved_run(field: 21, hour: 400), is_heard: false)
   tab.click("Run one hour")
   tab.reload()
   expect tab.has_text(css("hgroup"), "Field 21 ") and tab.is_visible("Day 17, 17:00")
@@ -162,14 +161,15 @@ fn perform(tab: BrowserTab, act: Act) {
 test "whatever a tab does next, it does to the newest run, even if it hasn't heard of that" {
   set_time_limit(120s)
   (act, is_heard) = (Act.all[each(0..Act.all.size)], each(false, true))
-  newest = `{"field":21,"hour":5,"entries":[{"hour":0,"order":{"start_test":"eider"}},{"hour":4,"order":"stop_test"}]}`
+  given = [Entry { hour: 0, order: :start_test(:eider) }, Entry { hour: 4, order: :stop_test }]
+  newest = Journal { field: 21, hour: 5, entries: given }
 
   behind = open_tab("/")
-  behind.store(:local, "run", newest, is_heard: is_heard)
+  store_run(behind, newest, is_heard: is_heard)
   perform(behind, act)
 
   up_to_date = open_blank_tab(browser: "another")
-  up_to_date.store(:local, "run", newest)
+  store_run(up_to_date, newest)
   up_to_date.visit("/")
   expect up_to_date.is_visible("Day 1, 05:00")
   kept = behind.stored(:local, "run")
@@ -180,14 +180,14 @@ test "whatever a tab does next, it does to the newest run, even if it hasn't hea
 test "a tab that wakes with its clock running stops, and takes up the newer run" {
   tab = open_tab("/")
   tab.click("Run")
-  tab.store(:local, "run", `{"field":21,"hour":400}`, is_heard: false)
+  store_run(tab, saved_run(field: 21, hour: 400), is_heard: false)
   wait(2s)
   expect tab.is_visible("Day 17, 16:00") and tab.is_visible("Run")
 }
 
 test "nor does it offer to start over without a warning about that run" {
   tab = open_tab("/")
-  tab.store(:local, "run", `{"field":21,"hour":5}`, is_heard: false)
+  store_run(tab, saved_run(field: 21, hour: 5), is_heard: false)
   tab.click("New run")
   expect tab.is_visible("This ends the run that you're in.")
 }
@@ -197,7 +197,7 @@ test "a run goes on when the browser has no room to save it" {
   tab.click("Run one hour")
   tab.set_storage_full(true)
   tab.click("Test Eider")
-  for _ in 0..3 { tab.click("Run one hour") }
+  step_hours(tab, 3)
   wait(1s)
   expect tab.is_visible("Day 1, 04:00") and tab.is_visible("15 h to settle")
 
@@ -212,20 +212,14 @@ test "agreeing to stop one test doesn't stop another that has taken its place" {
   tab.click("Test Eider")
   tab.click("Run one hour")
   tab.click("Test Curlew")
-  tab.store(
-    :local,
-    "run",
-    `{"field":8,"hour":15,"entries":[{"hour":0,"order":{"start_test":"gannet"}}]}`,
-  )
+  store_run(tab, saved_run(hour: 15, orders: [:start_test(:gannet)]))
   wait(1s)
   tab.click("Test Curlew instead")
   expect tab.texts(css(".testing h3, .settling")) == ["Gannet", "1 h to settle"]
 }
 
 test "a new run needs a field that exists, and leaves nothing of the old one" {
-  tab = open_tab("/")
-  tab.store(:local, "run", `{"field":8,"hour":200}`)
-  tab.reload()
+  tab = open_run(saved_run(hour: 200))
   tab.click("Automatic tests")
   tab.click("New run")
   expect tab.is_visible("This ends the run that you're in.")
@@ -251,10 +245,7 @@ test "a new run warns of just what it would replace, and Cancel leaves that as i
     (672, "This replaces your finished run and its hindsight."),
   )
 
-  tab = open_tab("/")
-  orders = `[{"hour":0,"order":{"auto_valves":true}},{"hour":0,"order":{"auto_tests":true}}]`
-  tab.store(:local, "run", `{"field":8,"hour":` + "{played}" + `,"entries":` + orders + `}`)
-  tab.reload()
+  tab = open_run(saved_run(hour: played, orders: both_on_auto))
   (shown, kept) = (readings(tab), tab.stored(:local, "run"))
   tab.click("New run")
   expect tab.texts(css("dialog .warning")).join("") == warning
@@ -263,18 +254,12 @@ test "a new run warns of just what it would replace, and Cancel leaves that as i
 }
 
 test "a week's report closes when another tab starts over" {
-  first = open_tab("/")
-  first.store(:local, "run", `{"field":8,"hour":167}`)
-  first.reload()
+  first = open_run(saved_run(hour: 167))
   first.click("Run one hour")
   expect first.is_visible("On to week 2")
-  first.store(:local, "run", `{"field":9}`)
+  store_run(first, saved_run(field: 9))
   wait(1s)
   expect not first.is_visible("On to week 2") and first.is_visible("Day 1, 00:00")
-}
-
-fn saved_run(tab: BrowserTab) -> Journal {
-  json.decode<Journal>(tab.stored(:local, "run") else panic("nothing is saved"))
 }
 
 fn notices(tab: BrowserTab) -> List<Text> { tab.texts(css(".toast")) }
@@ -289,21 +274,19 @@ test "an order that's given just as another window's clock passes an hour is kep
   set_time_limit(120s)
   pace = each("1×", "9×")
   (first, second) = (open_tab("/"), open_tab("/"))
-  orders = `[{"hour":0,"order":{"auto_valves":true}},{"hour":0,"order":{"auto_tests":true}}]`
-  first.store(:local, "run", `{"field":8,"hour":510,"entries":` + orders + `}`)
-  first.reload()
-  for name in ["Pause for news", pace, "Run"] { first.click(name) }
+  load_run(first, saved_run(hour: 510, orders: both_on_auto))
+  click_all(first, ["Pause for news", pace, "Run"])
   wait(1100ms)
 
-  unaware = saved_run(first)
+  unaware = stored_run(first)
   second.click("Lock Auk's valve")
-  second.store(:local, "run", json.encode(Journal { ..unaware, hour: unaware.hour + 1 }))
+  store_run(second, Journal { ..unaware, hour: unaware.hour + 1 })
   wait(1s)
   for tab in [first, second] {
     expect is_auk_locked(tab) and tab.is_visible("Run") and notices(tab) == []
   }
 
-  expect readings(first) == readings(second) and saved_run(first).hour == unaware.hour
+  expect readings(first) == readings(second) and stored_run(first).hour == unaware.hour
 }
 
 test "so is a slider's whole drag, and a new run" {
@@ -318,18 +301,18 @@ test "so is a slider's whole drag, and a new run" {
     for opening in ["10", "20", "30"] { tab.type("Auk's valve", opening) }
   }
 
-  (shown, wanted) = (readings(tab), saved_run(tab))
-  for hour in 2..=4 {
-    tab.store(:local, "run", json.encode(Journal { field: 8, hour }))
-  }
+  (shown, wanted) = (readings(tab), stored_run(tab))
+  for hour in 2..=4 { store_run(tab, saved_run(hour: hour)) }
 
   wait(1s)
-  expect readings(tab) == shown and saved_run(tab) == wanted and notices(tab) == []
+  expect readings(tab) == shown and stored_run(tab) == wanted and notices(tab) == []
 }
 
 test "an order that can't be kept is said to be lost, until that's dismissed" {
   lost = "An order was lost, because another window saved over it. Check, and give it again."
   replaced = "Another window has replaced this run with a new one."
+
+  // These leave fields out, as the page never does, so that it shows if one is saved again.
   (delay, newest, notice) = each(
     (0s, `{"field":8,"entries":[{"hour":0,"order":"apply_advice"}]}`, lost),
     (1m, `{"field":8,"hour":100}`, lost),
@@ -356,13 +339,13 @@ test "whatever another window saves, this one keeps each order that it has shown
   var told = 0, untold = 0
 
   for _ in 0..20 {
-    var saves: List<Journal> = [saved_run(tab)]
+    var saves: List<Journal> = [stored_run(tab)]
     for _ in 0..rng.between(1, 3) {
       tab.click("Suspect gas in {Well.all[rng.below(8)].label}")
-      saves.push(saved_run(tab))
+      saves.push(stored_run(tab))
     }
 
-    shown = saved_run(tab)
+    shown = stored_run(tab)
     var other = copy saves[rng.below(saves.size)]
     other.hour += rng.between(1, 3)
     match rng.below(6) {
@@ -372,11 +355,11 @@ test "whatever another window saves, this one keeps each order that it has shown
     }
 
     if rng.chance(0.25) { wait(1m) }
-    tab.store(:local, "run", json.encode(other), is_heard: rng.chance(0.7))
+    store_run(tab, other, is_heard: rng.chance(0.7))
     tab.click("Run one hour")
     wait(3s)
 
-    now = saved_run(tab)
+    now = stored_run(tab)
     is_kept = now.field == shown.field
       and shown.entries == now.entries[..min(shown.entries.size, now.entries.size)]
     expect notices(tab).size == if is_kept { 0 } else { 1 }
@@ -400,13 +383,6 @@ test "whatever another window saves, this one keeps each order that it has shown
 type Gesture = move | lock | send_to_tank | apply | switch_auto | wait_hours
 data InTank { well: Well, hours_left: Int, goes_back_to: Int? }
 
-fn figures(tab: BrowserTab, selector: Str) -> List<Int> {
-  tab.texts(css(selector)).map(text => {
-    digits = text.replace("Shut", "0").replace(",", "").replace("%", "")
-    digits.to_int() else panic("{text} isn't a number")
-  })
-}
-
 fn advised_on_cards(tab: BrowserTab) -> List<Int> {
   (valves, notes) = (figures(tab, ".valve b"), tab.texts(css(".advised")))
   List.filled_by(8, i => match notes[i].strip_prefix("Advice: ") {
@@ -416,8 +392,7 @@ fn advised_on_cards(tab: BrowserTab) -> List<Int> {
 }
 
 fn expect_shares_to_add_up(tab: BrowserTab) {
-  expect [2, 3, 4].map(it => figures(tab, "tbody td:nth-child({it})").sum())
-    == figures(tab, ".reading b")
+  expect total_shares(tab) == figures(tab, ".reading b")
 }
 
 // This works the advised flow out from the cards. It takes the limits from the meters' notes, which

@@ -35,18 +35,3 @@ pub fn Journal.keeps_orders_of(self, earlier: Journal) -> Bool {
 pub fn Journal.has_only_run_on_from(self, earlier: Journal) -> Bool {
   @field == earlier.field and @entries == earlier.entries and @hour > earlier.hour
 }
-
-test "a journal that's saved and read back gives the same run" (
-  number: FieldNumber,
-  moves: List<(Order, u8)>,
-) {
-  var played = Run(number), kept = Journal { field: number }
-  for (order, hours) in moves[..min(moves.size, 12)] {
-    played.obey(order)
-    kept.entries.push(Entry { hour: played.hour(), order })
-    for _ in 0..hours % 12 { played.pass_hour() }
-  }
-
-  kept.hour = played.hour()
-  expect json.decode<Journal>(json.encode(kept)).replay() == played
-}

@@ -1,4 +1,5 @@
 import test_tabs { BrowserTab, css, open_tab }
+import ../page_helpers { both_on_auto, click_all, open_run, saved_run, step_hours }
 
 with test_tabs
 
@@ -88,7 +89,7 @@ test "with automatic valves, one that's moved by hand stays put and the others m
 test "automatic tests fill the tank at once, and again when it empties" {
   tab = open_tab("/")
   tab.click("Automatic tests")
-  for _ in 0..12 { tab.click("Run one hour") }
+  step_hours(tab, 12)
   expect tab.texts(css("#well-heron .age")) == ["Just tested"] and tab.count(css(".settling")) == 1
 }
 
@@ -115,20 +116,14 @@ test "the advice spares the tested valve, locked or not, and cuts a locked one i
   expect valves(tab) == "Shut 67% 100% 100% 84% 36% 100% Shut"
   expect tab.count(css(".forecast .alarm")) == 0
 
-  for _ in 0..10 { tab.click("Run one hour") }
+  step_hours(tab, 10)
   tab.click("Tests")
   row = tab.texts(css("tbody td"))
   expect row[..3] == ["Day 1, 10:00", "Fulmar", "36"] and row[6].starts_with("Counted")
 }
 
 test "the advice warns if the tested valve breaks a limit by itself" {
-  tab = open_tab("/")
-  tab.store(
-    :local,
-    "run",
-    `{"field":19,"hour":456,"entries":[{"hour":0,"order":{"auto_valves":true}},{"hour":0,"order":{"auto_tests":true}}]}`,
-  )
-  tab.reload()
+  tab = open_run(saved_run(field: 19, hour: 456, orders: both_on_auto))
   tab.type("Auk's valve", "100")
   tab.click("Test Auk")
   tab.click("Test Auk instead")
@@ -162,13 +157,7 @@ test "asking twice for the suggested test starts it once" {
 }
 
 test "as maintenance begins, the advice goes by the new limit, and not the last reading's" {
-  tab = open_tab("/")
-  tab.store(
-    :local,
-    "run",
-    `{"field":8,"hour":215,"entries":[{"hour":0,"order":{"auto_valves":true}}]}`,
-  )
-  tab.reload()
+  tab = open_run(saved_run(hour: 215, orders: [:auto_valves(true)]))
   tab.click("Automatic valves")
   tab.click("Run one hour")
 
@@ -182,9 +171,7 @@ test "as maintenance begins, the advice goes by the new limit, and not the last 
 }
 
 test "no test is suggested that would still be settling when the run ends" {
-  tab = open_tab("/")
-  tab.store(:local, "run", `{"field":8,"hour":663}`)
-  tab.reload()
+  tab = open_run(saved_run(hour: 663))
 
   // Nine hours are left. Curlew settles in eight, and the others in ten or more.
   expect tab.texts(css("#test-advice .name")) == ["Curlew"]
@@ -193,17 +180,10 @@ test "no test is suggested that would still be settling when the run ends" {
   expect tab.is_visible("It's too late for another test to help.")
 }
 
-fn open_run(saved: Str) -> BrowserTab {
-  tab = open_tab("/")
-  tab.store(:local, "run", saved)
-  tab.reload()
-  tab
-}
-
 fn changes(tab: BrowserTab) -> List<Text> { tab.texts(css(".advised.differs")) }
 
 test "the steps change the advice and its figures, but no valve and no ranking" {
-  tab = open_run(`{"field":3}`)
+  tab = open_run(saved_run(field: 3))
   (panel, unmoved) = (css("#valve-advice p"), css(".valve b, #test-advice li"))
   (said, before) = (tab.texts(panel), tab.texts(unmoved))
   expect not tab.is_checked("Steps of 5%")
@@ -221,7 +201,7 @@ test "the steps change the advice and its figures, but no valve and no ranking" 
 }
 
 test "applying the advice in steps shuts a valve that would be barely open" {
-  tab = open_run(`{"field":61}`)
+  tab = open_run(saved_run(field: 61))
   expect tab.texts(css(":is(#well-brant, #well-heron) .advised")) == ["Advice: 1%", "Advice: 24%"]
   tab.click("Steps of 5%")
   tab.click("Apply the advice")
@@ -230,9 +210,7 @@ test "applying the advice in steps shuts a valve that would be barely open" {
 }
 
 test "on Auto a free valve takes its step at once, and the tested one stays" {
-  tab = open_run(
-    `{"field":8,"hour":22,"entries":[{"hour":0,"order":{"auto_valves":true}},{"hour":0,"order":{"auto_tests":true}}]}`
-  )
+  tab = open_run(saved_run(hour: 22, orders: both_on_auto))
   shown = css(":is(#well-eider, #well-fulmar) :is(.valve b, .settling)")
   expect tab.texts(shown) == ["69%", "18 h to settle", "32%"]
   tab.click("Steps of 5%")
@@ -252,7 +230,7 @@ test "a slider still moves by 1%, and Auto works around it in steps" {
 }
 
 test "a locked valve is cut back to the whole percent, with the steps on or off" {
-  tab = open_run(`{"field":2}`)
+  tab = open_run(saved_run(field: 2))
   for well in Well.all { tab.click("Lock {well.label}'s valve") }
   if each(false, true) { tab.click("Steps of 5%") }
   expect changes(tab) == ["Advice: 23%"]
@@ -260,9 +238,7 @@ test "a locked valve is cut back to the whole percent, with the steps on or off"
 }
 
 test "the advice takes the step below when the nearest steps would break a limit" {
-  tab = open_run(
-    `{"field":1,"hour":191,"entries":[{"hour":0,"order":{"auto_valves":true}},{"hour":0,"order":{"auto_tests":true}}]}`
-  )
+  tab = open_run(saved_run(field: 1, hour: 191, orders: both_on_auto))
   expect valves(tab) == "63% 3% 100% 100% 100% Shut 45% 100%"
 
   // With 65% and 5%, the gas would be 2,456 and its limit is 2,450. Auk has more oil than Brant.
@@ -273,10 +249,7 @@ test "the advice takes the step below when the nearest steps would break a limit
 
 test "the headline only promises 1% spare if the steps leave it" {
   tab = open_tab("/")
-  for label in ["Automatic valves", "Test Heron", "Run one hour", "Steps of 5%"] {
-    tab.click(label)
-  }
-
+  click_all(tab, ["Automatic valves", "Test Heron", "Run one hour", "Steps of 5%"])
   tab.click("Automatic valves")
   expect valves(tab) == "Shut 60% 100% 100% 100% 10% 100% 30%"
   expect tab.texts(css(".forecast .water")) == ["water 100%", "water 100%"]

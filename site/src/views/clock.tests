@@ -1,14 +1,8 @@
 import test_tabs { BrowserTab, css, open_tab }
+import ../page_helpers { load_run, open_run, saved_run }
 import ../rules/field { Field }
 
 with test_tabs
-
-fn on_field(number: Int) -> BrowserTab {
-  tab = open_tab("/")
-  tab.store(:local, "run", `{"field":` + "{number}" + `}`)
-  tab.reload()
-  tab
-}
 
 const labels = css(".week span, .outage span")
 
@@ -19,7 +13,7 @@ fn has_overlap(tab: BrowserTab) -> Bool {
 
 test "maintenance that begins with a week doesn't hide that week's label, or its own" {
   set_time_limit(120s)
-  tab = on_field(3)
+  tab = open_run(saved_run(field: 3))
   for width in [1100, 1440] {
     tab.resize(width, 800)
     expect tab.texts(labels) == ["Week 1", "Week 2", "Week 3", "Week 4", "Water −25%", "Gas −25%"]
@@ -35,8 +29,7 @@ test "whichever day maintenance begins on, no labels overlap, and each week's is
     days = Field(number).outages.map(it => it.from / 24)
     if days.all(it => days_seen.has(it)) { continue }
     for day in days { days_seen.add(day) }
-    tab.store(:local, "run", `{"field":` + "{number}" + `}`)
-    tab.reload()
+    load_run(tab, saved_run(field: number))
 
     // The third is the narrowest that names the maintenance.
     for width in [320, 960, 961, 1600] {

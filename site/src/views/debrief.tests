@@ -1,9 +1,7 @@
-import json
-import test_tabs { BrowserTab, becomes_true, css, open_tab, wait }
+import test_tabs { BrowserTab, css, open_tab, wait }
+import ../page_helpers { both_on_auto, figures, open_run, saved_run }
 import ../rules/field { Field }
-import ../rules/journal { Entry, Journal }
 import ../rules/optimum
-import ../rules/run { Order }
 
 with test_tabs
 
@@ -22,12 +20,6 @@ fn without_stops(is_automatic: Bool) -> BrowserTab {
   }
 
   tab
-}
-
-fn numbers(tab: BrowserTab, selector: Str) -> List<Int> {
-  tab.texts(css(selector)).map(text => {
-    text.cut(' ').0.replace(",", "").replace("−", "-").to_int() else panic("{text} isn't a number")
-  })
 }
 
 fn best_possible(from: Int, until: Int) -> Int {
@@ -51,22 +43,22 @@ test "a week's report stops the clock, and accounts for every barrel of that wee
   tab = without_stops(is_automatic: false)
   finish_week(tab)
   expect tab.is_visible("Day 8, 00:00")
-  first = numbers(tab, "dialog .breakdown dd")
+  first = figures(tab, "dialog .breakdown dd")
   expect first[0] == best_possible(0, 168) and first[..5].sum() == first[5]
-  expect numbers(tab, ".sold") == [first[5]] and numbers(tab, "dialog .cost") == [-first[1]]
+  expect figures(tab, ".sold") == [first[5]] and figures(tab, "dialog .cost") == [-first[1]]
 
   // Nothing was tested, and the advice was ignored.
   expect first[2] == 0 and first[3] < 0 and first[4] < 0
 
   tab.click("On to week 2")
   finish_week(tab)
-  second = numbers(tab, "dialog .breakdown dd")
-  expect second[0] == best_possible(168, 336) and numbers(tab, ".sold") == [first[5] + second[5]]
-  expect numbers(tab, "dialog .day small") == [8, 9, 10, 11, 12, 13, 14]
+  second = figures(tab, "dialog .breakdown dd")
+  expect second[0] == best_possible(168, 336) and figures(tab, ".sold") == [first[5] + second[5]]
+  expect figures(tab, "dialog .day small") == [8, 9, 10, 11, 12, 13, 14]
 
   tab.press("escape")
   tab.click("Hindsight")
-  expect numbers(tab, "#hindsight .breakdown dd") == List.filled_by(6, i => first[i] + second[i])
+  expect figures(tab, "#hindsight .breakdown dd") == List.filled_by(6, i => first[i] + second[i])
   expect tab.count(css("#misjudged")) == 0
 }
 
@@ -81,11 +73,11 @@ test "a whole run on automatic ties with the console, and then the controls are 
 
   finish_week(tab)
   [best, estimates, testing, headroom, engineer, sold] =
-    numbers(tab, "dialog .breakdown dd") else panic("six figures")
+    figures(tab, "dialog .breakdown dd") else panic("six figures")
   expect best == best_possible(0, 672) and engineer == 0 and sold == 978_452
   expect tab.texts(css("#standings dt"))
     == ["You", "Testing what the console picks", "Testing each well in turn", "Never testing"]
-  expect numbers(tab, "#standings .barrels")[..2] == [best - sold, best - sold]
+  expect figures(tab, "#standings .barrels")[..2] == [best - sold, best - sold]
 
   // Heron's gas doubled before the run, so it starts near 1,100 where the estimate has 581.
   tab.click("See what the wells really did")
@@ -99,8 +91,8 @@ test "a whole run on automatic ties with the console, and then the controls are 
   expect ["Run", "Run one hour", "Auk's valve", "Test Auk"].all(it => tab.is_disabled(it))
   expect not tab.is_visible("Steps of 5%")
   tab.click("Hindsight")
-  expect numbers(tab, "#misjudged .barrels").sum() == -estimates - testing - headroom
-  expect numbers(tab, "#misjudged .barrels").all(it => it >= 0)
+  expect figures(tab, "#misjudged .barrels").sum() == -estimates - testing - headroom
+  expect figures(tab, "#misjudged .barrels").all(it => it >= 0)
 }
 
 fn height(tab: BrowserTab, selector: Str) -> F64 {
@@ -109,16 +101,10 @@ fn height(tab: BrowserTab, selector: Str) -> F64 {
 }
 
 test "the daily columns and the headline agree with the sum" {
-  tab = open_tab("/")
-  tab.store(
-    :local,
-    "run",
-    `{"field":8,"hour":168,"entries":[{"hour":0,"order":{"auto_tests":true}}]}`,
-  )
-  tab.reload()
+  tab = open_run(saved_run(hour: 168, orders: [:auto_tests(true)]))
   tab.click("Hindsight")
-  figures = numbers(tab, ".breakdown dd")
-  (best, cost) = (figures[0], -figures[1])
+  breakdown = figures(tab, ".breakdown dd")
+  (best, cost) = (breakdown[0], -breakdown[1])
   expect tab.texts(css("#hindsight .headline p"))[2]
     == "That's {(F64(cost * 100) / F64(best)).to_fixed(1)}% of the best possible, or ${(cost * 75).with_commas()} at $75 a barrel."
 
@@ -132,20 +118,17 @@ test "the daily columns and the headline agree with the sum" {
     }
 
     // Each of the seven is rounded to a thousandth.
-    expect drawn.is_near(F64(-figures[i + 1]), worst * 0.0035)
+    expect drawn.is_near(F64(-breakdown[i + 1]), worst * 0.0035)
   }
 }
 
 test "each well is shown with its own part of the cost, and only gains hang below the line" {
-  tab = open_tab("/")
-  orders = [Order.auto_tests(true), Order.auto_valves(true), Order.set_valve(:auk, 60)]
-  kept = Journal { field: 8, hour: 672, entries: orders.map(order => Entry { hour: 0, order }) }
-  tab.store(:local, "run", json.encode(kept))
-  tab.reload()
+  kept = saved_run(hour: 672, orders: [:auto_tests(true), :auto_valves(true), :set_valve(:auk, 60)])
+  tab = open_run(kept)
   tab.click("Hindsight")
 
   expected = hindsight.review(8, kept.replay().history)
-  (names, barrels) = (tab.texts(css("#misjudged dt")), numbers(tab, "#misjudged .barrels"))
+  (names, barrels) = (tab.texts(css("#misjudged dt")), figures(tab, "#misjudged .barrels"))
   for well in Well.all {
     row = names.find_where(it => it == well.label) else panic("{well.label} isn't listed")
     expect barrels[row] == expected.misjudged[Int(well)]
@@ -159,12 +142,11 @@ test "each well is shown with its own part of the cost, and only gains hang belo
 }
 
 test "the chart by well is the same whether the valves were left alone or put on Auto" {
-  charts = [`[]`, `[{"hour":0,"order":{"auto_valves":true}}]`].map(entries => {
-    tab = open_tab("/")
-    tab.store(:local, "run", `{"field":8,"hour":672,"entries":` + entries + `}`)
-    tab.reload()
+  runs = [saved_run(hour: 672), saved_run(hour: 672, orders: [:auto_valves(true)])]
+  charts = runs.map(kept => {
+    tab = open_run(kept)
     tab.click("Hindsight")
-    (tab.texts(css("#misjudged dt")), numbers(tab, "#misjudged .barrels"))
+    (tab.texts(css("#misjudged dt")), figures(tab, "#misjudged .barrels"))
   })
 
   expect charts[0] == charts[1]
@@ -187,10 +169,10 @@ test "a run that heeds every report beats the console, and none of that is put d
   for _ in 0..2 {
     if tab.count(css("dialog")) > 0 { tab.press("escape") }
     tab.click("Hindsight")
-    expect numbers(tab, "#hindsight .breakdown dd")[4..]
+    expect figures(tab, "#hindsight .breakdown dd")[4..]
       == [0, if is_heeding { 984_787 } else { 978_452 }]
     expect tab.texts(css("#standings dt"))[..2] == ["You", "Testing what the console picks"]
-    short = numbers(tab, "#standings .barrels")
+    short = figures(tab, "#standings .barrels")
     expect short[1] - short[0] == if is_heeding { 6335 } else { 0 }
     tab.reload()
   }
@@ -216,18 +198,9 @@ test "six hours in steps cost 96 barrels, which are put down to the engineer" {
 
   finish_week(tab)
   [_, estimates, _, _, engineer, sold] =
-    numbers(tab, "dialog .breakdown dd") else panic("six figures")
+    figures(tab, "dialog .breakdown dd") else panic("six figures")
   expect (estimates, engineer, sold)
     == if has_steps { (-9051, -96, 260_907) } else { (-9051, 0, 261_003) }
-}
-
-fn on_small_screen(size: (Int, Int), hour: Int) -> BrowserTab {
-  tab = open_tab("/")
-  tab.resize(size.0, size.1)
-  entries = [Order.auto_valves(true), Order.auto_tests(true)].map(order => Entry { hour: 0, order })
-  tab.store(:local, "run", json.encode(Journal { field: 8, hour, entries }))
-  tab.reload()
-  tab
 }
 
 fn is_wholly_in_view(tab: BrowserTab, selector: Str) -> Bool {
@@ -237,10 +210,10 @@ fn is_wholly_in_view(tab: BrowserTab, selector: Str) -> Bool {
 
 test "on a short screen, a week's report opens at its headline, and Enter goes on" {
   set_time_limit(120s)
-  tab = on_small_screen(each((360, 640), (375, 667)), 167)
+  tab = open_run(saved_run(hour: 167, orders: both_on_auto), screen: each((360, 640), (375, 667)))
   tab.click("Run one hour")
   expect tab.texts(css("dialog h2")) == ["Week 1 of 4, in hindsight"]
-  expect numbers(tab, "dialog .cost") == [2640]
+  expect figures(tab, "dialog .cost") == [2640]
   expect is_wholly_in_view(tab, "dialog h2") and is_wholly_in_view(tab, "dialog .cost")
   tab.press("enter")
   expect tab.count(css("dialog")) == 0 and tab.is_visible("Day 8, 00:00")
@@ -257,7 +230,7 @@ test "every report and other dialog opens at its top, however short the screen" 
     (5, "Test Auk"),
   )
 
-  tab = on_small_screen((320, 280), hour)
+  tab = open_run(saved_run(hour: hour, orders: both_on_auto), screen: (320, 280))
   tab.click(name)
   expect is_wholly_in_view(tab, "dialog h2")
 }

@@ -1,7 +1,6 @@
-import json
 import test_tabs { BrowserTab, css, open_tab, wait }
-import ../rules/journal { Entry, Journal }
-import ../rules/run { Order, Run }
+import ../page_helpers { both_on_auto, click_all, open_run, saved_run, step_hours, store_run }
+import ../rules/run { Run }
 import ../rules/wells { Well }
 
 with test_tabs
@@ -69,13 +68,7 @@ test "on automatic, the clock stops for an overload that only the engineer can e
 
 test "on automatic, maintenance stops the clock only if the held valves no longer fit" {
   is_locked = each(false, true)
-  tab = open_tab("/")
-  tab.store(
-    :local,
-    "run",
-    `{"field":8,"hour":214,"entries":[{"hour":0,"order":{"auto_valves":true}}]}`,
-  )
-  tab.reload()
+  tab = open_run(saved_run(hour: 214, orders: [:auto_valves(true)]))
   if is_locked {
     for well in Well.all { tab.click("Lock {well.label}'s valve") }
   }
@@ -99,9 +92,7 @@ test "the clock stops again if a valve was moved and the overload goes on" {
 }
 
 test "the welcome's steps, in the order given, leave the valves within the limits" {
-  tab = open_tab("/")
-  tab.store(:local, "run", `{"field":` + "{each(1..=12)}" + `}`)
-  tab.reload()
+  tab = open_run(saved_run(field: each(1..=12)))
   welcome = tab.texts(css(".welcome"))[0].lower_ascii()
   steps = [("apply the advice", "a"), ("send a well to the tank", "t")]
   for (_, key) in steps.sorted_by(it => welcome.cut_text(it.0).0.size) { tab.press(key) }
@@ -111,9 +102,7 @@ test "the welcome's steps, in the order given, leave the valves within the limit
 
 test "a mild overload stops the clock every six hours, counting from the last news of it" {
   set_time_limit(120s)
-  tab = open_tab("/")
-  tab.store(:local, "run", `{"field":18}`)
-  tab.reload()
+  tab = open_run(saved_run(field: 18))
 
   var stops = List<(Text, Text)>()
   for _ in 0..10 { stops.push((run_until_paused(tab), log(tab)[0])) }
@@ -132,13 +121,7 @@ test "a mild overload stops the clock every six hours, counting from the last ne
 }
 
 test "at the end of a run, the log still has all of its news, newest first" {
-  tab = open_tab("/")
-  tab.store(
-    :local,
-    "run",
-    `{"field":8,"hour":672,"entries":[{"hour":0,"order":{"auto_valves":true}},{"hour":0,"order":{"auto_tests":true}}]}`,
-  )
-  tab.reload()
+  tab = open_run(saved_run(hour: 672, orders: both_on_auto))
   expect tab.texts(css("#log .item:last-child p, #log .item:last-child small"))
     == ["Gas is over its limit, and oil is being spoiled.", "Day 1, 01:00"]
 
@@ -178,10 +161,10 @@ test "a report's button suspects what it names, until a test of that well counts
   tab = at_first_report()
   tab.click("Suspect Curlew's gas")
   expect tab.is_disabled("Suspect Curlew's gas") and tab.is_visible("Gas suspected")
-  for _ in 0..6 { tab.click("Run one hour") }
+  step_hours(tab, 6)
   expect tab.texts(css(curlews_gas)) == ["681"] and tab.texts(css(".testing h3")) == ["Curlew"]
 
-  for _ in 0..8 { tab.click("Run one hour") }
+  step_hours(tab, 8)
   expect tab.is_visible("Day 4, 18:00") and log(tab)[0].starts_with("Curlew's test found")
   expect not tab.is_visible("Gas suspected") and tab.is_disabled("Suspect Curlew's gas")
 }
@@ -191,18 +174,16 @@ test "a report does nothing by itself, and its button comes back if the suspicio
   tab.click("Suspect gas in Curlew")
   expect tab.is_disabled("Suspect Curlew's gas")
   tab.click("Suspect gas in Curlew")
-  for _ in 0..6 { tab.click("Run one hour") }
+  step_hours(tab, 6)
   expect tab.texts(css(curlews_gas)) == ["621"] and not tab.is_disabled("Suspect Curlew's gas")
 }
 
 test "a report's button does nothing if another tab has had that well tested, or started over" {
-  newer = each(
-    `{"field":8,"hour":90,"entries":[{"hour":80,"order":{"start_test":"curlew"}}]}`,
-    `{"field":9}`,
-  )
+  newer =
+    each(saved_run(hour: 90, orders: [:start_test(:curlew)], given_at: 80), saved_run(field: 9))
 
   tab = at_first_report()
-  tab.store(:local, "run", newer, is_heard: false)
+  store_run(tab, newer, is_heard: false)
   tab.click("Suspect Curlew's gas")
   expect tab.texts(css(".time")) != ["Day 4, 04:00"] and not tab.is_visible("Gas suspected")
 }
@@ -211,16 +192,9 @@ fn opening(name: Str, fluid: Str, percent: Int) -> Text {
   "Opening {name} for its test puts {fluid} at {percent}% of its limit."
 }
 
-fn on_field_1859(names: [Str]) -> BrowserTab {
-  tab = open_tab("/")
-  tab.store(:local, "run", `{"field":1859}`)
-  tab.reload()
-  for name in names { tab.click(name) }
-  tab
-}
-
 test "a test that Auto opens a valve for tells of its overload at once, and the line stays" {
-  tab = on_field_1859(["Apply the advice", "Automatic tests"])
+  tab = open_run(saved_run(field: 1859))
+  click_all(tab, ["Apply the advice", "Automatic tests"])
   lines = css("#log .item p, #log .item small")
   expect tab.texts(css(".forecast:first-child :is(.gas, .water)")) == ["gas 120%", "water 102%"]
   expect tab.texts(lines) == [opening("Curlew", "gas", 120), "Day 1, 00:00"]
@@ -233,11 +207,14 @@ test "a test that Auto opens a valve for tells of its overload at once, and the 
 }
 
 test "with the valves on Auto, there's no such news" {
-  expect log(on_field_1859(["Automatic valves", "Automatic tests"])) == []
+  tab = open_run(saved_run(field: 1859))
+  click_all(tab, ["Automatic valves", "Automatic tests"])
+  expect log(tab) == []
 }
 
 test "it stops the clock, before the hour that it would spoil" {
-  tab = on_field_1859(["Apply the advice", "Test Auk", "Automatic tests", "Stop Auk's test"])
+  tab = open_run(saved_run(field: 1859))
+  click_all(tab, ["Apply the advice", "Test Auk", "Automatic tests", "Stop Auk's test"])
   expect run_until_paused(tab) == "Day 1, 01:00"
   expect log(tab)[0] == opening("Curlew", "gas", 121)
 }
@@ -269,10 +246,8 @@ test "an order that brings it stops the clock, if it pauses for news, and a late
 }
 
 test "within an hour, the log has such a line in the order in which things happened" {
-  tab = open_tab("/")
-  tab.store(:local, "run", `{"field":8,"hour":76}`)
-  tab.reload()
-  for name in ["Test Curlew", "Queue Heron", "Stop Curlew's test"] { tab.click(name) }
+  tab = open_run(saved_run(hour: 76))
+  click_all(tab, ["Test Curlew", "Queue Heron", "Stop Curlew's test"])
   wait(1s)
   tab.click("Stop Heron's test")
   expect tab.texts(css("#log .fresh p")) == [
@@ -286,14 +261,9 @@ test "within an hour, the log has such a line in the order in which things happe
 
 const scroller = css("#log .scroller")
 
-fn with_log_scrolled(hour: Int, orders: [Order]) -> BrowserTab {
-  tab = open_tab("/")
-  kept = Journal { field: 8, hour, entries: orders.map(order => Entry { hour: 0, order }) }
-  tab.store(:local, "run", json.encode(kept))
-  tab.reload()
+fn scroll_log_down(tab: BrowserTab) {
   tab.scroll_by(scroller, 0.0, 120.0)
   expect not is_at_top(tab)
-  tab
 }
 
 fn is_at_top(tab: BrowserTab) -> Bool {
@@ -305,11 +275,10 @@ fn place_in_log(tab: BrowserTab) -> F64 { tab.bounding_box(css("#log .item:last-
 
 fn place_in_page(tab: BrowserTab) -> F64 { tab.bounding_box(css("main")).y }
 
-const both_on_auto = [Order.auto_valves(true), Order.auto_tests(true)]
-
 test "a report that stops the clock is in view, though the log had been scrolled" {
   set_time_limit(120s)
-  tab = with_log_scrolled(200, both_on_auto)
+  tab = open_run(saved_run(hour: 200, orders: both_on_auto))
+  scroll_log_down(tab)
   page_place = place_in_page(tab)
   tab.press("r")
   wait(1100ms)
@@ -321,7 +290,8 @@ test "a report that stops the clock is in view, though the log had been scrolled
 
 test "with Pause for news off, the log goes on showing the lines that it showed" {
   set_time_limit(120s)
-  tab = with_log_scrolled(200, both_on_auto)
+  tab = open_run(saved_run(hour: 200, orders: both_on_auto))
+  scroll_log_down(tab)
   tab.click("Pause for news")
   place = place_in_log(tab)
   tab.press("r")
@@ -332,7 +302,8 @@ test "with Pause for news off, the log goes on showing the lines that it showed"
 
 test "whatever the news, the log goes to its top just when the clock stops, and the page stays put" {
   set_time_limit(120s)
-  tab = with_log_scrolled(200, each(both_on_auto[..], both_on_auto[1..]))
+  tab = open_run(saved_run(hour: 200, orders: each(both_on_auto[..], both_on_auto[1..])))
+  scroll_log_down(tab)
   var stops = 0, passed_over = 0
   for _ in 0..10 {
     if is_at_top(tab) { tab.scroll_by(scroller, 0.0, 120.0) }
@@ -361,7 +332,8 @@ test "so it does for news that an order or a single hour brings, while the clock
     (both_on_auto[..0], "Queue Heron", "Opening Heron"),
   )
 
-  tab = with_log_scrolled(202, orders)
+  tab = open_run(saved_run(hour: 202, orders: orders))
+  scroll_log_down(tab)
   tab.click(name)
   expect is_at_top(tab) and log(tab)[0].starts_with(words)
 }

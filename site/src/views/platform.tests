@@ -1,4 +1,5 @@
 import test_tabs { css, open_tab }
+import ../page_helpers { step_hours }
 
 with test_tabs
 
@@ -20,7 +21,7 @@ test "only the tested well is routed to the tank, which fills as it settles" {
   tab = open_tab("/")
   expect tab.count(css(".route")) == 0 and tab.is_visible("Test tank: empty")
   tab.click("Test Curlew")
-  for _ in 0..4 { tab.click("Run one hour") }
+  step_hours(tab, 4)
   expect tab.count(css(".route")) == 1 and tab.count(css("#riser-curlew .route")) == 1
   expect tab.is_visible("Testing Curlew") and tab.attribute(css(".level"), "y") == "77"
 }

@@ -1,13 +1,10 @@
 import test_tabs { BrowserTab, css, open_tab }
+import ../page_helpers { figures, step_hours, total_shares }
 
 with test_tabs
 
 fn column(tab: BrowserTab, number: Int) -> List<Text> {
   tab.texts(css("tbody td:nth-child({number})"))
-}
-
-fn sum(figures: [Text]) -> Int {
-  figures.sum(it => it.cut(' ').0.replace(",", "").to_int() else panic("{it} isn't a number"))
 }
 
 test "the last hour's shares follow the valves, and add up to the meters" {
@@ -18,25 +15,25 @@ test "the last hour's shares follow the valves, and add up to the meters" {
     == ["Auk", "Brant", "Curlew", "Dunlin", "Eider", "Fulmar", "Gannet", "Heron"]
   expect column(tab, 2) == ["0", "231", "346", "392", "284", "104", "319", "0"]
   expect column(tab, 5)[1..3] == ["45", "56"]
-  expect [2, 3, 4].map(it => sum(column(tab, it))) == [1676, 2109, 2643]
+  expect total_shares(tab) == [1676, 2109, 2643]
   expect tab.texts(css(".totals dd")) == ["1,676 bbl", "2,109 Mscf", "2,643 bbl"]
 }
 
 test "the run's shares add up to all the hours' readings, through tests and valve moves" {
   tab = open_tab("/")
   tab.click("Run so far")
-  expect sum(column(tab, 2)) == 0
+  expect total_shares(tab)[0] == 0
   tab.click("Automatic valves")
   tab.click("Automatic tests")
 
   var metered = [0, 0, 0]
   for _ in 0..26 {
     tab.click("Run one hour")
-    for i, reading in tab.texts(css(".reading")) { metered[i] += sum([reading]) }
+    for i, reading in figures(tab, ".reading") { metered[i] += reading }
   }
 
-  expect [2, 3, 4].map(it => sum(column(tab, it))) == metered
-  expect tab.texts(css(".totals dd")).map(it => sum([it])) == metered
+  expect total_shares(tab) == metered
+  expect figures(tab, ".totals dd") == metered
 }
 
 test "the tests are listed newest first, and only one that counted has rates" {
@@ -44,7 +41,7 @@ test "the tests are listed newest first, and only one that counted has rates" {
   tab.click("Tests")
   expect tab.is_visible("No test has ended yet.")
   tab.click("Test Curlew")
-  for _ in 0..8 { tab.click("Run one hour") }
+  step_hours(tab, 8)
   tab.click("Test Fulmar")
   tab.type("Fulmar's valve", "50")
 

@@ -1,4 +1,5 @@
 import test_tabs { BrowserTab, css, open_tab, wait }
+import ../page_helpers { both_on_auto, click_all, open_run, saved_run, step_hours }
 import ../rules/wells { Well }
 
 with test_tabs
@@ -10,19 +11,11 @@ fn in_tank(tab: BrowserTab) -> Text { tab.texts(css(".testing h3, .testing .valv
 
 fn time(tab: BrowserTab) -> Text { tab.texts(css(".time")).join("") }
 
-fn press_all(tab: BrowserTab, names: [Str]) {
-  for name in names { tab.click(name) }
-}
-
-fn run_hours(tab: BrowserTab, hours: Int) {
-  for _ in 0..hours { tab.click("Run one hour") }
-}
-
 test "with the valves on Auto, the clock runs on until the queue has been worked through" {
   tab = open_tab("/")
-  press_all(tab, ["Automatic valves", "Queue Curlew"])
+  click_all(tab, ["Automatic valves", "Queue Curlew"])
   expect in_tank(tab) == "Curlew 100%" and entries(tab) == []
-  press_all(tab, ["Queue Auk", "Queue Eider", "Queue Gannet"])
+  click_all(tab, ["Queue Auk", "Queue Eider", "Queue Gannet"])
   expect entries(tab) == ["Auk", "Eider", "Gannet"]
   expect ["Queue Curlew", "Queue Eider"].all(it => tab.is_disabled(it))
   tab.click("Remove Eider from the queue")
@@ -41,21 +34,21 @@ test "with the valves on Auto, the clock runs on until the queue has been worked
 test "a well waits for room, keeping its place, and goes in as soon as there is some" {
   tab = open_tab("/")
   for name in ["Brant", "Curlew", "Dunlin", "Eider", "Gannet"] { tab.click("Lock {name}'s valve") }
-  press_all(tab, ["Queue Fulmar", "Queue Curlew"])
+  click_all(tab, ["Queue Fulmar", "Queue Curlew"])
   expect entries(tab) == ["Fulmar", "Waiting for room"] and in_tank(tab) == "Curlew 100%"
-  run_hours(tab, 9)
+  step_hours(tab, 9)
   expect entries(tab) == ["Fulmar", "Waiting for room"] and in_tank(tab) == ""
 
   tab.click("Lock Eider's valve")
   expect entries(tab) == [] and in_tank(tab) == "Fulmar 36%"
-  run_hours(tab, 10)
+  step_hours(tab, 10)
   expect time(tab) == "Day 1, 19:00" and tab.texts(css("#well-fulmar .age")) == ["Just tested"]
 }
 
 fn heron_behind_curlew() -> BrowserTab {
   tab = open_tab("/")
-  press_all(tab, ["Lock Heron's valve", "Automatic valves", "Test Curlew", "Queue Heron"])
-  run_hours(tab, 3)
+  click_all(tab, ["Lock Heron's valve", "Automatic valves", "Test Curlew", "Queue Heron"])
+  step_hours(tab, 3)
   tab
 }
 
@@ -63,7 +56,7 @@ test "stopping a test lets the next in, and a double click doesn't stop that one
   tab = heron_behind_curlew()
   tab.double_click("Stop Curlew's test")
   expect in_tank(tab) == "Heron 30%"
-  run_hours(tab, 12)
+  step_hours(tab, 12)
   expect time(tab) == "Day 1, 15:00" and tab.value("Heron's valve") == "0"
 }
 
@@ -72,25 +65,22 @@ test "dragging a slider never starts a queued test" {
   tab.type("Curlew's valve", "50")
   expect tab.is_visible("Curlew's valve moved, so its test won't count.")
   expect in_tank(tab) == "" and entries(tab) == ["Heron"]
-  run_hours(tab, 1)
+  step_hours(tab, 1)
   expect time(tab) == "Day 1, 04:00" and in_tank(tab) == "Heron 30%"
 }
 
 test "the Test button goes ahead of the queue" {
   tab = heron_behind_curlew()
-  press_all(tab, ["Test Auk", "Test Auk instead"])
-  run_hours(tab, 9)
+  click_all(tab, ["Test Auk", "Test Auk instead"])
+  step_hours(tab, 9)
   expect entries(tab) == ["Heron"]
-  run_hours(tab, 1)
+  step_hours(tab, 1)
   expect time(tab) == "Day 1, 13:00" and entries(tab) == [] and in_tank(tab) == "Heron 30%"
 }
 
 test "a test that could no longer count is dropped with news, and the clock runs on" {
-  tab = open_tab("/")
-  orders = `[{"hour":0,"order":{"auto_valves":true}},{"hour":0,"order":{"auto_tests":true}}]`
-  tab.store(:local, "run", `{"field":8,"hour":648,"entries":` + orders + `}`)
-  tab.reload()
-  press_all(tab, ["Test Gannet", "Test Gannet instead", "Queue Eider", "Run"])
+  tab = open_run(saved_run(hour: 648, orders: both_on_auto))
+  click_all(tab, ["Test Gannet", "Test Gannet instead", "Queue Eider", "Run"])
   wait(1300ms)
   expect time(tab) == "Day 28, 05:00" and entries(tab) == ["Eider"]
   wait(250ms)
@@ -110,7 +100,7 @@ test "a full queue and every suspicion fit a phone, a tablet and a laptop" {
   tab.resize(1240, 800)
   before = depth_of_cards(tab)
   for well in Well.all {
-    press_all(tab, ["Lock {well.label}'s valve", "Queue {well.label}"])
+    click_all(tab, ["Lock {well.label}'s valve", "Queue {well.label}"])
   }
 
   expect depth_of_cards(tab) == before and entries(tab).has("Waiting for room")

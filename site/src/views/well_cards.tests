@@ -1,8 +1,6 @@
-import json
 import random
-import test_tabs { BrowserTab, css, open_blank_tab, open_tab, role, wait }
-import ../rules/journal { Entry, Journal }
-import ../rules/run { Order }
+import test_tabs { BrowserTab, css, open_tab, role, wait }
+import ../page_helpers { both_on_auto, click_all, open_run, saved_run, step_hours }
 import ../rules/wells { Well }
 
 with test_tabs
@@ -31,7 +29,7 @@ test "the keyboard can find out what a well's last test found" {
 test "a test counts once its well has settled" {
   tab = open_tab("/")
   tab.click("Test Curlew")
-  for _ in 0..7 { tab.click("Run one hour") }
+  step_hours(tab, 7)
   expect tab.is_visible("1 h to settle")
     and tab.texts(css("#well-curlew .age")) == ["Tested 4 d ago"]
   tab.click("Run one hour")
@@ -46,7 +44,7 @@ test "moving the valve spoils the test, even if it's moved back" {
   tab.type("Curlew's valve", "100")
   expect tab.count(css(".toast")) == 1
   expect tab.is_visible("Curlew's valve moved, so its test won't count.")
-  for _ in 0..10 { tab.click("Run one hour") }
+  step_hours(tab, 10)
   expect tab.texts(css("#well-curlew .age")) == ["Tested 5 d ago"]
 }
 
@@ -168,10 +166,7 @@ test "a suspected well takes more of the blame at the next reading" {
 
 test "a suspicion outlasts a stopped test, and ends as one counts" {
   tab = open_tab("/")
-  for name in ["Automatic valves", "Test Heron", "Suspect gas in Heron", "Run one hour"] {
-    tab.click(name)
-  }
-
+  click_all(tab, ["Automatic valves", "Test Heron", "Suspect gas in Heron", "Run one hour"])
   tab.click("Stop Heron's test")
   tab.click("Test Heron")
   for _ in 0..12 {
@@ -182,16 +177,7 @@ test "a suspicion outlasts a stopped test, and ends as one counts" {
   expect tab.is_visible("Day 1, 13:00") and suspected(tab, "heron") == "Suspect its…"
 }
 
-// Field 8 on a phone, with these orders given at the start.
-fn on_phone(hour: Int, orders: [Order]) -> BrowserTab {
-  tab = open_blank_tab()
-  tab.add_touch_screen()
-  tab.resize(390, 800)
-  kept = Journal { field: 8, hour, entries: orders.map(order => Entry { hour: 0, order }) }
-  tab.store(:local, "run", json.encode(kept))
-  tab.visit("/")
-  tab
-}
+const phone = (390, 800)
 
 // A finger lands `x` pixels along the target, and goes through each of these offsets from there.
 // This returns how far the page scrolled.
@@ -216,7 +202,7 @@ const straight_up = [(0.0, -150.0)]
 
 test "a swipe up from a tested well's slider scrolls the page, and its test still counts" {
   set_time_limit(120s)
-  tab = on_phone(17, [:start_test(:eider)])
+  tab = open_run(saved_run(hour: 17, orders: [:start_test(:eider)]), screen: phone, has_touch: true)
   width = tab.bounding_box("Eider's valve").width
 
   // The second is just off the center of the knob.
@@ -231,7 +217,7 @@ test "a swipe up from a tested well's slider scrolls the page, and its test stil
 
 test "on Auto, a swipe up from a slider locks nothing, but dragging its knob sideways does" {
   set_time_limit(120s)
-  tab = on_phone(0, [:auto_valves(true), :auto_tests(true)])
+  tab = open_run(saved_run(orders: both_on_auto), screen: phone, has_touch: true)
   curlew = css("#well-curlew .valve b, #well-curlew .advised")
   expect swipe(tab, "Curlew's valve", 16.0, straight_up) > 100.0
   expect tab.texts(curlew) == ["100%", "As advised"] and tab.value("Curlew's valve") == "100"
@@ -245,7 +231,7 @@ test "on Auto, a swipe up from a slider locks nothing, but dragging its knob sid
 test "a swipe that scrolls changes nothing, whatever it starts on and however it wanders" {
   set_time_limit(120s)
   var rng = random.new(1)
-  tab = on_phone(76, [:auto_valves(true), :auto_tests(true)])
+  tab = open_run(saved_run(hour: 76, orders: both_on_auto), screen: phone, has_touch: true)
   tab.click("Queue Eider")
   shown = css(".time, .well, aside")
   before = (tab.stored(:local, "run"), tab.texts(shown))
@@ -270,7 +256,7 @@ test "a swipe that scrolls changes nothing, whatever it starts on and however it
 
 test "after a swipe, a slider still takes a tap, a short drag, a long one, the mouse and the keys" {
   set_time_limit(120s)
-  tab = on_phone(0, [])
+  tab = open_run(saved_run(), screen: phone, has_touch: true)
   (slider, shown) = ("Eider's valve", css("#well-eider .valve b"))
   box = tab.bounding_box(slider)
   (x, y) = (box.width / 2.0, box.height / 2.0)
@@ -297,7 +283,7 @@ test "after a swipe, a slider still takes a tap, a short drag, a long one, the m
 
 test "nor does a second finger move a slider that it lands on during a scroll" {
   set_time_limit(120s)
-  tab = on_phone(0, [])
+  tab = open_run(saved_run(), screen: phone, has_touch: true)
   _ = swipe(tab, "Eider's valve", 16.0, straight_up)
   tab.finger_down(css("#well-fulmar h3"), 5.0, 5.0)
   tab.finger_move(css("#well-fulmar h3"), 5.0, 65.0)

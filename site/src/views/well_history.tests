@@ -1,4 +1,5 @@
 import test_tabs { BrowserTab, css, open_tab }
+import ../page_helpers { step_hours }
 
 with test_tabs
 
@@ -12,7 +13,7 @@ test "a well's plots show its own estimates, tests and valve, and keep the truth
   tab.click("Well history")
   tab.click("Curlew")
   tab.click("Test Curlew")
-  for _ in 0..8 { tab.click("Run one hour") }
+  step_hours(tab, 8)
   tab.type("Curlew's valve", "25")
   tab.click("Run one hour")
 
