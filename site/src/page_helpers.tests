@@ -5,8 +5,6 @@ import ./rules/field { FieldNumber }
 import ./rules/journal { Entry, Journal, RunHour }
 import ./rules/run { Order }
 
-pub const both_on_auto = [Order.auto_valves(true), Order.auto_tests(true)]
-
 // A run that has reached `hour`, and whose orders were all given in one hour.
 pub fn saved_run(
   field: FieldNumber = 8,

@@ -1,9 +1,10 @@
 import random
 import test_tabs { BrowserTab, css, open_blank_tab, open_tab, wait }
 import ./page_helpers {
-  both_on_auto, click_all, figures, load_run, open_run, saved_run, step_hours, store_run,
-  stored_run, total_shares,
+  click_all, figures, load_run, open_run, saved_run, step_hours, store_run, stored_run,
+  total_shares,
 }
+import ./rules/run_helpers { both_on_auto }
 
 with test_tabs
 

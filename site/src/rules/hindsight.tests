@@ -1,7 +1,7 @@
 import ./field { Field }
 import ./journal { RunHour }
 import ./manifold { Test }
-import ./run { Order }
+import ./run_helpers { Move, Step, after, both_on_auto, play, steps_of, take_step }
 import ./wells { Well }
 
 fn wells_making(auk: Mix, brant: Mix) -> List<Mix> { [auk, brant] + List.filled(6, Mix {}) }
@@ -89,9 +89,7 @@ test "an engineer who does nothing isn't credited for advice that was never corr
 test "on automatic, nothing is put down to the engineer, and nothing beats the best" (
   number: FieldNumber,
 ) {
-  var trial = Run(number)
-  trial.obey(:auto_valves(true))
-  trial.obey(:auto_tests(true))
+  var trial = after(both_on_auto, field: number)
   for _ in 0..48 { trial.pass_hour() }
 
   for hour in trial.history {
@@ -104,16 +102,8 @@ test "on automatic, nothing is put down to the engineer, and nothing beats the b
   expect whole.misjudged.sum() <= whole.days.sum(it => it.best - it.followed)
 }
 
-test "the run that follows the advice has the same tests" (
-  number: FieldNumber,
-  moves: List<(Order, u8)>,
-) {
-  var trial = Run(number)
-  for (order, hours) in moves[..min(moves.size, 12)] {
-    trial.obey(order)
-    for _ in 0..hours % 12 { trial.pass_hour() }
-  }
-
+test "the run that follows the advice has the same tests" (number: FieldNumber, moves: List<Move>) {
+  trial = play(number, steps_of(moves))
   expect with_advice_followed(number, trial.history)
       .map(it => (it.in_tank?.well, it.in_tank?.started))
     == trial.history.map(it => (it.in_tank?.well, it.in_tank?.started))
@@ -121,14 +111,9 @@ test "the run that follows the advice has the same tests" (
 
 test "whatever the engineer does, hindsight has the oil that was sold, and that's not above the best" (
   number: FieldNumber,
-  moves: List<(Order, u8)>,
+  moves: List<Move>,
 ) {
-  var trial = Run(number)
-  for (order, hours) in moves[..min(moves.size, 12)] {
-    trial.obey(order)
-    for _ in 0..hours % 12 { trial.pass_hour() }
-  }
-
+  trial = play(number, steps_of(moves))
   days = review(number, trial.history).days
   expect total(days).sold == trial.sold()
   expect days.all(it => it.sold <= it.best)
@@ -139,18 +124,13 @@ test "whatever the engineer does, hindsight has the oil that was sold, and that'
 
 test "an engineer who leaves the valves to Auto, without steps, is never blamed for them, whatever is tested or suspected" (
   number: FieldNumber,
-  moves: List<(Order, u8)>,
+  moves: List<Move>,
 ) {
-  var trial = Run(number)
-  trial.obey(:auto_valves(true))
-  for (order, hours) in moves[..min(moves.size, 25)] {
-    if order is not (:set_valve(_, _) | :set_locked(_, _) | :auto_valves(_) | :set_steps(true)) {
-      trial.obey(order)
-    }
+  steps = steps_of(moves, most: 25, longest: 5).filter(it => {
+    it is not :give(:set_valve(_, _) | :set_locked(_, _) | :auto_valves(_) | :set_steps(true))
+  })
 
-    for _ in 0..hours % 6 { trial.pass_hour() }
-  }
-
+  trial = play(number, [Step.give(:auto_valves(true))] + steps)
   expect with_advice_followed(number, trial.history).map(it => it.valves)
     == trial.history.map(it => it.valves)
   expect review(number, trial.history).days.all(it => it.cost(:engineer) == 0)
@@ -158,19 +138,18 @@ test "an engineer who leaves the valves to Auto, without steps, is never blamed 
 
 test "what's pinned on each well depends on the tests and suspicions, and never on the engineer's valves" (
   number: FieldNumber,
-  moves: List<(Order, u8)>,
+  moves: List<Move>,
 ) {
   var played = Run(number), only_tested = Run(number)
-  for (order, hours) in moves[..min(moves.size, 12)] {
-    played.obey(order)
-    if order is :set_suspected(_, _, _) { only_tested.obey(order) }
-    for _ in 0..hours % 12 {
+  for step in steps_of(moves) {
+    if step is :pass_hour {
       in_tank = played.desk.manifold.test
       if in_tank is none or in_tank?.started == played.hour() { only_tested.obey(:stop_test) }
       if in_tank is some(test) { only_tested.obey(:start_test(test.well)) }
-      played.pass_hour()
-      only_tested.pass_hour()
     }
+
+    take_step(edit played, step)
+    if step is :pass_hour | :give(:set_suspected(_, _, _)) { take_step(edit only_tested, step) }
   }
 
   (one, other) = (review(number, played.history), review(number, only_tested.history))

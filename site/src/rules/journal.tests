@@ -1,12 +1,13 @@
+import ./run_helpers { Move, steps_of, take_step }
+
 test "a journal that's saved and read back gives the same run" (
   number: FieldNumber,
-  moves: List<(Order, u8)>,
+  moves: List<Move>,
 ) {
   var played = Run(number), kept = Journal { field: number }
-  for (order, hours) in moves[..min(moves.size, 12)] {
-    played.obey(order)
-    kept.entries.push(Entry { hour: played.hour(), order })
-    for _ in 0..hours % 12 { played.pass_hour() }
+  for step in steps_of(moves) {
+    take_step(edit played, step)
+    if step is :give(order) { kept.entries.push(Entry { hour: played.hour(), order }) }
   }
 
   kept.hour = played.hour()

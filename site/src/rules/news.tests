@@ -1,6 +1,7 @@
 import ./field { FieldNumber }
 import ./optimum { Limits }
 import ./run { Order }
+import ./run_helpers { Move, play, steps_of, take_step }
 import ./wells { Well }
 
 test "an engineer who applies the advice at every stop is never left with a bad overload" (
@@ -65,14 +66,9 @@ test "news of the gas doesn't stand in for news of the water" {
 // This looks back from each hour, where the code keeps counts as it goes.
 test "whatever the engineer does, a long overload is told just when it's due, with its length" (
   number: FieldNumber,
-  moves: List<(Order, u8)>,
+  moves: List<Move>,
 ) {
-  var trial = Run(number)
-  for (order, hours) in moves[..min(moves.size, 12)] {
-    trial.obey(order)
-    for _ in 0..hours % 24 { trial.pass_hour() }
-  }
-
+  trial = play(number, steps_of(moves, longest: 23))
   for fluid in [Fluid.gas, Fluid.water] {
     told = so_far(trial).filter(it => it.topic == :overload and it.text.starts_with(fluid.label))
     is_over =
@@ -175,19 +171,17 @@ test "whatever the engineer does, a valve that's opened for them is told if it o
   has_auto_tests: Bool,
   moves: List<(Order, Well, u8)>,
 ) {
-  var trial = Run(number), due = List<(Int, Text)>()
-  for (drawn, wanted, hours) in moves[..min(moves.size, 8)] {
-    for order in [Order.auto_tests(has_auto_tests), Order.set_queued(wanted, true), drawn] {
-      before = copy trial
-      trial.obey(order)
-      if order is not :start_test(_) { due.append(openings_due(before, trial)) }
-    }
+  each_queued_first: List<Move> = moves.flat_map(((order, well, wait)) => [
+    (Order.auto_tests(has_auto_tests), u8(0)),
+    (Order.set_queued(well, true), u8(0)),
+    (order, wait),
+  ])
 
-    for _ in 0..hours % 24 {
-      before = copy trial
-      trial.pass_hour()
-      due.append(openings_due(before, trial))
-    }
+  var trial = Run(number), due = List<(Int, Text)>()
+  for step in steps_of(each_queued_first, most: 24, longest: 23) {
+    before = copy trial
+    take_step(edit trial, step)
+    if step is not :give(:start_test(_)) { due.append(openings_due(before, trial)) }
   }
 
   told = so_far(trial).filter(it => it.text.starts_with("Opening")).reversed()

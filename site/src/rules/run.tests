@@ -1,14 +1,8 @@
 import ./next_test
-
-fn on_automatic(number: FieldNumber) -> Run {
-  var trial = Run(number)
-  trial.obey(:auto_valves(true))
-  trial.obey(:auto_tests(true))
-  trial
-}
+import ./run_helpers { Move, after, both_on_auto, locking, queueing, run_to, steps_of, take_step }
 
 test "a run stops after four weeks, and takes no more orders" {
-  var trial = on_automatic(8)
+  var trial = after(both_on_auto)
   for _ in 0..700 { trial.pass_hour() }
   expect trial.hour() == 672 and trial.desk.hour() == 672
 
@@ -18,7 +12,7 @@ test "a run stops after four weeks, and takes no more orders" {
 }
 
 test "on automatic, the tank is never idle and no test is spoiled" (number: FieldNumber) {
-  var trial = on_automatic(number)
+  var trial = after(both_on_auto, field: number)
   for _ in 0..100 { trial.pass_hour() }
   expect trial.history.all(it => it.in_tank is not none)
   expect trial.desk.tests.size >= 5 and trial.desk.tests.all(it => it.outcome is :counted(_, _))
@@ -37,12 +31,10 @@ test "a valve that's moved by hand is locked against the automatic ones, until i
 }
 
 // This checks the three rules from the run's own record, and not from the types that keep them.
-test "whatever the engineer does, the rules hold" (number: FieldNumber, moves: List<(Order, u8)>) {
+test "whatever the engineer does, the rules hold" (number: FieldNumber, moves: List<Move>) {
   var trial = Run(number)
-  for (order, hours) in moves[..min(moves.size, 25)] {
-    trial.obey(order)
-    for _ in 0..hours % 12 { trial.pass_hour() }
-
+  for step in steps_of(moves, most: 25) {
+    take_step(edit trial, step)
     advised =
       fluids.combined_flow(fluids.streams(trial.desk.potentials(), trial.desk.advice().valves()))
     limits = trial.field.limits(trial.hour())
@@ -64,7 +56,7 @@ test "whatever the engineer does, the rules hold" (number: FieldNumber, moves: L
 }
 
 test "after each hour, the estimates explain the meters" (number: FieldNumber) {
-  var trial = on_automatic(number)
+  var trial = after(both_on_auto, field: number)
   for _ in 0..100 {
     trial.pass_hour()
     hour = trial.history[trial.hour() - 1]
@@ -121,13 +113,12 @@ test "while the held valves alone break a limit, the automatic ones add nothing 
 // The claims say that the desk's advice works around the held valves, and not that it's any good.
 test "whatever the engineer does, the advice is the planner's for just the locked and tested valves" (
   number: FieldNumber,
-  moves: List<(Order, u8)>,
+  moves: List<Move>,
 ) {
   var trial = Run(number), has_steps = false
-  for (order, hours) in moves[..min(moves.size, 12)] {
-    trial.obey(order)
-    if order is :set_steps(is_on) { has_steps = is_on }
-    for _ in 0..hours % 12 { trial.pass_hour() }
+  for step in steps_of(moves) {
+    take_step(edit trial, step)
+    if step is :give(:set_steps(is_on)) { has_steps = is_on }
 
     var held = List<Opening?>.filled(well_count, none)
     for well in trial.desk.locked { held[Int(well)] = trial.desk.manifold.valves[Int(well)] }
@@ -183,12 +174,12 @@ test "on automatic, a valve that made way for one test is put right before its o
 // The claims would allow all of a reading to go to one open well.
 test "whatever the engineer does, each well is credited in proportion to its estimated flow" (
   number: FieldNumber,
-  moves: List<(Order, u8)>,
+  moves: List<Move>,
 ) {
   var trial = Run(number)
-  for (order, hours) in moves[..min(moves.size, 12)] {
-    trial.obey(order)
-    for _ in 0..=hours % 12 { trial.pass_hour() }
+  for step in steps_of(moves, shortest: 1, longest: 12) {
+    take_step(edit trial, step)
+    if step is not :pass_hour { continue }
 
     hour = trial.history[trial.hour() - 1]
     for fluid in fluids.Fluid.all {
@@ -204,11 +195,7 @@ test "whatever the engineer does, each well is credited in proportion to its est
 
 // Auk was locked at 10%, and has been in the tank for three of its ten hours.
 fn testing_locked_auk() -> Run {
-  var trial = Run(8)
-  for order in [Order.set_valve(:auk, 10), Order.set_locked(:auk, true), Order.start_test(:auk)] {
-    trial.obey(order)
-  }
-
+  var trial = after([:set_valve(:auk, 10), :set_locked(:auk, true), :start_test(:auk)])
   for _ in 0..3 { trial.pass_hour() }
   trial
 }
@@ -244,11 +231,7 @@ test "it stays where it was put if the test was spoiled, or it has been unlocked
 }
 
 test "a valve that's first locked during its test doesn't go back" {
-  var trial = Run(8)
-  for order in [Order.start_test(:auk), Order.set_locked(:auk, true), Order.stop_test] {
-    trial.obey(order)
-  }
-
+  var trial = after([:start_test(:auk), :set_locked(:auk, true), :stop_test])
   expect trial.desk.manifold.opening(:auk) == 30
 }
 
@@ -262,19 +245,15 @@ test "a valve goes back even if its test counts as the run ends" {
 }
 
 test "a suspicion outlasts a stopped or spoiled test, and another well's that counts" {
-  var trial = Run(8)
-  for order in [
-    Order.set_suspected(:curlew, :gas, true),
-    Order.set_suspected(:curlew, :water, true),
-    Order.start_test(:curlew),
-    Order.stop_test,
-    Order.start_test(:curlew),
-    Order.set_valve(:curlew, 90),
-    Order.start_test(:auk),
-  ] {
-    trial.obey(order)
-  }
-
+  var trial = after([
+    :set_suspected(:curlew, :gas, true),
+    :set_suspected(:curlew, :water, true),
+    :start_test(:curlew),
+    :stop_test,
+    :start_test(:curlew),
+    :set_valve(:curlew, 90),
+    :start_test(:auk),
+  ])
   for _ in 0..10 { trial.pass_hour() }
   trial.obey(:start_test(:curlew))
   for _ in 0..8 {
@@ -297,20 +276,6 @@ test "a suspicion ends as its well's test counts, before that hour's reading is 
   expect suspicious.desk == plain.desk
 }
 
-fn after(orders: [Order]) -> Run {
-  var trial = Run(8)
-  for order in orders { trial.obey(order) }
-  trial
-}
-
-fn Run.run_to(edit self, hour: Int) {
-  while @hour() < hour { @pass_hour() }
-}
-
-fn queueing(wells: [Well]) -> List<Order> { wells.map(it => Order.set_queued(it, true)) }
-
-fn locking(wells: [Well]) -> List<Order> { wells.map(it => Order.set_locked(it, true)) }
-
 test "a well isn't queued twice, or while it's in the tank, and testing it takes it off the queue" {
   var trial = after(queueing([:curlew, :auk, :eider, :curlew, :auk]))
   expect trial.desk.manifold.is_testing(:curlew) and trial.desk.queue == [Well.auk, Well.eider]
@@ -324,7 +289,7 @@ fn heron_behind_curlew() -> Run {
   var trial = after([
     :set_locked(:heron, true), :auto_valves(true), :start_test(:curlew), :set_queued(:heron, true),
   ])
-  trial.run_to(3)
+  run_to(edit trial, 3)
   trial
 }
 
@@ -332,7 +297,7 @@ test "a queued well goes in as a test is stopped, and its locked valve goes back
   var trial = heron_behind_curlew()
   trial.obey(:stop_test)
   expect trial.desk.manifold.test == Test { well: :heron, started: 3, opening: 30 }
-  trial.run_to(14)
+  run_to(edit trial, 14)
   expect trial.desk.manifold.opening(:heron) == 30
   trial.pass_hour()
   expect trial.desk.manifold.opening(:heron) == 0
@@ -352,7 +317,7 @@ test "after a spoiled test, neither a slider nor the advice starts a queued one,
 test "a well stays queued while another is tested instead" {
   var trial = heron_behind_curlew()
   trial.obey(:start_test(:auk))
-  trial.run_to(12)
+  run_to(edit trial, 12)
   expect trial.desk.queue == [Well.heron]
   trial.pass_hour()
   expect trial.desk.queue.is_empty() and trial.desk.manifold.is_testing(:heron)
@@ -391,30 +356,23 @@ test "a queue does just what ordering its tests by hand would" (
   moves: List<(Order, Well, u8)>,
 ) {
   var played = Run(number), list = List<Well>()
-  if is_near_the_end { played.run_to(630) }
+  if is_near_the_end { run_to(edit played, 630) }
   for well in Well.all { played.obey(:set_locked(well, locks[Int(well)])) }
 
   var by_hand = copy played
-  for (drawn, wanted, hours) in moves[..min(moves.size, 12)] {
-    for order in [Order.set_queued(wanted, true), drawn] {
-      if order is :auto_tests(_) { continue }
-      played.obey(order)
-      if order is :set_queued(well, false) | :start_test(well) { list.retain(it => it != well) }
-      if order is :set_queued(well, true) and not list.has(well) {
-        if by_hand.desk.manifold.test?.well != well { list.push(well) }
-      }
-
-      if order is not :set_queued(_, _) { by_hand.obey(order) }
-      if order is not (:set_valve(_, _) | :apply_advice) { work_through(edit list, edit by_hand) }
-      expect played.desk.queue == list and played.desk.manifold == by_hand.desk.manifold
+  each_queued_first: List<Move> =
+    moves.flat_map(((order, well, wait)) => [(Order.set_queued(well, true), u8(0)), (order, wait)])
+  for step in steps_of(each_queued_first, most: 24) {
+    if step is :give(:auto_tests(_)) { continue }
+    take_step(edit played, step)
+    if step is :give(:set_queued(well, false) | :start_test(well)) { list.retain(it => it != well) }
+    if step is :give(:set_queued(well, true)) and not list.has(well) {
+      if by_hand.desk.manifold.test?.well != well { list.push(well) }
     }
 
-    for _ in 0..hours % 12 {
-      played.pass_hour()
-      by_hand.pass_hour()
-      work_through(edit list, edit by_hand)
-      expect played.desk.queue == list and played.desk.manifold == by_hand.desk.manifold
-    }
+    if step is not :give(:set_queued(_, _)) { take_step(edit by_hand, step) }
+    if step is not :give(:set_valve(_, _) | :apply_advice) { work_through(edit list, edit by_hand) }
+    expect played.desk.queue == list and played.desk.manifold == by_hand.desk.manifold
   }
 }
 
@@ -434,7 +392,7 @@ fn work_through(edit list: List<Well>, edit by_hand: Run) {
 
 test "a suspicion that's left at the end of a run is frozen, and nothing can be queued" {
   var trial = after([:set_suspected(:auk, :gas, true)])
-  trial.run_to(672)
+  run_to(edit trial, 672)
   finished = copy trial
   for order in [Order.set_suspected(:auk, :gas, false), Order.set_queued(:curlew, true)] {
     trial.obey(order)
@@ -444,12 +402,9 @@ test "a suspicion that's left at the end of a run is frozen, and nothing can be 
 }
 
 test "on automatic in steps, the valves are on steps and within the limits in every hour of a run" {
-  var trial = Run(each(1, 5, 10))
-  for order in [Order.set_steps(true), Order.auto_valves(true), Order.auto_tests(true)] {
-    trial.obey(order)
-  }
-
-  trial.run_to(672)
+  var trial =
+    after([:set_steps(true), :auto_valves(true), :auto_tests(true)], field: each(1, 5, 10))
+  run_to(edit trial, 672)
   for hour in trial.history {
     flow = fluids.combined_flow(fluids.streams(hour.believed, hour.valves))
     expect flow.gas <= hour.limits.gas and flow.water <= hour.limits.water
@@ -459,12 +414,12 @@ test "on automatic in steps, the valves are on steps and within the limits in ev
 
 test "the steps' switch changes no ranking, and moves only the valves that are on Auto" (
   number: FieldNumber,
-  moves: List<(Order, u8)>,
+  moves: List<Move>,
 ) {
   var trial = Run(number)
-  for (order, hours) in moves[..min(moves.size, 12)] {
-    trial.obey(order)
-    for _ in 0..=hours % 12 { trial.pass_hour() }
+  for step in steps_of(moves, shortest: 1, longest: 12) {
+    take_step(edit trial, step)
+    if step is not :pass_hour { continue }
 
     var switched = copy trial
     switched.obey(:set_steps(not trial.desk.advises_in_steps))
@@ -497,7 +452,7 @@ test "the queue is checked after the steps' switch, but Auto doesn't pick" {
 test "the steps' switch is frozen when the run is over" {
   is_on = each(false, true)
   var trial = after([:set_steps(is_on)])
-  trial.run_to(672)
+  run_to(edit trial, 672)
   trial.obey(:set_steps(not is_on))
   expect trial.desk.advises_in_steps == is_on
 }

@@ -1,5 +1,6 @@
 import test_tabs { BrowserTab, css, open_tab }
-import ../page_helpers { both_on_auto, click_all, open_run, saved_run, step_hours }
+import ../page_helpers { click_all, open_run, saved_run, step_hours }
+import ../rules/run_helpers { both_on_auto }
 
 with test_tabs
 

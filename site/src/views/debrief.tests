@@ -1,5 +1,6 @@
 import test_tabs { BrowserTab, css, open_tab, wait }
-import ../page_helpers { both_on_auto, figures, open_run, saved_run }
+import ../page_helpers { figures, open_run, saved_run }
+import ../rules/run_helpers { both_on_auto }
 import ../rules/field { Field }
 import ../rules/optimum
 

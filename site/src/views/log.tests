@@ -1,5 +1,6 @@
 import test_tabs { BrowserTab, css, open_tab, wait }
-import ../page_helpers { both_on_auto, click_all, open_run, saved_run, step_hours, store_run }
+import ../page_helpers { click_all, open_run, saved_run, step_hours, store_run }
+import ../rules/run_helpers { both_on_auto }
 import ../rules/run { Run }
 import ../rules/wells { Well }
 
