@@ -53,7 +53,7 @@ test "a run that was saved under older rules opens, and replays under today's" {
   expect tab.count(css("#log .result")) == 2 and tab.count(css("#log .lost_test")) == 0
 }
 
-test "hindsight comes back too, for just the weeks that are over" {
+test "a reload brings hindsight back, for just the weeks that are over" {
   tab = open_run(saved_run(hour: 200))
   tab.click("Hindsight")
   expect tab.is_visible("Day 9, 08:00") and tab.count(css(".day")) == 7
@@ -186,7 +186,7 @@ test "a tab that wakes with its clock running stops, and takes up the newer run"
   expect tab.is_visible("Day 17, 16:00") and tab.is_visible("Run")
 }
 
-test "nor does it offer to start over without a warning about that run" {
+test "New run warns about a run that another window has saved, even before this one has heard of it" {
   tab = open_tab("/")
   store_run(tab, saved_run(field: 21, hour: 5), is_heard: false)
   tab.click("New run")
@@ -290,7 +290,7 @@ test "an order that's given just as another window's clock passes an hour is kep
   expect readings(first) == readings(second) and stored_run(first).hour == unaware.hour
 }
 
-test "so is a slider's whole drag, and a new run" {
+test "a slider's whole drag, or a new run, is kept though another window's clock saves over it" {
   starts_over = each(false, true)
   tab = open_tab("/")
   tab.click("Run one hour")

@@ -33,7 +33,7 @@ test "estimates that are exactly right cost nothing" {
   expect total(compare([known], [known]).days).cost(:estimates) == 0
 }
 
-test "that's so in any hour of any field, whichever well is in the tank" (
+test "exact estimates cost nothing in any hour of any field, whichever well is in the tank" (
   number: FieldNumber,
   hour: RunHour,
   tested: Well?,

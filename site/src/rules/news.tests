@@ -116,7 +116,7 @@ test "a report is closed by a test that counts later than it, but not by one in 
   expect not report.is_open_lead(trial)
 }
 
-test "nor does a result need them if the valves are on Auto and a queued test has just gone in" {
+test "a result needs no engineer if the valves are on Auto and a queued test has just gone in" {
   (valves, has_room, is_needed) =
     each((true, true, false), (false, true, true), (true, false, true))
   var trial = Run(8)

@@ -167,7 +167,7 @@ test "whichever valves are held, the advice gives nearly the most oil" (
     >= most_oil(estimated, room, held, tested: tested) - 6.1
 }
 
-test "on a real field, that's so for every choice of valves to hold" (
+test "on a real field, the advice gives nearly the most oil for every choice of valves to hold" (
   number: FieldNumber,
   hour: RunHour,
   closed_by: [u8; 8],

@@ -224,7 +224,7 @@ test "a locked valve goes back when its test counts, is stopped or gives way" {
   expect auk_after([:auto_valves(true), :set_valve(:auk, 30)]) == (10, "counted")
 }
 
-test "it stays where it was put if the test was spoiled, or it has been unlocked since" {
+test "a locked valve doesn't go back if its test was spoiled, or if it has been unlocked since" {
   expect auk_after([:set_valve(:auk, 50)]) == (50, "spoiled")
   expect auk_after([:set_valve(:auk, 50), :start_test(:auk), :stop_test]) == (50, "spoiled")
   expect auk_after([:set_locked(:auk, false), :set_locked(:auk, true)]) == (30, "counted")

@@ -193,7 +193,7 @@ fn opening(name: Str, fluid: Str, percent: Int) -> Text {
   "Opening {name} for its test puts {fluid} at {percent}% of its limit."
 }
 
-test "a test that Auto opens a valve for tells of its overload at once, and the line stays" {
+test "a test that Auto opens a valve for brings an overload warning at once, and the line stays" {
   tab = open_run(saved_run(field: 1859))
   click_all(tab, ["Apply the advice", "Automatic tests"])
   lines = css("#log .item p, #log .item small")
@@ -207,20 +207,20 @@ test "a test that Auto opens a valve for tells of its overload at once, and the 
   expect tab.texts(lines).reversed()[..2] == ["Day 1, 00:00", opening("Curlew", "gas", 120)]
 }
 
-test "with the valves on Auto, there's no such news" {
+test "with the valves on Auto, a test brings no overload warning" {
   tab = open_run(saved_run(field: 1859))
   click_all(tab, ["Automatic valves", "Automatic tests"])
   expect log(tab) == []
 }
 
-test "it stops the clock, before the hour that it would spoil" {
+test "an overload warning stops the clock, before the hour that the test would spoil" {
   tab = open_run(saved_run(field: 1859))
   click_all(tab, ["Apply the advice", "Test Auk", "Automatic tests", "Stop Auk's test"])
   expect run_until_paused(tab) == "Day 1, 01:00"
   expect log(tab)[0] == opening("Curlew", "gas", 121)
 }
 
-test "a queued test brings it too, but not a direct one, or one that opens no valve" {
+test "a queued test brings an overload warning, but not a direct one, or one that opens no valve" {
   (name, expected): (Str, List<Text>) = each(
     ("Queue Heron", [opening("Heron", "water", 110)]),
     ("Test Heron", []),
@@ -232,7 +232,7 @@ test "a queued test brings it too, but not a direct one, or one that opens no va
   expect log(tab) == expected and tab.count(css(".settling")) == 1
 }
 
-test "an order that brings it stops the clock, if it pauses for news, and a later order doesn't" {
+test "an order that brings an overload warning stops a clock that pauses for news, and a later order doesn't" {
   pauses = each(true, false)
   tab = open_tab("/")
   if not pauses { tab.click("Pause for news") }
@@ -246,7 +246,7 @@ test "an order that brings it stops the clock, if it pauses for news, and a late
   expect tab.is_visible("Pause") and tab.is_visible("Day 1, 00:00")
 }
 
-test "within an hour, the log has such a line in the order in which things happened" {
+test "within an hour, the log has overload warnings and the ends of tests in the order that they came" {
   tab = open_run(saved_run(hour: 76))
   click_all(tab, ["Test Curlew", "Queue Heron", "Stop Curlew's test"])
   wait(1s)
@@ -326,7 +326,7 @@ test "whatever the news, the log goes to its top just when the clock stops, and 
   expect stops > 0 and (passed_over > 0 or not tab.is_checked("Automatic valves"))
 }
 
-test "so it does for news that an order or a single hour brings, while the clock is still" {
+test "the log goes to its top for news that an order or a single hour brings, while the clock is still" {
   set_time_limit(120s)
   (orders, name, words) = each(
     (both_on_auto[..], "Run one hour", "From the deck"),

@@ -282,7 +282,7 @@ test "after a swipe, a slider still takes a tap, a short drag, a long one, the m
   tab.pointer_up()
 }
 
-test "nor does a second finger move a slider that it lands on during a scroll" {
+test "a second finger doesn't move a slider that it lands on during a scroll" {
   set_time_limit(120s)
   tab = open_run(saved_run(), screen: phone, has_touch: true)
   _ = swipe(tab, "Eider's valve", 16.0, straight_up)
