@@ -46,6 +46,16 @@ pub fn step_hours(tab: BrowserTab, hours: Int) {
   for _ in 0..hours { tab.click("Run one hour") }
 }
 
+pub fn time(tab: BrowserTab) -> Text { tab.texts(css(".time")).join("") }
+
+// The well in the tank and its valve's opening, or nothing if the tank is empty.
+pub fn in_tank(tab: BrowserTab) -> Text {
+  tab.texts(css(".testing h3, .testing .valve b")).join(" ")
+}
+
+// The log's lines, from the top.
+pub fn log(tab: BrowserTab) -> List<Text> { tab.texts(css("#log .item p")) }
+
 // The number that each of these elements begins with. A shut valve's is 0.
 pub fn figures(tab: BrowserTab, selector: Str) -> List<Int> {
   tab.texts(css(selector)).map(text => {

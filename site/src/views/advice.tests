@@ -1,5 +1,5 @@
 import test_tabs { BrowserTab, css, open_tab }
-import ../page_helpers { click_all, open_run, saved_run, step_hours }
+import ../page_helpers { click_all, in_tank, open_run, saved_run, step_hours, time }
 import ../rules/run_helpers { both_on_auto }
 
 with test_tabs
@@ -92,6 +92,18 @@ test "automatic tests fill the tank at once, and again when it empties" {
   tab.click("Automatic tests")
   step_hours(tab, 12)
   expect tab.texts(css("#well-heron .age")) == ["Just tested"] and tab.count(css(".settling")) == 1
+}
+
+test "switching the tests off Auto lets the running one count, and starts no other" {
+  tab = open_tab("/")
+  click_all(tab, ["Automatic tests", "Automatic tests"])
+  expect not tab.is_checked("Automatic tests") and in_tank(tab) == "Heron 30%"
+  step_hours(tab, 12)
+  expect time(tab) == "Day 1, 12:00"
+  expect tab.texts(css("#log .fresh.result p"))
+    == ["Heron's test found 88% more gas than estimated."]
+  step_hours(tab, 1)
+  expect in_tank(tab) == ""
 }
 
 test "when held valves break a limit, the advice says what it has to do about it" {

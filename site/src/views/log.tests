@@ -1,18 +1,18 @@
 import test_tabs { BrowserTab, css, open_tab, wait }
-import ../page_helpers { click_all, open_run, saved_run, step_hours, store_run }
+import ../page_helpers { click_all, log, open_run, saved_run, step_hours, store_run, time }
 import ../rules/run_helpers { both_on_auto }
+import ../rules/field { FieldNumber }
+import ../rules/journal { RunHour }
 import ../rules/run { Run }
 import ../rules/wells { Well }
 
 with test_tabs
 
-fn log(tab: BrowserTab) -> List<Text> { tab.texts(css("#log .item p")) }
-
 fn run_until_paused(tab: BrowserTab) -> Text {
   tab.click("9×")
   tab.click("Run")
   wait(30s)
-  tab.texts(css(".time")).join("")
+  time(tab)
 }
 
 fn long_overload(fluid: Str, hours: Int) -> Text {
@@ -258,6 +258,37 @@ test "within an hour, the log has overload warnings and the ends of tests in the
     "From the deck: Curlew's valve has begun to whistle, which often means more gas.",
     "Curlew's test was stopped before it settled.",
   ]
+}
+
+test "an hour's log has the deck's report, maintenance, a result, and then water's and gas's overloads" {
+  (field, hour, stamp, beginnings): (FieldNumber, RunHour, Str, List<Text>) = each(
+    (
+      137,
+      480,
+      "Day 21, 00:00",
+      [
+        "From the deck: Dunlin's",
+        "Maintenance has cut the gas limit by a quarter, for two days.",
+        "Heron's test found no surprises.",
+      ],
+    ),
+    (
+      112,
+      312,
+      "Day 14, 00:00",
+      [
+        "Maintenance is over, and the water limit is back to full.",
+        "Eider's test found 8% more oil than estimated.",
+        "Water ",
+      ],
+    ),
+    (12, 589, "Day 25, 13:00", ["From the deck: Eider's", "Water ", "Gas "]),
+  )
+
+  tab = open_run(saved_run(field: field, hour: hour, orders: both_on_auto))
+  lines = tab.texts(css("#log .fresh p"))
+  expect time(tab) == stamp and lines.size == beginnings.size
+  for i, line in lines { expect line.starts_with(beginnings[i]) }
 }
 
 const scroller = css("#log .scroller")

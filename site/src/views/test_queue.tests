@@ -1,16 +1,11 @@
 import test_tabs { BrowserTab, css, open_tab, wait }
-import ../page_helpers { click_all, open_run, saved_run, step_hours }
+import ../page_helpers { click_all, in_tank, log, open_run, saved_run, step_hours, time }
 import ../rules/run_helpers { both_on_auto }
 import ../rules/wells { Well }
 
 with test_tabs
 
 fn entries(tab: BrowserTab) -> List<Text> { tab.texts(css("#queue b, #queue small")) }
-
-// The well in the tank and its valve's opening, or nothing if the tank is empty.
-fn in_tank(tab: BrowserTab) -> Text { tab.texts(css(".testing h3, .testing .valve b")).join(" ") }
-
-fn time(tab: BrowserTab) -> Text { tab.texts(css(".time")).join("") }
 
 test "with the valves on Auto, the clock runs on until the queue has been worked through" {
   tab = open_tab("/")
@@ -44,6 +39,15 @@ test "a well waits for room, keeping its place, and goes in as soon as there is 
   expect entries(tab) == [] and in_tank(tab) == "Fulmar 36%"
   step_hours(tab, 10)
   expect time(tab) == "Day 1, 19:00" and tab.texts(css("#well-fulmar .age")) == ["Just tested"]
+}
+
+test "a well that's locked shut isn't suggested, but the queue opens it at once" {
+  tab = open_tab("/")
+  tab.click("Lock Heron's valve")
+  expect tab.texts(css("#test-advice .name")) == ["Fulmar", "Brant", "Eider"]
+  tab.click("Queue Heron")
+  expect in_tank(tab) == "Heron 30%"
+  expect log(tab) == ["Opening Heron for its test puts water at 110% of its limit."]
 }
 
 fn heron_behind_curlew() -> BrowserTab {
