@@ -56,6 +56,11 @@ pub fn in_tank(tab: BrowserTab) -> Text {
 // The log's lines, from the top.
 pub fn log(tab: BrowserTab) -> List<Text> { tab.texts(css("#log .item p")) }
 
+// All that shows where a run stands, to compare after a reload or between windows.
+pub fn readings(tab: BrowserTab) -> List<Text> {
+  tab.texts(css(".controls p, .meter, .well, #queue, #log .item"))
+}
+
 // The number that each of these elements begins with. A shut valve's is 0.
 pub fn figures(tab: BrowserTab, selector: Str) -> List<Int> {
   tab.texts(css(selector)).map(text => {
