@@ -1,5 +1,4 @@
-// The run in progress, the clock that drives it, and the copy that's kept in the browser.
-import storage
+// The run in progress, the orders that it's given, the clock that drives it, and its hindsight.
 import widgets/dialog
 import widgets/toasts
 import ./rules/calendar { week_hours }
@@ -10,6 +9,7 @@ import ./rules/news { Item }
 import ./rules/rivals { Rival }
 import ./rules/run { Order, Run }
 import ./rules/wells { Well }
+import ./sharing { shared_run }
 
 const first_field: FieldNumber = 8
 
@@ -21,21 +21,6 @@ pub table Speed | label: Str | tick: Duration | hours_a_tick: Size {
 
 pub var run = Run(first_field)
 var entries: List<Entry> = []
-
-live saved =
-  storage.slot("run", Journal { field: first_field }, on.outside_change: hear_other_tab())
-
-// What was in the browser when this tab last saved or replayed it.
-var last_seen = Journal { field: first_field }
-
-// A browser has no lock on its storage, so a tab whose clock is running may save another hour
-// before it hears of a change here. `replaced` is the run that it would still have, and by
-// `heard_by` it has had ample time.
-data Change { replaced: Journal, heard_by: MonotonicTime }
-
-const time_to_hear = 2s
-
-var last_change: Change? = none
 
 pub var is_running = false
 pub var speed = Speed.slow
@@ -59,12 +44,37 @@ pub live news_items = news.so_far(@run)
 // A reading is judged by the limits of the hour in which it was taken.
 pub live metered_limits = @run.history.last()?.limits else @desk.limits
 
+live shared = shared_run(
+  Journal { field: first_field },
+  () => Journal { field: @run.field.number, entries: @entries, hour: @hour },
+  () => @is_running,
+  on.take_up: resume(value),
+)
+
+task resume_saved_run { catch_up() }
+
+// Call this before changing the run or deciding anything from it. Another window may have moved on.
+pub fn catch_up() { @shared.catch_up() }
+
+pub fn start_over(number: FieldNumber) {
+  resume(Journal { field: number })
+  @shared.save_order()
+}
+
+fn resume(kept: Journal) {
+  pause()
+  close_report()
+  @run = kept.replay()
+  @entries = kept.entries
+  look_back()
+}
+
 pub fn give(order: Order) {
   catch_up()
   (tests_before, warnings_before) = (@run.desk.tests.size, @run.warnings.size)
   @run.obey(order)
   @entries.push(Entry { hour: @hour, order })
-  save_change()
+  @shared.save_order()
   if @run.warnings.size > warnings_before { stop_for_news() }
 
   for record in @run.desk.tests[tests_before..] {
@@ -91,7 +101,7 @@ pub action start_test(well: Well) {
       decline: "Let it finish",
     )
 
-    // Another tab may have put a different test in the tank meanwhile.
+    // Another window may have put a different test in the tank meanwhile.
     catch_up()
     if not is_sure or @desk.manifold.test != current { return }
   }
@@ -100,7 +110,7 @@ pub action start_test(well: Well) {
 }
 
 pub fn heed(report: Item) {
-  // Another tab may have had that well tested, or started a new run.
+  // Another window may have had that well tested, or started a new run.
   catch_up()
   if not (@news_items.has(report) and report.is_open_lead(@run)) { return }
   (well, suspect) = report.points_at else panic("an open lead points at a well")
@@ -125,6 +135,18 @@ fn stop_for_news() {
   @news_stops += 1
 }
 
+task keep_time {
+  run while @is_running
+
+  loop {
+    await sleep(@speed.tick)
+    catch_up()
+    for _ in 0..@speed.hours_a_tick {
+      if @is_running { pass_hour() }
+    }
+  }
+}
+
 pub fn step() {
   pause()
   catch_up()
@@ -134,7 +156,7 @@ pub fn step() {
 fn pass_hour() {
   if @run.is_over() { return }
   @run.pass_hour()
-  save()
+  @shared.save()
 
   if @news_items.any(it => it.hour == @hour and it.needs_engineer(@run)) { stop_for_news() }
 
@@ -155,96 +177,3 @@ fn look_back() {
 }
 
 pub fn close_report() { @reported_week = none }
-
-task keep_time {
-  run while @is_running
-
-  loop {
-    await sleep(@speed.tick)
-    catch_up()
-    for _ in 0..@speed.hours_a_tick {
-      if @is_running { pass_hour() }
-    }
-  }
-}
-
-pub fn start_over(number: FieldNumber) {
-  resume(Journal { field: number })
-  save_change()
-}
-
-fn recent_change() -> Change? {
-  change = try @last_change
-  if Clock.monotonic() < change.heard_by { change } else { none }
-}
-
-// Changes that come close together, as a slider's do, count as one.
-fn save_change() {
-  replaced = recent_change()?.replaced else @last_seen
-  @last_change = Change { replaced, heard_by: Clock.monotonic() + time_to_hear }
-  save()
-}
-
-fn save() {
-  @saved.set(Journal { field: @run.field.number, entries: @entries, hour: @hour })
-  @last_seen = @saved.value
-}
-
-// This comes before any change to the run, which would otherwise be saved over another tab's work.
-// A tab that was frozen may not have heard of that.
-pub fn catch_up() {
-  @saved.read_again()
-  newest = @saved.value
-  if newest == @last_seen { return }
-
-  if not newest.keeps_orders_of(@last_seen) {
-    // A change outranks the hours that ran on without it. Saving it again stops that clock.
-    if recent_change() is some(change) and newest.has_only_run_on_from(change.replaced) {
-      save()
-      return
-    }
-
-    if not @entries.is_empty() { tell_of_lost_orders(newest) }
-  }
-
-  @last_change = none
-  @last_seen = newest
-  resume(newest)
-}
-
-// These stay until they're dismissed, since nobody may be looking at this window.
-fn tell_of_lost_orders(newest: Journal) {
-  if newest.field != @run.field.number or newest == (Journal { field: newest.field }) {
-    toasts.show("Another window has replaced this run with a new one.", duration: 0s)
-  } else {
-    toasts.show(
-      "An order was lost, because another window saved over it. Check, and give it again.",
-      kind: :error,
-      duration: 0s,
-    )
-  }
-}
-
-fn resume(kept: Journal) {
-  pause()
-  close_report()
-  @run = kept.replay()
-  @entries = kept.entries
-  look_back()
-}
-
-task resume_saved_run { catch_up() }
-
-// This tab acts at once if it has been interrupted, or saved over.
-fn hear_other_tab() {
-  can_wait = not @is_running and @saved.value.keeps_orders_of(@last_seen)
-  if can_wait { follow_other_tab() } else { catch_up() }
-}
-
-// A tab that's running saves many times a second, which is too often to replay.
-action follow_other_tab() {
-  skip if running
-
-  await sleep(300ms)
-  catch_up()
-}

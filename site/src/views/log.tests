@@ -179,7 +179,7 @@ test "a report does nothing by itself, and its button comes back if the suspicio
   expect tab.texts(css(curlews_gas)) == ["621"] and not tab.is_disabled("Suspect Curlew's gas")
 }
 
-test "a report's button does nothing if another tab has had that well tested, or started over" {
+test "a report's button does nothing if another window has had that well tested, or started over" {
   newer =
     each(saved_run(hour: 90, orders: [:start_test(:curlew)], given_at: 80), saved_run(field: 9))
 
