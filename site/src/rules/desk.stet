@@ -10,6 +10,8 @@ import ./optimum { Limits }
 import ./plan { Plan }
 import ./wells { Well, well_count }
 
+part test_start
+
 // `expected` is what the console believed just before the result came.
 pub type Outcome = counted(found: Mix, expected: Mix) | spoiled | stopped
 
@@ -108,6 +110,12 @@ pub spec fn Desk.spoils_test_if_moved(self, before: Desk) -> Bool {
   } else {
     @has_kept_test(before)
   }
+}
+
+// The well in the tank, if it's one of these.
+pub spec fn Desk.taken_from(self, queued: [Well]) -> Well? {
+  test = @manifold.test else return none
+  if queued.has(test.well) { test.well } else { none }
 }
 
 // The tank's reading has just become its well's last test, and been listed as counted.
@@ -291,107 +299,6 @@ pub fn Desk.forecast(self) -> Mix {
   fluids.combined_flow(fluids.streams(@potentials(), @manifold.valves))
 }
 
-pub fn Desk.has_time_to_test(self, well: Well) -> Bool { is_in_time(well, @hour()) }
-
-// Whether a test that started in this hour would count by Day 28, 23:00.
-pub fn is_in_time(well: Well, hour: Size) -> Bool {
-  claim result == (hour + well.settling_hours <= 27 * 24 + 23)
-
-  hour + well.settling_hours < run_hours
-}
-
-// Whether the locked valves would be within the limits, with this well in the tank beside them.
-pub spec fn Desk.has_room_to_test(self, well: Well) -> Bool {
-  plan.is_within(fluids.streams(@potentials(), @held_to_test(well)), @limits)
-}
-
-// Whether a test of this well could start, by the queue's rule.
-pub spec fn Desk.could_go(self, well: Well) -> Bool {
-  @locked.has(well) and @manifold.opening(well) >= least_test_opening or @has_room_to_test(well)
-}
-
-// The tank isn't empty while a queued well could go.
-pub spec fn Desk.keeps_nobody_waiting(self) -> Bool {
-  @manifold.test is not none or every well in @queue { not @could_go(well) }
-}
-
-// The well in the tank, if it's one of these.
-pub spec fn Desk.taken_from(self, queued: [Well]) -> Well? {
-  test = @manifold.test else return none
-  if queued.has(test.well) { test.well } else { none }
-}
-
-// The valves that would be held if this well were in the tank, with the rest shut.
-fn Desk.held_to_test(self, well: Well) -> List<Opening> {
-  claim result.size == well_count
-  claim result[Int(well)] == max(@manifold.opening(well), least_test_opening)
-  claim every it: Well {
-    it == well or result[Int(it)] == if @locked.has(it) { @opening_after_test(it) } else { 0 }
-  }
-
-  Well.all.map(it => {
-    if it == well {
-      max(@manifold.opening(it), least_test_opening)
-    } else if @locked.has(it) {
-      @opening_after_test(it)
-    } else {
-      0
-    }
-  })
-}
-
-// A test mustn't open a locked valve, or hold one that the locked ones leave no room for.
-fn Desk.locks_allow_test(self, well: Well) -> Bool {
-  if @locked.has(well) { return @manifold.opening(well) >= least_test_opening }
-  @fits_beside_locks(well)
-}
-
-fn Desk.fits_beside_locks(self, well: Well) -> Bool {
-  claim result == @has_room_to_test(well)
-
-  flow = fluids.combined_flow(fluids.streams(@potentials(), @held_to_test(well)))
-  flow.gas <= @limits.gas and flow.water <= @limits.water
-}
-
-// A well that's locked wide enough to be tested never waits, since its test would hold nothing new.
-pub fn Desk.has_to_wait(self, well: Well) -> Bool {
-  claim result == not @could_go(well)
-
-  is_held_open = @locked.has(well) and @manifold.opening(well) >= least_test_opening
-  not is_held_open and not @fits_beside_locks(well)
-}
-
-pub fn Desk.next_in_queue(self) -> Well? {
-  claim if result is some(well) { @queue.has(well) and @could_go(well) }
-  claim every place, well in @queue {
-    not @could_go(well) or result is some(next) and @queue[..place + 1].has(next)
-  }
-
-  @queue.first_where(it => not @has_to_wait(it))
-}
-
-pub fn Desk.can_queue(self, well: Well) -> Bool {
-  not @queue.has(well) and not @manifold.is_testing(well) and @has_time_to_test(well)
-}
-
-// The tests that could come next, best first.
-pub fn Desk.prospects(self) -> List<Prospect> {
-  claim every it in result {
-    if @locked.has(it.well) {
-      @manifold.opening(it.well) >= least_test_opening
-    } else {
-      @has_room_to_test(it.well)
-    }
-  }
-
-  // The result comes while there's still an hour to use it in.
-  claim every it in result { @hour() + it.well.settling_hours < run_hours }
-
-  next_test.rank(@estimates, @limits, @hour()).filter(it => {
-    @has_time_to_test(it.well) and @locks_allow_test(it.well) and not @manifold.is_testing(it.well)
-  })
-}
-
 pub fn Desk.set_valve(edit self, well: Well, opening: Opening) {
   claim @has_set_only(old self, well, opening)
   claim @spoils_test_if_moved(old self) and @locked == old @locked
@@ -399,7 +306,7 @@ pub fn Desk.set_valve(edit self, well: Well, opening: Opening) {
 
   test = @manifold.set_valve(well, opening) else return
   @goes_back_to = none
-  @log(test, :spoiled)
+  @list_test(test, :spoiled)
 }
 
 pub fn Desk.set_locked(edit self, well: Well, is_locked: Bool) {
@@ -529,7 +436,7 @@ pub fn Desk.stop_test(edit self) {
 
   test = @manifold.stop_test() else return
   if @goes_back_to.take() is some(earlier) { _ = @manifold.set_valve(test.well, earlier) }
-  @log(test, :stopped)
+  @list_test(test, :stopped)
 }
 
 // Takes in an hour's readings. The tank is only read if its test has settled.
@@ -595,7 +502,7 @@ pub fn Desk.pass_hour(edit self, measured: Mix, next_limits: Limits, read_tank: 
     if @goes_back_to.take() is some(earlier) { _ = @manifold.set_valve(settled.test.well, earlier) }
     well = Int(settled.test.well)
     fresh = Estimate.from_test(settled, read_tank(settled.test))
-    @log(settled.test, :counted(fresh.tested, @estimates[well].potential))
+    @list_test(settled.test, :counted(fresh.tested, @estimates[well].potential))
     @estimates[well] = fresh
   }
 
@@ -609,7 +516,7 @@ fn Desk.read_meters(edit self, measured: Mix, valves: [Opening]) {
   @meters = allocation.allocate(measured, fluids.streams(@potentials(), valves))
 }
 
-fn Desk.log(edit self, test: Test, outcome: Outcome) {
+fn Desk.list_test(edit self, test: Test, outcome: Outcome) {
   proved require if outcome is :counted(_, _) {
     manifold.was_settled(@manifold.past, test.well, test.opening, @hour())
   }

@@ -226,13 +226,6 @@ fn Plan.cut_to_fit(wanted: [Stream], limits: Limits, tested: Size?) -> Plan {
   plan
 }
 
-fn fits(flowing: [Stream], limits: Limits) -> Bool {
-  claim result == is_within(flowing, limits)
-
-  flow = fluids.combined_flow(flowing)
-  flow.gas <= limits.gas and flow.water <= limits.water
-}
-
 spec fn is_no_wider(flowing: [Stream], widest: [Stream]) -> Bool {
   flowing.size == widest.size and every i in 0..widest.size {
     flowing[i].potential == widest[i].potential and flowing[i].opening <= widest[i].opening
@@ -288,6 +281,16 @@ fn affordable(steps: Size, cost: Size, room: Size) -> Size {
 fn Plan.spare_capacity(self) -> Limits {
   used = @flow()
   Limits { gas: spare(@limits.gas, used.gas), water: spare(@limits.water, used.water) }
+}
+
+pub fn fits(flowing: [Stream], limits: Limits) -> Bool {
+  claim result == is_within(flowing, limits)
+
+  keeps_limits(fluids.combined_flow(flowing), limits)
+}
+
+pub fn keeps_limits(flow: Mix, limits: Limits) -> Bool {
+  flow.gas <= limits.gas and flow.water <= limits.water
 }
 
 // Whether this flow is as far below the limits as the advice aims to be.

@@ -17,8 +17,7 @@ pub view ValveAdvice() {
     session.advice.streams[Int(well)].opening != session.desk.manifold.opening(well)
   })
 
-  live is_within_limits =
-    @as_set.gas <= session.desk.limits.gas and @as_set.water <= session.desk.limits.water
+  live is_within_limits = plan.keeps_limits(@as_set, session.desk.limits)
 
   // Steps that use the spare 1% mustn't be offered as a way to keep it.
   live steps_use_headroom =

@@ -14,7 +14,7 @@ pub view TestQueue() {
           <li>
             <span class="muted" aria-hidden="true">"{place + 1}"</span>
             <b>{well.label}</b>
-            if session.desk.has_to_wait(well) { <small>"Waiting for room"</small> }
+            if session.desk.lacks_room(well) { <small>"Waiting for room"</small> }
             <button
               class="ghost icon small"
               aria-label="Remove {well.label} from the queue"
