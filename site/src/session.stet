@@ -40,6 +40,7 @@ pub live desk = @run.desk
 pub live hour = @run.hour()
 pub live advice = @desk.advice()
 pub live news_items = news.so_far(@run)
+live news_of_the_hour = @news_items.filter(it => it.hour == @hour)
 
 // A reading is judged by the limits of the hour in which it was taken.
 pub live metered_limits = @run.history.last()?.limits else @desk.limits
@@ -71,11 +72,11 @@ fn resume(kept: Journal) {
 
 pub fn give(order: Order) {
   catch_up()
-  (tests_before, warnings_before) = (@run.desk.tests.size, @run.warnings.size)
+  (tests_before, news_before) = (@run.desk.tests.size, @news_of_the_hour)
   @run.obey(order)
   @entries.push(Entry { hour: @hour, order })
   @shared.save_order()
-  if @run.warnings.size > warnings_before { stop_for_news() }
+  stop_for_news(already_told: news_before)
 
   for record in @run.desk.tests[tests_before..] {
     if record.outcome == :spoiled {
@@ -129,8 +130,10 @@ pub fn toggle_clock() {
 
 pub fn pause() { @is_running = false }
 
-fn stop_for_news() {
+fn stop_for_news(already_told: [Item] = []) {
   if not @pauses_for_news { return }
+  added = news.added_since(already_told, @news_of_the_hour)
+  if not added.any(it => it.needs_engineer(@run)) { return }
   pause()
   @news_stops += 1
 }
@@ -157,8 +160,7 @@ fn pass_hour() {
   if @run.is_over() { return }
   @run.pass_hour()
   @shared.save()
-
-  if @news_items.any(it => it.hour == @hour and it.needs_engineer(@run)) { stop_for_news() }
+  stop_for_news()
 
   if @hour % week_hours == 0 {
     pause()

@@ -2,21 +2,14 @@
 import ./desk { Dropped, TestRecord }
 import ./estimates { Suspect }
 import ./fluids { Fluid, Mix }
-import ./run { Hour, Run, Warning }
+import ./run { Hour, Run, OverloadWarning }
 import ./upsets { Change }
 import ./wells { Well }
 
-pub type Topic = result | lost_test | overload | overload_ahead | maintenance | deck_report
+pub type Topic = result | lost_test | overload | overload_warning | maintenance | deck_report
 
-// A report from the deck `points_at` a well's gas or water. Within an hour, an item with a higher
-// `turn` is newer.
-pub data Item {
-  hour: Int,
-  topic: Topic,
-  text: Text,
-  points_at: (Well, Suspect)? = none,
-  turn: Int = 0,
-}
+// A report from the deck `points_at` a well's gas or water.
+pub data Item { hour: Int, topic: Topic, text: Text, points_at: (Well, Suspect)? = none }
 
 // An overload is announced at this many percent, and a test is a surprise at this many.
 const overload_percent = 3
@@ -32,15 +25,18 @@ pub fn so_far(current: Run) -> List<Item> {
   claim every it in current.warnings { result.has(about_warning(it)) }
   claim every it in current.desk.dropped { result.has(about_dropped(it)) }
 
+  // This sum is the order of an hour's news, from the bottom of the log upward. The sort keeps it.
+  tank = TankNews.of(current)
   items = overloads(current.history, :gas)
     + overloads(current.history, :water)
-    + current.warnings.map(about_warning)
-    + ended_tests(current)
+    + tank.before_warning
     + current.desk.dropped.map(about_dropped)
     + maintenance(current)
     + deck_reports(current)
-  listed =
-    items.filter(it => it.hour <= current.hour()).sorted_by(it => (it.hour, it.turn)).reversed()
+    + tank.from_warning_on
+  prove every it in overloads(current.history, :gas) { items.has(it) }
+  prove every it in overloads(current.history, :water) { items.has(it) }
+  listed = items.filter(it => it.hour <= current.hour()).sorted_by(it => it.hour).reversed()
   proof other_news_hides_nothing(overloads(current.history, :gas), listed, current.history, :gas)
   proof other_news_hides_nothing(
     overloads(current.history, :water),
@@ -51,6 +47,16 @@ pub fn so_far(current: Run) -> List<Item> {
   listed
 }
 
+// What `now` has and `earlier` hadn't. The same words can be news twice in one hour.
+pub fn added_since(earlier: [Item], now: [Item]) -> List<Item> {
+  var added: List<Item> = now
+  for item in earlier {
+    if added.find(item) is some(at) { added.remove(at) }
+  }
+
+  added
+}
+
 // Whether this is something that the automatic controls won't see to. They can't hear the deck,
 // or move a held valve.
 pub fn Item.needs_engineer(self, current: Run) -> Bool {
@@ -59,7 +65,7 @@ pub fn Item.needs_engineer(self, current: Run) -> Bool {
   match @topic {
     :result => not (is_tank_seen_to and current.has_auto_valves)
     :overload | :maintenance => not current.has_auto_valves or current.desk.has_to_cut_back()
-    :overload_ahead | :deck_report => true
+    :overload_warning | :deck_report => true
     :lost_test => false
   }
 }
@@ -73,24 +79,42 @@ pub fn Item.is_open_lead(self, current: Run) -> Bool {
     and current.desk.estimates[Int(well)].tested_at <= @hour
 }
 
-// A warning comes after the rest of its hour's news, but before the end of its own test.
-fn about_warning(warning: Warning) -> Item {
+// The overload warnings and the ends of tests, in the order that they came. Each hour's are split
+// at its first warning, if it has one.
+data TankNews { before_warning: List<Item> = [], from_warning_on: List<Item> = [] }
+
+fn TankNews.of(current: Run) -> TankNews {
+  claim every it in current.warnings { result.from_warning_on.has(about_warning(it)) }
+
+  var tank = TankNews {}, tests_told = 0
+  for warning in current.warnings {
+    tank.add_ends(current.desk.tests[tests_told..warning.tests_ended])
+    tank.from_warning_on.push(about_warning(warning))
+    tests_told = warning.tests_ended
+  }
+
+  tank.add_ends(current.desk.tests[tests_told..])
+  tank
+}
+
+fn TankNews.add_ends(edit self, records: [TestRecord]) {
+  for record in records {
+    if @from_warning_on.last()?.hour == record.ended {
+      @from_warning_on.push(about_test(record))
+    } else {
+      @before_warning.push(about_test(record))
+    }
+  }
+}
+
+fn about_warning(warning: OverloadWarning) -> Item {
   claim result.hour == warning.hour
 
   Item {
     hour: warning.hour,
-    topic: :overload_ahead,
+    topic: :overload_warning,
     text: "Opening {warning.well.label} for its test puts {warning.fluid.name} at {warning.percent}% of its limit.",
-    turn: warning.tests_ended + 1,
   }
-}
-
-fn ended_tests(current: Run) -> List<Item> {
-  List.filled_by(current.desk.tests.size, i => {
-    record = current.desk.tests[i]
-    follows_warning = current.warnings.any(it => it.hour == record.ended and it.tests_ended <= i)
-    Item { ..about_test(record), turn: if follows_warning { i + 1 } else { 0 } }
-  })
 }
 
 fn about_test(record: TestRecord) -> Item {

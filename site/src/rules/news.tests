@@ -151,8 +151,9 @@ test "wells that run out of time together are each dropped with news, which need
   expect not lost.any(it => it.needs_engineer(trial))
 }
 
-// The news that's due between two states of a run, if the engineer didn't start a test directly.
-fn openings_due(before: Run, after: Run) -> List<(Int, Text)> {
+// The overload warnings that are due between two states of a run, if the engineer didn't start a
+// test directly.
+fn warnings_due(before: Run, after: Run) -> List<(Int, Text)> {
   well = after.desk.manifold.test?.well else return []
   if after.has_auto_valves { return [] }
   if after.desk.manifold.opening(well) <= before.desk.manifold.opening(well) { return [] }
@@ -166,7 +167,7 @@ fn openings_due(before: Run, after: Run) -> List<(Int, Text)> {
   })
 }
 
-test "whatever the engineer does, a valve that's opened for them is told if it overloads, and only then" (
+test "whatever the engineer does, a valve that's opened for them brings a warning if it overloads, and only then" (
   number: FieldNumber,
   has_auto_tests: Bool,
   moves: List<(Order, Well, u8)>,
@@ -181,7 +182,7 @@ test "whatever the engineer does, a valve that's opened for them is told if it o
   for step in steps_of(each_queued_first, most: 24, longest: 23) {
     before = copy trial
     take_step(edit trial, step)
-    if step is not :give(:start_test(_)) { due.append(openings_due(before, trial)) }
+    if step is not :give(:start_test(_)) { due.append(warnings_due(before, trial)) }
   }
 
   told = so_far(trial).filter(it => it.text.starts_with("Opening")).reversed()

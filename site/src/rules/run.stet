@@ -40,7 +40,7 @@ pub data Hour {
 
 // Auto or the queue opened this well for a test, which took a fluid to this percent of its limit,
 // by the estimates. `tests_ended` is how many tests had been listed by then.
-pub data Warning { hour: Size, well: Well, fluid: Fluid, percent: Int, tests_ended: Size }
+pub data OverloadWarning { hour: Size, well: Well, fluid: Fluid, percent: Int, tests_ended: Size }
 
 const warning_percent = 103
 
@@ -48,7 +48,7 @@ pub type Run {
   pub readonly field: Field,
   pub readonly desk: Desk,
   pub readonly history: List<Hour> = [],
-  pub readonly warnings: List<Warning> = [],
+  pub readonly warnings: List<OverloadWarning> = [],
   pub readonly has_auto_valves: Bool = false,
   pub readonly has_auto_tests: Bool = false,
 }
@@ -529,7 +529,7 @@ fn Run.keep_tank_busy(edit self, may_pick: Bool) {
 }
 
 // A warning for each fluid that the valves, as they're set, take too far over its limit.
-fn warnings_of(desk: Desk, well: Well) -> List<Warning> {
+fn warnings_of(desk: Desk, well: Well) -> List<OverloadWarning> {
   spec as_set = fluids.combined_flow(fluids.streams(desk.potentials(), desk.manifold.valves))
 
   // "As set" rounds up, so it shows 103% or more for anything over 102%.
@@ -552,7 +552,7 @@ fn warnings_of(desk: Desk, well: Well) -> List<Warning> {
   prove (gas >= 103) == (flow.gas * 100 > desk.limits.gas * 102)
   prove (water >= 103) == (flow.water * 100 > desk.limits.water * 102)
   [
-    Warning { hour, well, fluid: :gas, percent: gas, tests_ended },
-    Warning { hour, well, fluid: :water, percent: water, tests_ended },
+    OverloadWarning { hour, well, fluid: :gas, percent: gas, tests_ended },
+    OverloadWarning { hour, well, fluid: :water, percent: water, tests_ended },
   ].filter(it => it.percent >= warning_percent)
 }

@@ -9,7 +9,7 @@ section { display: flex; flex: 1; flex-direction: column; gap: 0.5rem; min-heigh
 .item.fresh { background: color-mix(in srgb, var(--tone) 16%, transparent); }
 .result { --tone: var(--advice); }
 .lost_test, .maintenance { --tone: var(--muted-foreground); }
-.overload, .overload_ahead { --tone: var(--alarm); }
+.overload, .overload_warning { --tone: var(--alarm); }
 .deck_report { --tone: var(--oil); }
 
 p { margin: 0; line-height: 1.35; }

@@ -64,7 +64,7 @@ view TopicIcon(topic: Topic) {
     name={match topic {
       :result => icons.flask_conical
       :lost_test => icons.flask_conical_off
-      :overload | :overload_ahead => icons.triangle_alert
+      :overload | :overload_warning => icons.triangle_alert
       :maintenance => icons.wrench
       :deck_report => icons.hard_hat
     }}

@@ -3,7 +3,7 @@ import ../page_helpers { click_all, log, open_run, saved_run, step_hours, store_
 import ../rules/run_helpers { both_on_auto }
 import ../rules/field { FieldNumber }
 import ../rules/journal { RunHour }
-import ../rules/run { Run }
+import ../rules/run { Order, Run }
 import ../rules/wells { Well }
 
 with test_tabs
@@ -140,10 +140,10 @@ test "with only the tests on Auto, a result stops the clock, to make room for th
   tab.click("Apply the advice")
   expect run_until_paused(tab) == "Day 1, 01:00"
   expect log(tab)
-    == ["Gas is over its limit, and oil is being spoiled.", opening("Heron", "water", 110)]
+    == ["Gas is over its limit, and oil is being spoiled.", overload_warning("Heron", "water", 110)]
   tab.click("Apply the advice")
   expect run_until_paused(tab) == "Day 1, 12:00"
-  expect log(tab)[0] == opening("Fulmar", "water", 107)
+  expect log(tab)[0] == overload_warning("Fulmar", "water", 107)
   expect log(tab)[1].starts_with("Heron's test found")
   expect tab.texts(css(".testing h3")) == ["Fulmar"]
 }
@@ -189,7 +189,7 @@ test "a report's button does nothing if another window has had that well tested,
   expect tab.texts(css(".time")) != ["Day 4, 04:00"] and not tab.is_visible("Gas suspected")
 }
 
-fn opening(name: Str, fluid: Str, percent: Int) -> Text {
+fn overload_warning(name: Str, fluid: Str, percent: Int) -> Text {
   "Opening {name} for its test puts {fluid} at {percent}% of its limit."
 }
 
@@ -198,13 +198,14 @@ test "a test that Auto opens a valve for brings an overload warning at once, and
   click_all(tab, ["Apply the advice", "Automatic tests"])
   lines = css("#log .item p, #log .item small")
   expect tab.texts(css(".forecast:first-child :is(.gas, .water)")) == ["gas 120%", "water 102%"]
-  expect tab.texts(lines) == [opening("Curlew", "gas", 120), "Day 1, 00:00"]
+  expect tab.texts(lines) == [overload_warning("Curlew", "gas", 120), "Day 1, 00:00"]
 
   tab.click("Apply the advice")
   tab.click("Run one hour")
   tab.reload()
   expect tab.texts(css(".sold")) == ["1,265 bbl sold"]
-  expect tab.texts(lines).reversed()[..2] == ["Day 1, 00:00", opening("Curlew", "gas", 120)]
+  expect tab.texts(lines).reversed()[..2]
+    == ["Day 1, 00:00", overload_warning("Curlew", "gas", 120)]
 }
 
 test "with the valves on Auto, a test brings no overload warning" {
@@ -217,12 +218,12 @@ test "an overload warning stops the clock, before the hour that the test would s
   tab = open_run(saved_run(field: 1859))
   click_all(tab, ["Apply the advice", "Test Auk", "Automatic tests", "Stop Auk's test"])
   expect run_until_paused(tab) == "Day 1, 01:00"
-  expect log(tab)[0] == opening("Curlew", "gas", 121)
+  expect log(tab)[0] == overload_warning("Curlew", "gas", 121)
 }
 
 test "a queued test brings an overload warning, but not a direct one, or one that opens no valve" {
   (name, expected): (Str, List<Text>) = each(
-    ("Queue Heron", [opening("Heron", "water", 110)]),
+    ("Queue Heron", [overload_warning("Heron", "water", 110)]),
     ("Test Heron", []),
     ("Queue Curlew", []),
   )
@@ -239,11 +240,26 @@ test "an order that brings an overload warning stops a clock that pauses for new
   tab.click("Run")
   tab.click("Queue Heron")
   expect tab.texts(css(".play")) == [if pauses { "Run" } else { "Pause" }]
-  expect log(tab) == [opening("Heron", "water", 110)]
+  expect log(tab) == [overload_warning("Heron", "water", 110)]
 
   if pauses { tab.click("Run") }
   tab.click("Queue Auk")
   expect tab.is_visible("Pause") and tab.is_visible("Day 1, 00:00")
+}
+
+test "an overload warning stops the clock even if its hour has had one in the same words" {
+  earlier = [Order.set_queued(:heron, true), Order.stop_test, Order.set_valve(:heron, 0)]
+  tab = open_run(saved_run(orders: earlier))
+  click_all(tab, ["Run", "Queue Heron"])
+  expect tab.texts(css(".play")) == ["Run"]
+  expect log(tab).count(it => it == overload_warning("Heron", "water", 110)) == 2
+}
+
+test "an order doesn't stop the clock for news that its hour already had" {
+  tab = open_run(saved_run(hour: 12, orders: both_on_auto))
+  expect tab.count(css("#log .fresh.result")) == 1
+  click_all(tab, ["Run", "Automatic valves"])
+  expect tab.texts(css(".play")) == ["Pause"] and time(tab) == "Day 1, 12:00"
 }
 
 test "within an hour, the log has overload warnings and the ends of tests in the order that they came" {
@@ -253,8 +269,8 @@ test "within an hour, the log has overload warnings and the ends of tests in the
   tab.click("Stop Heron's test")
   expect tab.texts(css("#log .fresh p")) == [
     "Heron's test was stopped before it settled.",
-    opening("Heron", "water", 108),
-    opening("Heron", "gas", 104),
+    overload_warning("Heron", "water", 108),
+    overload_warning("Heron", "gas", 104),
     "From the deck: Curlew's valve has begun to whistle, which often means more gas.",
     "Curlew's test was stopped before it settled.",
   ]
