@@ -58,7 +58,9 @@ pub type Desk {
   }
   // Only a locked valve that's in the tank is waiting to go back, and that can only close it.
   claim if @goes_back_to is some(earlier) {
-    @manifold.test is some(test) and @locked.has(test.well) and earlier < test.opening
+    @manifold.test is some(test)
+      and @locked.has(test.well)
+      and earlier < least_test_opening <= test.opening
   }
   // A well is never queued twice, while it's in the tank, or once its test would be too late.
   claim every well: Well { @queue.count(it => it == well) <= 1 }
@@ -118,8 +120,14 @@ pub spec fn Desk.taken_from(self, queued: [Well]) -> Well? {
   if queued.has(test.well) { test.well } else { none }
 }
 
+// The well whose test counts as the clock reaches this hour, if any.
+pub spec fn Desk.well_due_at(self, hour: Int) -> Well? {
+  test = @manifold.test else return none
+  if test.due() == hour { test.well } else { none }
+}
+
 // The tank's reading has just become its well's last test, and been listed as counted.
-pub spec fn Desk.has_counted(self, before: Desk, test: Test, in_tank: Mix) -> Bool {
+pub spec fn Desk.has_taken_result(self, before: Desk, test: Test, in_tank: Mix) -> Bool {
   estimate = @estimates[Int(test.well)]
   estimate.tested_at == @hour()
     and estimates.is_scaled_up(estimate.tested, in_tank, test.opening)
@@ -204,12 +212,6 @@ pub fn Desk.opening_after_test(self, well: Well) -> Opening {
 pub spec fn Desk.held_valves_fit(self) -> Bool {
   held_alone = Well.all.map(well => if @is_held(well) { @manifold.opening(well) } else { 0 })
   plan.is_within(fluids.streams(@potentials(), held_alone), @limits)
-}
-
-// Whether the held valves still fit, if a test that began just now has added to them.
-pub spec fn Desk.had_room_for_new_test(self) -> Bool {
-  test = @manifold.test else return true
-  test.started < @hour() or @locked.has(test.well) or @held_valves_fit()
 }
 
 // Whether the well in the tank would be within the limits, if all the others were shut.
@@ -466,18 +468,18 @@ pub fn Desk.pass_hour(edit self, measured: Mix, next_limits: Limits, read_tank: 
   // A test that has settled is always taken, and no other changes a last test's rates or its date.
   claim match old @manifold.test {
     some(test) if test.due() == @hour() =>
-      @manifold.test is none and @has_counted(old self, test, read_tank(test))
+      @manifold.test is none and @has_taken_result(old self, test, read_tank(test))
     else => @has_kept_test(old self)
   }
 
   claim every well: Well {
-    (old @manifold).is_testing(well) and (old @manifold).test?.due() == @hour()
+    well == (old self).well_due_at(@hour())
       or @estimates[Int(well)].has_same_test((old @estimates)[Int(well)])
   }
 
   // A suspicion ends as its well's test counts, and the hour neither ends nor starts any other.
   claim every well: Well {
-    if (old @manifold).is_testing(well) and (old @manifold).test?.due() == @hour() {
+    if well == (old self).well_due_at(@hour()) {
       @estimates[Int(well)].suspected.is_empty()
     } else {
       @estimates[Int(well)].suspected == (old @estimates)[Int(well)].suspected

@@ -167,10 +167,12 @@ spec fn Order.leaves_valve_at(self, before: Desk, well: Well) -> Opening {
   }
 }
 
-// This well's new test has left the held valves within the limits, or else just as they were.
-spec fn Run.had_room_for(self, well: Well, before: Desk) -> Bool {
+// The test that's now in the tank, if any, isn't what makes the held valves break a limit. Either
+// they're within the limits, or its valve was locked where it stands.
+spec fn Run.had_room_for_test(self, before: Run) -> Bool {
+  test = @desk.manifold.test else return true
   @desk.held_valves_fit()
-    or @desk.locked.has(well) and @desk.manifold.opening(well) == before.manifold.opening(well)
+    or @desk.locked.has(test.well) and test.opening == before.desk.manifold.opening(test.well)
 }
 
 // Auto never moves a locked valve. With just the tests on Auto, it only opens the one that it
@@ -227,7 +229,7 @@ pub fn Run.obey(edit self, order: Order) {
 
   // A test that Auto starts is never what makes the held valves break a limit.
   claim if order is :auto_tests(_) and old @desk.manifold.test is none {
-    @desk.had_room_for_new_test()
+    @had_room_for_test(old self)
   }
 
   // The engineer is warned of any test but one that they start directly.
@@ -246,7 +248,7 @@ pub fn Run.obey(edit self, order: Order) {
 
   // A queued test is never what makes the held valves break a limit, and never starts too late.
   claim if not @is_over() and @desk.taken_from(queued) is some(well) {
-    @had_room_for(well, old @desk) and is_in_time(well, @hour())
+    @had_room_for_test(old self) and is_in_time(well, @hour())
   }
 
   claim if not @is_over() {
@@ -356,7 +358,7 @@ pub fn Run.pass_hour(edit self) {
   // A test goes on until it has settled, and then what the tank read of that well is taken.
   claim if not old @is_over() {
     match old @desk.manifold.test {
-      some(test) if test.due() == @hour() => @desk.has_counted(
+      some(test) if test.due() == @hour() => @desk.has_taken_result(
         old @desk,
         test,
         @field.tank_reading(test.well, test.opening, old @hour()),
@@ -367,24 +369,26 @@ pub fn Run.pass_hour(edit self) {
   }
 
   claim every well: Well {
-    (old @desk).manifold.is_testing(well) and (old @desk).manifold.test?.due() == @hour()
+    well == (old @desk).well_due_at(@hour())
       or @desk.estimates[Int(well)].has_same_test((old @desk).estimates[Int(well)])
   }
 
   claim if not @is_over() and @has_auto_valves { @desk.has_free_valves_as_advised() }
   claim if not @is_over() and @has_auto_valves and @desk.held_valves_fit() { @desk.valves_fit() }
-  claim old @is_over() or @desk.had_room_for_new_test()
+  claim if not old @is_over() and @desk.manifold.test?.started == @hour() {
+    @had_room_for_test(old self)
+  }
+
   claim @has_warned_since(old self)
 
   // A locked valve that was opened for its test goes back as that test counts, and not before.
-  spec has_counted = not old @is_over() and (old @desk).manifold.test?.due() == (old @hour()) + 1
   spec queued = old @desk.queue
   claim every well: Well {
     @lets_auto_move(well)
       or @desk.manifold.opening(well)
         == if @desk.taken_from(queued) == well {
           max((old @desk).manifold.opening(well), least_test_opening)
-        } else if has_counted {
+        } else if well == (old @desk).well_due_at(@hour()) {
           (old @desk).opening_after_test(well)
         } else {
           (old @desk).manifold.opening(well)
@@ -394,7 +398,7 @@ pub fn Run.pass_hour(edit self) {
   claim @desk.goes_back_to
     == if @desk.taken_from(queued) is some(well) {
       (old @desk).would_go_back_to(well)
-    } else if has_counted {
+    } else if (old @desk).well_due_at(@hour()) is not none {
       none
     } else {
       old @desk.goes_back_to
@@ -413,13 +417,13 @@ pub fn Run.pass_hour(edit self) {
   // The tank isn't left empty while a queued well could go, and none goes without room or time.
   claim @desk.keeps_nobody_waiting()
   claim if @desk.taken_from(queued) is some(well) {
-    @had_room_for(well, old @desk) and is_in_time(well, @hour())
+    @had_room_for_test(old self) and is_in_time(well, @hour())
   }
 
   // A suspicion ends as its well's test counts. The console never starts one, whatever the deck
   // says.
   claim every well: Well {
-    if has_counted and (old @desk).manifold.is_testing(well) {
+    if well == (old @desk).well_due_at(@hour()) {
       @desk.estimates[Int(well)].suspected.is_empty()
     } else {
       @desk.estimates[Int(well)].suspected == (old @desk).estimates[Int(well)].suspected
@@ -493,7 +497,7 @@ spec fn Run.has_sent(self, before: Run, well: Well) -> Bool {
   opening = max(before.desk.manifold.opening(well), least_test_opening)
   @desk.manifold.test == Test { well, started: @desk.hour(), opening }
     and @desk.goes_back_to == before.desk.would_go_back_to(well)
-    and @had_room_for(well, before.desk)
+    and @had_room_for_test(before)
     and is_in_time(well, @hour())
     and every it: Well {
       it == well
