@@ -371,6 +371,7 @@ pub fn Desk.apply_advice(edit self, moves_held: Bool) {
 
   claim @spoils_test_if_moved(old self) and @locked == old @locked
   claim @manifold.test is none or @goes_back_to == old @goes_back_to
+  claim if (old self).tested_valve_fits() { @has_kept_test(old self) }
 
   claim if moves_held or @held_valves_fit() { @valves_fit() }
 

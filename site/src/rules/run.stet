@@ -11,6 +11,10 @@ import ./plan
 import ./plant
 import ./wells { Well, well_count }
 
+// The claims of `obey` and `pass_hour` are spelled out in these, one for each subject.
+part claims/readings, claims/limits, claims/valves, claims/tank, claims/queue, claims/suspicions
+part claims/warnings
+
 // Everything that the engineer can tell the console to do.
 pub type Order =
   | set_valve(Well, Opening)
@@ -72,18 +76,6 @@ pub type Run {
     @history == old @history and @desk.knows_the_same_as(old @desk)
   }
 
-// Whether this is a true record of that hour, in the field and at the desk.
-spec fn Hour.is_true_to(self, before: Run) -> Bool {
-  @truth == before.field.potentials(before.hour())
-    and @limits == before.field.limits(before.hour())
-    and @believed == before.desk.potentials()
-    and @suspected == before.desk.estimates.map(it => it.suspected)
-    and @valves == before.desk.manifold.valves
-    and @in_tank == before.desk.manifold.test
-    and @measured == fluids.combined_flow(fluids.streams(@truth, @valves))
-    and @sold == plant.saleable_oil(@measured, @limits)
-}
-
 // The last shift set the valves by their old tests alone, without looking at the meters.
 pub fn Run.new(number: FieldNumber) -> Run {
   claim not result.desk.advises_in_steps
@@ -111,203 +103,41 @@ pub fn Run.is_over(self) -> Bool {
 
 pub fn Run.sold(self) -> Int { @history.sum(it => it.sold) }
 
-spec fn Order.moves_tested_valve(self, desk: Desk) -> Bool {
-  test = desk.manifold.test else return false
-  match self {
-    :set_valve(well, opening) => well == test.well and opening != test.opening
-    :apply_advice => desk.advised(test.well) != test.opening
-    else => false
-  }
-}
-
-// The queue as an order leaves it, before any well goes from there into the tank.
-spec fn Order.leaves_queue(self, before: Desk) -> [Well] {
-  match self {
-    :set_queued(well, true) if before.can_queue(well) => before.queue + [well]
-    :set_queued(well, false) | :start_test(well) => before.queue.filter(it => it != well)
-    else => before.queue
-  }
-}
-
-// What an order does to the tank and the list of tests. Neither Auto nor the queue can end a test.
-spec fn Order.has_done_to_tank(self, before: Desk, after: Desk) -> Bool {
-  if @moves_tested_valve(before) {
-    return after.manifold.test is none and after.has_listed_test(before, :spoiled)
-  }
-
-  is_empty_but_for_queue = after.manifold.test is none
-    or after.taken_from(@leaves_queue(before)) is not none
-      and after.manifold.test?.started == after.hour()
-  match self {
-    :set_valve(_, _) | :apply_advice => after.has_kept_test(before)
-    :stop_test => is_empty_but_for_queue and after.has_listed_test(before, :stopped)
-    :start_test(well) if not before.manifold.is_testing(well) => after.manifold.is_testing(well)
-      and after.manifold.test?.started == after.hour()
-      and after.has_listed_test(before, :stopped)
-    :auto_tests(true) if before.manifold.test is none => after.tests == before.tests
-    _ if before.manifold.test is none => is_empty_but_for_queue and after.tests == before.tests
-    else => after.has_kept_test(before)
-  }
-}
-
-spec fn Order.may_move(self, well: Well) -> Bool {
-  match self {
-    :set_valve(named, _) | :start_test(named) => named == well
-    :apply_advice => true
-    else => false
-  }
-}
-
-// Where an order that isn't about this valve leaves it. It goes back if its test has been stopped.
-spec fn Order.leaves_valve_at(self, before: Desk, well: Well) -> Opening {
-  match self {
-    :stop_test => before.opening_after_test(well)
-    :start_test(named) if not before.manifold.is_testing(named) => before.opening_after_test(well)
-    else => before.manifold.opening(well)
-  }
-}
-
-// The test that's now in the tank, if any, isn't what makes the held valves break a limit. Either
-// they're within the limits, or its valve was locked where it stands.
-spec fn Run.had_room_for_test(self, before: Run) -> Bool {
-  test = @desk.manifold.test else return true
-  @desk.held_valves_fit()
-    or @desk.locked.has(test.well) and test.opening == before.desk.manifold.opening(test.well)
-}
-
-// Auto never moves a locked valve. With just the tests on Auto, it only opens the one that it
-// tests.
-spec fn Run.lets_auto_move(self, well: Well) -> Bool {
-  not @desk.locked.has(well)
-    and (@has_auto_valves or @has_auto_tests and @desk.manifold.is_testing(well))
-}
-
-// Warnings have been added just if a test has opened its valve since, with the valves off Auto.
-spec fn Run.has_warned_since(self, before: Run) -> Bool {
-  if not @has_auto_valves
-      and @desk.manifold.test is some(test)
-      and before.desk.manifold.opening(test.well) < test.opening {
-    @warnings == before.warnings + warnings_of(@desk, test.well)
-  } else {
-    @warnings == before.warnings
-  }
-}
-
 pub fn Run.obey(edit self, order: Order) {
-  claim if old @is_over() {
-    identical(self, old self)
-  } else {
-    order.has_done_to_tank(old @desk, @desk)
-  }
+  spec before = old self
+  claim if before.is_over() { identical(self, before) }
 
-  // The advice never costs a test whose valve fits by itself.
-  claim if order is :apply_advice and (old @desk).tested_valve_fits() {
-    @desk.has_kept_test(old @desk)
-  }
+  // The limits.
+  claim @is_over() or @has_followed_advice()
+  claim @had_room_for_tests_after_order(order, before)
 
-  // A valve goes where it's told. On Auto, one that isn't held then follows the newest advice.
-  claim if not @is_over() and order is :set_valve(well, opening) {
-    @desk.manifold.opening(well) == opening
-  }
+  // The valves.
+  claim @is_over() or @has_moved_valves_as_told(order, before)
+  claim @is_over() or @has_kept_other_valves_after_order(order, before)
+  claim @is_over() or @knows_where_valve_goes_back_after_order(order, before)
+  claim @is_over() or @has_locked_as_told(order, before)
 
-  // A test opens its valve no further than it needs to, unless that valve was Auto's to set.
-  claim if not @is_over() and order is :start_test(well) {
-    @has_auto_valves and not @desk.locked.has(well)
-      or @desk.manifold.opening(well) == max((old @desk).manifold.opening(well), least_test_opening)
-  }
+  // The tank.
+  claim @is_over() or order.has_done_to_tank(before.desk, @desk)
+  claim if order is :apply_advice { @has_spared_test(before) }
 
-  claim if not @is_over() and order is :apply_advice {
-    every well: Well {
-      if not @has_auto_valves or @desk.is_held(well) {
-        @desk.manifold.opening(well) == (old @desk).advised(well)
-      }
-    }
-  }
+  // The queue.
+  claim @has_kept_queue_after_order(order, before)
+  claim @is_over() or @has_served_queue_after_order(order, before)
 
-  claim if not @is_over() and @has_auto_valves { @desk.has_free_valves_as_advised() }
-  claim if not @is_over() and @has_auto_valves and @desk.held_valves_fit() { @desk.valves_fit() }
+  // Suspicions and overload warnings.
+  claim @is_over() or @has_suspected_as_told(order, before)
+  claim @has_warned_after_order(order, before)
 
-  // A test that Auto starts is never what makes the held valves break a limit.
-  claim if order is :auto_tests(_) and old @desk.manifold.test is none {
-    @had_room_for_test(old self)
-  }
-
-  // The engineer is warned of any test but one that they start directly.
-  claim if order is :start_test(_) {
-    @warnings == old @warnings
-  } else {
-    @has_warned_since(old self)
-  }
-
-  // A well leaves the queue only when the engineer says so, or for the tank. The rest keep their
-  // order.
-  spec queued = order.leaves_queue(old @desk)
-  claim @is_over() or @desk.queue == queued.filter(it => not @desk.manifold.is_testing(it))
-  claim @desk.dropped == old @desk.dropped
-  claim @is_over() or order is :set_valve(_, _) | :apply_advice or @desk.keeps_nobody_waiting()
-
-  // A queued test is never what makes the held valves break a limit, and never starts too late.
-  claim if not @is_over() and @desk.taken_from(queued) is some(well) {
-    @had_room_for_test(old self) and is_in_time(well, @hour())
-  }
-
-  claim if not @is_over() {
-    every well: Well {
-      order.may_move(well)
-        or @lets_auto_move(well)
-        or @desk.manifold.opening(well) == max(
-          order.leaves_valve_at(old @desk, well),
-          if @desk.taken_from(queued) == well { least_test_opening } else { 0 },
-        )
-    }
-  }
-
-  // A valve is to go back only to where it stood before a test that the engineer ordered or
-  // queued, and only if it was locked then, and has been ever since.
-  claim if not @is_over() and @desk.manifold.test is some(test) {
-    @desk.goes_back_to == match order {
-      _ if @desk.taken_from(queued) is some(well) => {
-        earlier = (old @desk).manifold.opening(well)
-        if @desk.locked.has(well) and earlier < least_test_opening { some(earlier) } else { none }
-      }
-      :start_test(well) if not (old @desk).manifold.is_testing(well) =>
-        (old @desk).would_go_back_to(well)
-      :set_locked(well, false) if well == test.well => none
-      else => old @desk.goes_back_to
-    }
-  }
-
-  claim @has_auto_valves == old @has_auto_valves or order == :auto_valves(@has_auto_valves)
-  claim @has_auto_tests == old @has_auto_tests or order == :auto_tests(@has_auto_tests)
+  // Only the engineer moves a switch.
+  claim @has_auto_valves == before.has_auto_valves or order == :auto_valves(@has_auto_valves)
+  claim @has_auto_tests == before.has_auto_tests or order == :auto_tests(@has_auto_tests)
   claim @desk.advises_in_steps
     == if not @is_over() and order is :set_steps(is_on) {
       is_on
     } else {
-      old @desk.advises_in_steps
+      before.desk.advises_in_steps
     }
-
-  // Only the engineer locks or unlocks a valve. On Auto, moving one locks it.
-  claim if not @is_over() {
-    every well: Well {
-      @desk.locked.has(well) == match order {
-        :set_locked(named, is_locked) if named == well => is_locked
-        :set_valve(named, _) if named == well and @has_auto_valves => true
-        else => (old @desk).locked.has(well)
-      }
-    }
-  }
-
-  // Only the engineer suspects a well, or withdraws that.
-  claim if not @is_over() {
-    every well: Well {
-      every suspect: Suspect {
-        @desk.suspects(well, suspect) == match order {
-          :set_suspected(named, it, is_suspected) if named == well and it == suspect => is_suspected
-          else => (old @desk).suspects(well, suspect)
-        }
-      }
-    }
-  }
 
   if @is_over() { return }
   match order {
@@ -334,104 +164,51 @@ pub fn Run.obey(edit self, order: Order) {
   }
 
   @follow_advice()
+  prove @desk.queue == order.leaves_queue(before.desk)
 
   // A test that began while a slider was being dragged could be spoiled by its next move.
   if order is :set_valve(_, _) | :apply_advice { return }
 
   // A queued well wasn't in the tank, so if it's locked, this order hasn't moved it.
   prove every well in @desk.queue {
-    not @desk.locked.has(well) or @desk.manifold.opening(well) == (old @desk).manifold.opening(well)
+    not @desk.locked.has(well) or @desk.manifold.opening(well) == before.desk.manifold.opening(well)
   }
 
   @keep_tank_busy(may_pick: order is :auto_tests(true))
 }
 
 pub fn Run.pass_hour(edit self) {
-  claim if old @is_over() {
-    identical(self, old self)
-  } else {
-    @history.last() is some(last)
-      and @history == old @history + [last]
-      and last.is_true_to(old self)
-  }
+  spec before = old self
+  claim if before.is_over() { identical(self, before) }
 
-  // A test goes on until it has settled, and then what the tank read of that well is taken.
-  claim if not old @is_over() {
-    match old @desk.manifold.test {
-      some(test) if test.due() == @hour() => @desk.has_taken_result(
-        old @desk,
-        test,
-        @field.tank_reading(test.well, test.opening, old @hour()),
-      )
-      some(_) => @desk.has_kept_test(old @desk)
-      none => @desk.tests == old @desk.tests
-    }
-  }
+  // The readings.
+  claim before.is_over() or @has_recorded_hour(before)
 
-  claim every well: Well {
-    well == (old @desk).well_due_at(@hour())
-      or @desk.estimates[Int(well)].has_same_test((old @desk).estimates[Int(well)])
-  }
+  // The limits.
+  claim @is_over() or @has_followed_advice()
+  claim @had_room_for_tests_after_hour(before)
 
-  claim if not @is_over() and @has_auto_valves { @desk.has_free_valves_as_advised() }
-  claim if not @is_over() and @has_auto_valves and @desk.held_valves_fit() { @desk.valves_fit() }
-  claim if not old @is_over() and @desk.manifold.test?.started == @hour() {
-    @had_room_for_test(old self)
-  }
+  // The valves.
+  claim @has_kept_valves_after_hour(before)
+  claim @knows_where_valve_goes_back_after_hour(before)
+  claim @desk.locked == before.desk.locked
 
-  claim @has_warned_since(old self)
+  // The tank.
+  claim before.is_over() or @has_let_test_settle(before)
+  claim @has_kept_other_last_tests(before)
 
-  // A locked valve that was opened for its test goes back as that test counts, and not before.
-  spec queued = old @desk.queue
-  claim every well: Well {
-    @lets_auto_move(well)
-      or @desk.manifold.opening(well)
-        == if @desk.taken_from(queued) == well {
-          max((old @desk).manifold.opening(well), least_test_opening)
-        } else if well == (old @desk).well_due_at(@hour()) {
-          (old @desk).opening_after_test(well)
-        } else {
-          (old @desk).manifold.opening(well)
-        }
-  }
+  // The queue.
+  claim @has_kept_queue_after_hour(before)
+  claim @has_lost_no_queued_well(before)
+  claim @has_served_queue_after_hour(before)
 
-  claim @desk.goes_back_to
-    == if @desk.taken_from(queued) is some(well) {
-      (old @desk).would_go_back_to(well)
-    } else if (old @desk).well_due_at(@hour()) is not none {
-      none
-    } else {
-      old @desk.goes_back_to
-    }
+  // Suspicions and overload warnings.
+  claim @has_kept_suspicions_after_hour(before)
+  claim @has_warned_since(before)
 
-  // A well leaves the queue only for the tank, or because it's too late, and then that's recorded.
-  claim @desk.queue
-    == queued.filter(it => is_in_time(it, @hour())).filter(it => not @desk.manifold.is_testing(it))
-  claim @desk.has_listed_late_tests(old @desk)
-  claim every well in queued {
-    @desk.queue.has(well)
-      or @desk.manifold.is_testing(well)
-      or @desk.dropped.has(Dropped { well, hour: @hour() })
-  }
-
-  // The tank isn't left empty while a queued well could go, and none goes without room or time.
-  claim @desk.keeps_nobody_waiting()
-  claim if @desk.taken_from(queued) is some(well) {
-    @had_room_for_test(old self) and is_in_time(well, @hour())
-  }
-
-  // A suspicion ends as its well's test counts. The console never starts one, whatever the deck
-  // says.
-  claim every well: Well {
-    if well == (old @desk).well_due_at(@hour()) {
-      @desk.estimates[Int(well)].suspected.is_empty()
-    } else {
-      @desk.estimates[Int(well)].suspected == (old @desk).estimates[Int(well)].suspected
-    }
-  }
-
-  claim @desk.locked == old @desk.locked and @desk.advises_in_steps == old @desk.advises_in_steps
-  claim @has_auto_valves == old @has_auto_valves and @has_auto_tests == old @has_auto_tests
+  // Only the engineer moves a switch.
+  claim @has_auto_valves == before.has_auto_valves and @has_auto_tests == before.has_auto_tests
+  claim @desk.advises_in_steps == before.desk.advises_in_steps
 
   if @is_over() { return }
   hour = @hour()
@@ -454,7 +231,7 @@ pub fn Run.pass_hour(edit self) {
     @field.limits(hour + 1),
     it => @field.tank_reading(it.well, it.opening, hour),
   )
-  prove @desk.queue == queued.filter(it => is_in_time(it, @hour()))
+  prove @desk.queue == before.desk.queue.filter(it => is_in_time(it, @hour()))
   if @is_over() { return }
 
   // A test holds its valve for hours, so the valve is put right before the test begins.
@@ -472,11 +249,6 @@ spec fn Run.has_same_record(self, before: Run) -> Bool {
     and @desk.locked == before.desk.locked
     and @desk.dropped == before.desk.dropped
     and @desk.advises_in_steps == before.desk.advises_in_steps
-}
-
-spec fn Run.has_followed_advice(self) -> Bool {
-  not @has_auto_valves
-    or @desk.has_free_valves_as_advised() and (@desk.valves_fit() or not @desk.held_valves_fit())
 }
 
 fn Run.follow_advice(edit self) {
