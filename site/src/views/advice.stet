@@ -5,23 +5,14 @@ import ../rules/fluids { Mix }
 import ../rules/next_test { Prospect }
 import ../rules/plan { step_percent }
 import ../rules/plant
+import ../rules/verdict { Verdict }
 import ../rules/wells { Well }
 import ../session
 import ./test_queue { TestQueue }
 
 pub view ValveAdvice() {
   live as_set = session.desk.forecast()
-  live advised = session.advice.flow()
-  live gain = @advised.oil - plant.saleable_oil(@as_set, session.desk.limits)
-  live moving = Well.all.filter(well => {
-    session.advice.streams[Int(well)].opening != session.desk.manifold.opening(well)
-  })
-
-  live is_within_limits = plan.keeps_limits(@as_set, session.desk.limits)
-
-  // Steps that use the spare 1% mustn't be offered as a way to keep it.
-  live steps_use_headroom =
-    session.desk.advises_in_steps and not plan.leaves_headroom(@advised, session.desk.limits)
+  live verdict = Verdict.of(session.desk, @as_set, session.advice)
 
   <section class="panel" id="valve-advice">
     <header>
@@ -33,35 +24,15 @@ pub view ValveAdvice() {
         on.switch={session.give(:auto_valves(value))}
       />
     </header>
-    <p class="headline">
-      if @moving.is_empty() {
-        "The valves are as advised."
-      } else if @moving.first_where(well => session.desk.is_held(well)) is some(well) {
-        <span class="alarm">
-          "The held valves alone break a limit, so {well.label} has to close further."
-          if @moving.any(it => session.desk.manifold.is_testing(it)) { " That spoils the test." }
-        </span>
-      } else if @gain > 0 {
-        "Move {@moving.size.with_noun("valve", "valves")} to sell "
-        <b>"{@gain.with_commas()} bbl/h"</b>
-        " more."
-      } else if plan.leaves_headroom(@as_set, session.desk.limits)
-          or @steps_use_headroom and @is_within_limits {
-        "The valves are as good as advised."
-      } else if @steps_use_headroom {
-        "Ease off, to keep within the limits."
-      } else {
-        "Ease off, to keep 1% below the limits."
-      }
-    </p>
+    <Headline verdict={@verdict}/>
     <div class="forecasts">
       <Forecast label="As set" flow={@as_set}/>
-      <Forecast label="Advised" flow={@advised}/>
+      <Forecast label="Advised" flow={session.advice.flow()}/>
     </div>
     <div class="actions" id="valve-actions" tabindex="-1">
       <button
         class="suggested"
-        disabled={@moving.is_empty()}
+        disabled={@verdict is :as_advised}
         on.click={
           session.give(:apply_advice)
           commands.pass_focus_on(event, "valve-actions")
@@ -76,6 +47,26 @@ pub view ValveAdvice() {
       />
     </div>
   </section>
+}
+
+view Headline(verdict: Verdict) {
+  <p class="headline">
+    match verdict {
+      :as_advised => "The valves are as advised."
+      :cut_back(well, spoils_test) => <span class="alarm">
+        "The held valves alone break a limit, so {well.label} has to close further."
+        if spoils_test { " That spoils the test." }
+      </span>
+      :move(valves, gain) => {
+        "Move {valves.with_noun("valve", "valves")} to sell "
+        <b>"{gain.with_commas()} bbl/h"</b>
+        " more."
+      }
+      :as_good => "The valves are as good as advised."
+      :ease_off(:within_limits) => "Ease off, to keep within the limits."
+      :ease_off(:below_limits) => "Ease off, to keep 1% below the limits."
+    }
+  </p>
 }
 
 // What a setting would give, going by the estimates.
