@@ -1,4 +1,4 @@
-// The keyboard's shortcuts, and its focus.
+// The keyboard's shortcuts.
 import widgets/shortcuts { Command }
 import ./session
 
@@ -29,9 +29,4 @@ fn test_best() {
   if session.desk.manifold.test is not none { return }
   best = session.desk.prospects().first() else return
   session.give(:start_test(best.well))
-}
-
-// A button that turns itself off leaves nothing with the focus, so a press by key passes it on.
-pub fn pass_focus_on(press: PointerEvent, id: Str) {
-  if press.click_count == 0 { Window.focus(id) }
 }

@@ -1,6 +1,5 @@
 // What the console suggests: how to set the valves, and which well to test next.
 import icons { Icon }
-import ../commands
 import ../rules/fluids { Mix }
 import ../rules/next_test { Prospect }
 import ../rules/plan { step_percent }
@@ -8,6 +7,8 @@ import ../rules/plant
 import ../rules/verdict { Verdict }
 import ../rules/wells { Well }
 import ../session
+import ./focus
+import ./switch { Switch }
 import ./test_queue { TestQueue }
 
 pub view ValveAdvice() {
@@ -29,13 +30,13 @@ pub view ValveAdvice() {
       <Forecast label="As set" flow={@as_set}/>
       <Forecast label="Advised" flow={session.advice.flow()}/>
     </div>
-    <div class="actions" id="valve-actions" tabindex="-1">
+    <div class="actions" id="valve-actions" tabindex={focus.keeper}>
       <button
         class="suggested"
         disabled={@verdict is :as_advised}
         on.click={
           session.give(:apply_advice)
-          commands.pass_focus_on(event, "valve-actions")
+          focus.pass_on(event, "valve-actions")
         }
       >
         <Icon name={icons.sliders_horizontal}/>"Apply the advice"
@@ -88,8 +89,7 @@ view Forecast(label: Str, flow: Mix) {
 pub view TestAdvice() {
   live prospects = session.desk.prospects()
 
-  // It takes the focus from a button that goes as it's pressed.
-  <section class="panel" id="test-advice" tabindex="-1">
+  <section class="panel" id="test-advice" tabindex={focus.keeper}>
     <header>
       <h2>"Most useful next test"</h2>
       <Switch
@@ -133,17 +133,4 @@ view Ranked(prospect: Prospect, most: F64) {
     </span>
     <span class="worth">"+{prospect.worth.to_fixed(0)} bbl/h"</span>
   </li>
-}
-
-view Switch(text: Str, is_on: Bool, on.switch: Bool, label: Str? = none) {
-  <label class="switch">
-    {text}
-    <input
-      type="checkbox"
-      role="switch"
-      aria-label={label}
-      checked={is_on}
-      on.change={on.switch(checked)}
-    />
-  </label>
 }

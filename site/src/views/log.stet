@@ -1,9 +1,10 @@
 // The news of the run, with what has just happened at the top.
 import icons { Icon }
-import ../commands
 import ../rules/calendar
 import ../rules/news { Topic }
 import ../session
+import ./focus
+import ./switch { Switch }
 
 pub view ShiftLog() {
   task show_what_stopped_the_clock {
@@ -15,15 +16,11 @@ pub view ShiftLog() {
   <section class="panel" id="log">
     <header>
       <h2>"Log"</h2>
-      <label class="switch">
-        "Pause for news"
-        <input
-          type="checkbox"
-          role="switch"
-          checked={session.pauses_for_news}
-          on.change={session.set_pauses_for_news(checked)}
-        />
-      </label>
+      <Switch
+        text="Pause for news"
+        is_on={session.pauses_for_news}
+        on.switch={session.set_pauses_for_news(value)}
+      />
     </header>
     <div class="scroller" id="log-lines" role="log" tabindex="0" aria-label="Log">
       if session.news_items.is_empty() { <Welcome/> }
@@ -38,7 +35,7 @@ pub view ShiftLog() {
               disabled={not item.is_open_lead(session.run)}
               on.click={
                 session.heed(item)
-                commands.pass_focus_on(event, "log-lines")
+                focus.pass_on(event, "log-lines")
               }
             >
               "Suspect {well.label}'s {suspect.name}"

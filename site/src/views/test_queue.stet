@@ -1,10 +1,10 @@
 // The wells that the engineer wants tested next, in order.
 import icons { Icon }
 import ../session
+import ./focus
 
 pub view TestQueue() {
-  // It takes the focus from an entry that's removed.
-  <div id="queue" role="group" aria-label="Test queue" tabindex="-1">
+  <div id="queue" role="group" aria-label="Test queue" tabindex={focus.keeper}>
     if session.desk.queue.is_empty() {
       <p class="muted">"Queue a well from its card, to test it next."</p>
     } else {

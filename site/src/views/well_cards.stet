@@ -1,6 +1,5 @@
 // A card for each well, with its estimate, its valve and its way into the test tank.
 import icons { Icon }
-import ../commands
 import ../rules/calendar
 import ../rules/desk { Desk }
 import ../rules/estimates { Estimate, Suspect, suspicion_days }
@@ -9,6 +8,7 @@ import ../rules/manifold { least_test_opening }
 import ../rules/wells { Well }
 import ../session
 import ./chart
+import ./focus
 import ./slider { Slider }
 
 const stale_hours = 120
@@ -49,8 +49,7 @@ view WellCard(well: Well) {
     </dl>
     <Valve well={well}/>
     <Suspicions well={well}/>
-    // It takes the focus from its buttons, which go or turn off as they're pressed.
-    <div class="tank" id="tank-{well.name}" tabindex="-1">
+    <div class="tank" id="tank-{well.name}" tabindex={focus.keeper}>
       <TestButton well={well}/>
       <QueueButton well={well}/>
     </div>
@@ -190,7 +189,7 @@ view QueueButton(well: Well) {
     disabled={not session.desk.can_queue(well)}
     on.click={
       session.give(:set_queued(well, true))
-      commands.pass_focus_on(event, "tank-{well.name}")
+      focus.pass_on(event, "tank-{well.name}")
     }
   >
     <Icon name={icons.list_plus}/>
