@@ -199,7 +199,8 @@ fn swipe(tab: BrowserTab, target: Str, x: F64, path: [(F64, F64)]) -> F64 {
   start.y - tab.bounding_box(target).y
 }
 
-const straight_up = [(0.0, -150.0)]
+// On a busy machine Chromium scrolls short by a few of the finger's moves, so these are kept small.
+const straight_up = [(0.0, -30.0), (0.0, -60.0), (0.0, -90.0), (0.0, -120.0), (0.0, -150.0)]
 
 test "a swipe up from a tested well's slider scrolls the page, and its test still counts" {
   set_time_limit(120s)
